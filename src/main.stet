@@ -1,0 +1,55 @@
+// relay --listen HOST:PORT --plan FILE [--data DIR]
+//
+// Paces schools' sessions against a monthly satellite allowance. TOKENS holds each party's token,
+// as `name:token` pairs. README.md has the plan's format and the protocol.
+import cli
+import net
+import settings
+import system
+import tasks
+import server/config
+import server/listener
+import server/saved_state
+import ./plan { Plan }
+import ./state { database }
+import ./talk
+
+data Options is cli.Cli {
+  listen: net.Address,  // where classrooms and remote parties connect
+  plan: cli.File,       // the satellite plan and the schools that share it, in JSON
+  data: cli.File?,      // the folder that holds the accounts (data by default)
+}
+
+// The exit code is 2 for a bad setting, 3 if the data is in use, 4 if it's damaged, and 1 for any
+// other failure.
+fn main() {
+  system.private_file_modes()  // so that this machine's other users can't read what it saves
+  options = cli.read<Options>("relay")
+  terms = plan.load(options.plan.path())
+  tokens = load_tokens(terms)
+  data: Path = options.data?.path() else "data"
+  with saved_state.Store = database.open_in(data, saved_state.Options {}) {
+    database.upkeep().run(() => run_listener(options.listen, terms, tokens))
+  }
+}
+
+fn load_tokens(terms: Plan) -> config.Tokens {
+  tokens = config.tokens_from_env("TOKENS")
+  for name in tokens.names() {
+    if terms.party(name) is none { fail settings.invalid("TOKENS", "{name} isn't in the plan") }
+  }
+
+  tokens
+}
+
+fn run_listener(address: net.Address, terms: Plan, tokens: config.Tokens) {
+  has_listened = listener.serve(
+    address.host,
+    address.port,
+    talk.options,
+    port => Console.line("listening on {address.line_with_port(port)}"),
+    connection => talk.handle_connection(edit connection, terms, tokens),
+    talk.send_goodbye,
+  )
+  if not has_listened { tasks.quit(1) }
+}

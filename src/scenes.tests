@@ -1,0 +1,33 @@
+// Helpers for the tests that run the real main on a simulated network, disk and clock.
+import server/scenarios { write_bytes }
+import ./main
+import ./samples
+
+fn token_of(party: Str) -> Text { "{party}-0123456789abcdef" }
+
+// The scene begins on Monday 2027-03-01, just after 04:00 in Iqaluit.
+pub fn with_relay(scene: fn()) {
+  tokens = ["iqaluit", "arviat", "teacher", "library"].map(party => "{party}:{token_of(party)}")
+  scenarios.run(
+    main.main,
+    settings: ["--listen", "127.0.0.1:8090", "--plan", "plan.json", "TOKENS={tokens.join(",")}"],
+    files: [("plan.json", samples.plan_json)],
+    scene,
+  )
+}
+
+// Sends a line on the named connection, and returns what arrives within a second.
+pub fn say(connection: Str, line: Str) -> Text {
+  write_bytes(connection, "{line}\n", 1s).bytes().utf8_lossy().trim_end()
+}
+
+pub fn hello(connection: Str, party: Str) -> Text { say(connection, "HELLO {token_of(party)}") }
+
+// Sends one command on a connection of its own.
+pub fn ask(school: Str, command: Str) -> Text {
+  connection = "office of {school}"
+  _ = hello(connection, school)
+  reply = say(connection, command)
+  scenarios.close(connection)
+  reply
+}

@@ -1,0 +1,63 @@
+// Handles one connection: it signs the client in, and then answers each line.
+import net
+import server/auth_throttle
+import server/config
+import server/listener
+import ./amounts { Name }
+import ./commands
+import ./plan { Party, Plan }
+import ./protocol
+import ./rejection { Rejection }
+
+const max_line_size = 1_024
+
+pub const options: listener.Options = listener.Options {
+  request_read_timeout: 30s,
+  shutdown_timeout: 4s,
+}
+
+pub fn handle_connection(edit connection: listener.Connection, plan: Plan, tokens: config.Tokens) {
+  // A rejection that gets this far closes the connection, since the client may be speaking another
+  // protocol, whose later lines mustn't run as commands.
+  serve(edit connection, plan, tokens) catch Rejection(reason) {
+    connection.send("ERR {reason.name}\n")
+  }
+}
+
+fn serve(edit connection: listener.Connection, plan: Plan, tokens: config.Tokens) {
+  match sign_in(edit connection, plan, tokens) {
+    :school(name) => {
+      connection.send("OK school {name}\n")
+      serve_school(edit connection, plan, name)
+    }
+    :remote(name) => connection.send("OK remote {name}\n")
+  }
+}
+
+fn sign_in(edit connection: listener.Connection, plan: Plan, tokens: config.Tokens) -> Party {
+  token = protocol.parse_hello(next_line(edit connection))
+  match auth_throttle.verify_token_text(connection.socket, token, tokens) {
+    :valid(name) => plan.party(name) else panic("main checked that every token's owner is a party")
+    :invalid => fail Rejection.token
+    :try_later => fail Rejection.busy
+  }
+}
+
+fn serve_school(edit connection: listener.Connection, plan: Plan, school: Name) {
+  loop {
+    command = protocol.parse_command(next_line(edit connection))
+    connection.send("{commands.run(plan, school, command)}\n")
+  }
+}
+
+fn next_line(edit connection: listener.Connection) -> List<u8> {
+  connection.mark_idle()  // A shutdown doesn't wait for a connection that is between requests.
+  connection.read_line(max_line_size)
+}
+
+pub fn send_goodbye(socket: net.Conn, reason: listener.EndReason) {
+  match reason {
+    :full => _ = Net.write(socket, "ERR busy\n")
+    :draining | :idle | :too_long | :stopped(_) | :closed | :aborted => {}
+  }
+}
