@@ -11,7 +11,8 @@ pub fn run(plan: Plan, school: Name, command: Command) -> Text {
 }
 
 fn report_left(plan: Plan, school: Name) -> Text {
-  month = plan.zone().to_local(Clock.now()).date.with_day(1)
-  account = database.state().account(plan, month, school)
-  "OK month={month.year_month()} share={account.share / full_rate}"
+  hour = plan.calendar.hour_at(Clock.now())
+  account = database.state().account(plan, hour.month, school)
+  "OK month={hour.month.year_month()} share={account.share / full_rate} "
+    + "later_days={hour.later_days}"
 }

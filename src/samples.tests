@@ -1,17 +1,26 @@
 // The plan that most tests use. March 2027 has 23 weekdays, so in that month Iqaluit has 100,000
 // bytes for each school day and Arviat has 10,000.
 import json
-import ./plan { Plan }
+import time
+import ./plan { Plan, PlanFile }
 
 pub const plan_json = """
   \{
     "cap_bytes": 2530000,
     "time_zone": "America/Iqaluit",
+    "night": \{ "from_hour": 22, "until_hour": 6, "percent": 25 },
+    "holidays": ["2027-04-02"],
     "schools": \{ "iqaluit": 10, "arviat": 1 },
     "remotes": ["teacher", "library"]
   }
   """
 
-pub fn plan() -> Plan {
-  json.try_decode<Plan>(plan_json) else panic("the sample plan is valid")
+pub fn plan_file() -> PlanFile {
+  json.try_decode<PlanFile>(plan_json) else panic("it's valid")
 }
+
+pub fn plan() -> Plan {
+  plan.from_file(plan_file()) catch _ { panic("it's valid") }
+}
+
+pub fn moment(text: Str) -> Moment { time.parse(text) else panic("a test mistyped a time") }

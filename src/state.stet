@@ -22,5 +22,5 @@ pub const database = saved_state.Database<State>.new()
 
 // A month that nobody has used yet has the shares that the plan gives.
 pub fn State.account(self, plan: Plan, month: time.Date, school: Name) -> Account {
-  @accounts.get((month, school)) else Account(plan.shares().get(school) else 0)
+  @accounts.get((month, school)) else Account(plan.shares.get(school) else 0)
 }
