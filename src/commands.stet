@@ -1,18 +1,83 @@
-// Carries out a school's commands, and words the replies.
-import ./amounts { Name, full_rate }
+// Carries out a school's commands, and words the replies. A change is on disk before its reply.
+import server/rules
+import ./account { Booking }
+import ./amounts { ByteCount, Name, Units, full_rate }
 import ./plan { Plan }
 import ./protocol { Command }
-import ./state { database }
+import ./rejection { Rejection }
+import ./state { State, database }
+
+const max_days_ahead = 366
 
 pub fn run(plan: Plan, school: Name, command: Command) -> Text {
   match command {
     :left => report_left(plan, school)
+    :lessons => list_lessons(plan, school)
+    :book(booking, bytes) => {
+      database.change(rules.no_caller(), (state, tx) => {
+        book(edit state, plan, school, booking, bytes, tx.now)
+      })
+
+      "OK"
+    }
+    :cancel(name) => {
+      database.change(rules.no_caller(), (state, tx) => {
+        cancel(edit state, plan, school, name, tx.now)
+      })
+
+      "OK"
+    }
   }
 }
 
-fn report_left(plan: Plan, school: Name) -> Text {
-  hour = plan.calendar.hour_at(Clock.now())
-  account = database.state().account(plan, hour.month, school)
-  "OK month={hour.month.year_month()} share={account.share / full_rate} "
-    + "later_days={hour.later_days}"
+fn book(
+  edit state: State,
+  plan: Plan,
+  school: Name,
+  booking: Booking,
+  bytes: ByteCount,
+  now: Moment,
+) {
+  if not plan.remotes.has(booking.teacher) { fail Rejection.missing }
+  if booking.ends <= now { fail Rejection.past }
+  if booking.starts > now + max_days_ahead * 24h { fail Rejection.far }
+
+  month = plan.calendar.hour_at(booking.starts).month
+  if plan.calendar.hour_at(booking.ends - 1us).month != month { fail Rejection.split }
+  if state.lesson(plan, school, booking.name, now) is not none { fail Rejection.exists }
+  state.edit_account(plan, (month, school), now, account => account.book(booking, bytes))
 }
+
+fn cancel(edit state: State, plan: Plan, school: Name, name: Name, now: Moment) {
+  lesson = state.lesson(plan, school, name, now) else fail Rejection.missing
+  state.edit_account(plan, lesson.key, now, account => account.cancel(lesson.booking))
+}
+
+fn report_left(plan: Plan, school: Name) -> Text {
+  now = Clock.now()
+  hour = plan.calendar.hour_at(now)
+  account = database.state().account(plan, (hour.month, school), now)
+  fields = [
+    "month={hour.month.year_month()}",
+    "share={in_bytes(account.share)}",
+    "reserved={in_bytes(account.total_reserved())}",
+    "free={in_bytes(account.free())}",
+    "later_days={hour.later_days}",
+  ]
+  "OK {fields.join(" ")}"
+}
+
+fn list_lessons(plan: Plan, school: Name) -> Text {
+  listing(database.state().lessons(plan, school, Clock.now()).map(lesson => {
+    Booking { name, teacher, starts, ends } = lesson.booking
+    minutes = (ends - starts) / 1m
+    "{name} {teacher} {local_time(plan, starts)} {minutes} {in_bytes(lesson.reserved)}"
+  }))
+}
+
+fn listing(lines: [Text]) -> Text { (["OK {lines.size}"] + lines).join("\n") }
+
+// How many whole bytes that buys by day.
+fn in_bytes(units: Units) -> Int { units / full_rate }
+
+fn local_time(plan: Plan, moment: Moment) -> Text { plan.calendar.zone.format("%FT%T%:z", moment) }

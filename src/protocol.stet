@@ -1,7 +1,12 @@
 // Parses the lines that clients send.
+import time
+import ./account { Booking }
+import ./amounts { ByteCount, Name }
 import ./rejection { Rejection }
 
-pub type Command = left
+const max_lesson_minutes = 24 * 60
+
+pub type Command = left | lessons | book(Booking, ByteCount) | cancel(lesson: Name)
 
 // Returns the token in a client's first line.
 pub fn parse_hello(line: [u8]) -> Text {
@@ -13,8 +18,34 @@ pub fn parse_hello(line: [u8]) -> Text {
 pub fn parse_command(line: [u8]) -> Command {
   match words_of(line) {
     ["LEFT"] => :left
+    ["LESSONS"] => :lessons
+    ["BOOK", lesson, teacher, start, minutes, bytes] => {
+      starts = parse_moment(start)
+      ends = starts + parse_minutes(minutes)
+      booking = Booking { name: parse_name(lesson), teacher: parse_name(teacher), starts, ends }
+      :book(booking, parse_bytes(bytes))
+    }
+    ["CANCEL", lesson] => :cancel(parse_name(lesson))
     else => fail Rejection.unknown
   }
+}
+
+fn parse_name(word: Str) -> Name { Name.of(word) else fail Rejection.bad }
+
+fn parse_bytes(word: Str) -> ByteCount {
+  ByteCount.of(word.parse_digits(10) else fail Rejection.bad) else fail Rejection.bad
+}
+
+fn parse_minutes(word: Str) -> Duration {
+  minutes = word.to_int() else fail Rejection.bad
+  if not 1 <= minutes <= max_lesson_minutes { fail Rejection.bad }
+  minutes * 1m
+}
+
+fn parse_moment(word: Str) -> Moment {
+  moment = time.parse(word) else fail Rejection.bad
+  if moment != moment.round_down(1s) { fail Rejection.bad }
+  moment
 }
 
 fn words_of(line: [u8]) -> List<Str> {

@@ -3,3 +3,11 @@ pub type Rejection =
   | unknown  // It isn't a command that this party may send.
   | token    // The token is wrong.
   | busy     // There are too many of something at the moment.
+  | bad      // An argument is malformed or out of range.
+  | missing  // There's no such remote party, or no such lesson that hasn't ended.
+  | exists   // The school already has a lesson of that name.
+  | past     // The lesson would be over already.
+  | far      // The lesson is more than 366 days away.
+  | split    // The lesson would run into another month.
+  | many     // The school has too many lessons booked in that month.
+  | funds    // The school doesn't have that much free in that month.

@@ -1,5 +1,5 @@
 // Helpers for the tests that run the real main on a simulated network, disk and clock.
-import server/scenarios { write_bytes }
+import server/scenarios { checkpoint, move_clock, write_bytes }
 import ./main
 import ./samples
 
@@ -30,4 +30,16 @@ pub fn ask(school: Str, command: Str) -> Text {
   reply = say(connection, command)
   scenarios.close(connection)
   reply
+}
+
+// Returns one of the numbers in the reply to LEFT.
+pub fn left(school: Str, field: Str) -> Int {
+  reply = ask(school, "LEFT")
+  values = reply.words().filter_map(word => word.strip_prefix("{field}=")?.to_int())
+  values.first() else panic("{reply} has no {field}")
+}
+
+// Sets the relay's date. Timers that are running aren't affected.
+pub fn set_clock(text: Str) {
+  move_clock(samples.moment(text) - Moment.from_ms(checkpoint().at))
 }

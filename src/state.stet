@@ -2,8 +2,8 @@
 import time
 import server/saved_state
 import server/store
-import ./account { Account }
-import ./amounts { Name }
+import ./account { Account, Booking }
+import ./amounts { Name, Units }
 import ./plan { Plan }
 
 // A month goes by its first day.
@@ -20,7 +20,43 @@ pub State is saved_state.Stored {
 
 pub const database = saved_state.Database<State>.new()
 
-// A month that nobody has used yet has the shares that the plan gives.
-pub fn State.account(self, plan: Plan, month: time.Date, school: Name) -> Account {
-  @accounts.get((month, school)) else Account(plan.shares.get(school) else 0)
+// Returns the account as it stands at `now`. A lesson's reservation is released here, whenever the
+// account is read, so there's no timer that could be late or be lost in a restart.
+pub fn State.account(self, plan: Plan, key: AccountKey, now: Moment) -> Account {
+  var found = @accounts.get(key) else Account(plan.shares.get(key.1) else 0)
+  found.release_ended(now)
+  found
+}
+
+// Every change to an account goes through here.
+pub fn State.edit_account<T: Owned, E>(
+  edit self,
+  plan: Plan,
+  key: AccountKey,
+  now: Moment,
+  make_edit: fn(edit Account) -> T fails E,
+) -> T fails E {
+  var edited = @account(plan, key, now)
+  outcome = make_edit(edit edited)
+  @accounts.put(key, edited)
+  outcome
+}
+
+pub data Lesson { key: AccountKey, booking: Booking, reserved: Units }
+
+// Returns a school's lessons that haven't ended, earliest first.
+pub fn State.lessons(self, plan: Plan, school: Name, now: Moment) -> List<Lesson> {
+  var found = List<Lesson>()
+  for key in @accounts.all().from(plan.calendar.hour_at(now).month).keys() {
+    if key.1 != school { continue }
+    for booking, reserved in @account(plan, key, now).reserved {
+      found.push(Lesson { key, booking, reserved })
+    }
+  }
+
+  found.sorted_by(lesson => (lesson.booking.starts, lesson.booking.name[..]))
+}
+
+pub fn State.lesson(self, plan: Plan, school: Name, name: Name, now: Moment) -> Lesson? {
+  @lessons(plan, school, now).first_where(lesson => lesson.booking.name == name)
 }

@@ -1,4 +1,5 @@
 // Handles one connection: it signs the client in, and then answers each line.
+import error
 import net
 import server/auth_throttle
 import server/config
@@ -45,8 +46,19 @@ fn sign_in(edit connection: listener.Connection, plan: Plan, tokens: config.Toke
 
 fn serve_school(edit connection: listener.Connection, plan: Plan, school: Name) {
   loop {
-    command = protocol.parse_command(next_line(edit connection))
-    connection.send("{commands.run(plan, school, command)}\n")
+    line = next_line(edit connection)
+    reply = commands.run(plan, school, protocol.parse_command(line)) catch e {
+      match e {
+        Rejection(:unknown) => fail Rejection.unknown
+        Rejection(reason) => "ERR {reason.name}"
+        error.Error(failure) => {
+          Log.line("can't save a change for {school}: {failure}")
+          "ERR down"
+        }
+      }
+    }
+
+    connection.send("{reply}\n")
   }
 }
 

@@ -31,8 +31,10 @@ test "a line that isn't a command closes the connection" {
 
 test "each school is told its own share" {
   with_relay(() => {
-    expect ask("iqaluit", "LEFT") == "OK month=2027-03 share=2300000 later_days=23"
-    expect ask("arviat", "LEFT") == "OK month=2027-03 share=230000 later_days=23"
+    expect ask("iqaluit", "LEFT")
+      == "OK month=2027-03 share=2300000 reserved=0 free=2300000 later_days=23"
+    expect ask("arviat", "LEFT")
+      == "OK month=2027-03 share=230000 reserved=0 free=230000 later_days=23"
   })
 }
 
