@@ -1,7 +1,8 @@
 // One school's allowance for one month, and the rules for spending it. Other modules can't write
 // its fields.
 import server/store
-import ./amounts { ByteCount, Name, Units, full_rate }
+import ./amounts { ByteCount, Name, Rate, Units, full_rate }
+import ./calendar { DayIndex, Hour }
 import ./rejection { Rejection }
 
 pub const max_bookings = 500
@@ -9,12 +10,16 @@ pub const max_bookings = 500
 // A lesson's session holds all of this, so it can't be mistaken for a later lesson of that name.
 pub data Booking { name: Name, teacher: Name, starts: Moment, ends: Moment }
 
+pub type Traffic = lesson(Booking) | browsing | bulk
+
 pub type Account {
   pub readonly share: Units,
+  pub readonly spent: Units = 0,
   pub readonly reserved: Map<Booking, Units> = Map(),  // what each lesson has yet to use
+  spent_by_day: Map<DayIndex, Units> = Map(),          // leaving out what came from reservations
 }
-  // Whatever is reserved is really there.
-  claim @reserved.values().sum() <= @share
+  // A school never passes its share, and whatever is reserved is really there.
+  claim @spent + @reserved.values().sum() <= @share
 
 pub Account is store.Row
 
@@ -24,9 +29,9 @@ pub fn Account.total_reserved(self) -> Units { @reserved.values().sum() }
 
 // What's left of the share for anything but the lessons that are booked.
 pub fn Account.free(self) -> Units {
-  claim result + @reserved.values().sum() == @share
+  claim result + @spent + @reserved.values().sum() == @share
 
-  @share - @total_reserved()
+  @share - @spent - @total_reserved()
 }
 
 // ## Reservations
@@ -67,4 +72,137 @@ pub fn Account.release_ended(edit self, now: Moment) {
   claim identical(self, Account { ..old self, reserved: @reserved })
 
   @reserved.retain((booking, _) => now < booking.ends)
+}
+
+// ## The day's allowance
+
+pub fn Account.spent_on(self, day: DayIndex) -> Units { @spent_by_day.get(day) else 0 }
+
+// Today's even part of what's free. Spending doesn't move it, but a booking or a release does.
+pub fn Account.allowance(self, hour: Hour) -> Int {
+  (@free() + @spent_on(hour.day)) / (hour.later_days + 1)
+}
+
+pub fn Account.left_today(self, hour: Hour) -> Units {
+  max(@allowance(hour) - @spent_on(hour.day), 0)
+}
+
+// A school may go over its allowance by half, at the expense of its own later days.
+fn Account.left_with_overdraft(self, hour: Hour) -> Units {
+  limit = @allowance(hour) + @allowance(hour) / 2
+  min(max(limit - @spent_on(hour.day), 0), @free())
+}
+
+// ## Charges
+
+// Where the payment for some traffic comes from.
+pub type Source = reservation(Booking) | allowance | overdraft
+
+// Returns none if the traffic has to wait. A lesson that can't use its reservation, because that's
+// empty or the lesson isn't on, counts as browsing.
+pub fn Account.source_for(self, traffic: Traffic, hour: Hour, now: Moment) -> Source? {
+  // **Reservations.** One pays only for its own lesson while that's on, and then always does.
+  claim if result is some(:reservation(booking)) {
+    traffic is :lesson(own) and own == booking and booking.starts <= now < booking.ends
+  }
+
+  claim if traffic is :lesson(own) and own.starts <= now < own.ends {
+    if @reserved.get(own) is some(units) and units >= hour.rate { result is some(:reservation(_)) }
+  }
+
+  // **Bulk** waits for the night, and never borrows.
+  claim if traffic is :bulk {
+    result is none or (hour.is_night and result is some(:allowance))
+  }
+
+  // **Within its allowance,** a school is never slowed or paused, apart from bulk by day.
+  claim if @left_today(hour) >= hour.rate and (hour.is_night or traffic is not :bulk) {
+    result is some(:allowance) | some(:reservation(_))
+  }
+
+  if traffic is :bulk and not hour.is_night { return none }
+  if traffic is :lesson(booking) and booking.starts <= now < booking.ends {
+    if @reserved.get(booking) is some(units) and units >= hour.rate { return :reservation(booking) }
+  }
+
+  if @left_today(hour) >= hour.rate { return :allowance }
+  if traffic is not :bulk and @left_with_overdraft(hour) >= hour.rate { return :overdraft }
+  none
+}
+
+fn Account.left_in(self, source: Source, hour: Hour) -> Units {
+  match source {
+    :reservation(booking) => @reserved.get(booking) else 0
+    :allowance => @left_today(hour)
+    :overdraft => @left_with_overdraft(hour)
+  }
+}
+
+pub data Charge { source: Source, day: DayIndex, bytes: ByteCount, rate: Rate }
+
+// Pays for as many of the wanted bytes as one source covers. Returns none if they have to wait.
+pub fn Account.charge(
+  edit self,
+  traffic: Traffic,
+  wanted: ByteCount,
+  hour: Hour,
+  now: Moment,
+) -> Charge? {
+  claim result?.source == (old self).source_for(traffic, hour, now)
+  claim if result is none { identical(self, old self) }
+  claim @share == old @share
+
+  // **The price** is exactly the bytes that are let through, at this hour's rate.
+  claim if result is some(paid) {
+    paid.bytes <= wanted
+      and paid.rate == hour.rate
+      and paid.day == hour.day
+      and @spent == old @spent + paid.bytes * hour.rate
+  }
+
+  // **Reservations.** Other traffic never spends a lesson's bytes, and what a reservation pays for
+  // costs the school nothing more.
+  claim every booking, units in old @reserved {
+    @reserved.get(booking) == units or (traffic is :lesson(own) and own == booking)
+  }
+
+  claim if result?.source is some(:reservation(_)) { @free() == old @free() }
+
+  // **The month lasts.** The allowance leaves every later school day as much again, and even an
+  // overdraft takes only half a day's worth from them.
+  spec kept = hour.later_days * (old self).allowance(hour)
+  claim if @free() < old @free() {
+    @free()
+      >= kept - if result?.source is some(:overdraft) { (old self).allowance(hour) / 2 } else { 0 }
+  }
+
+  source = try @source_for(traffic, hour, now)
+  bytes = if hour.rate == 0 { wanted } else { min(wanted, @left_in(source, hour) / hour.rate) }
+  cost = bytes * hour.rate
+  match source {
+    :reservation(booking) => @reserved[booking] = @left_in(source, hour) - cost
+    :allowance | :overdraft => @spent_by_day[hour.day] = @spent_on(hour.day) + cost
+  }
+
+  @spent += cost
+  Charge { source, day: hour.day, bytes, rate: hour.rate }
+}
+
+// Takes back the charge for bytes that weren't carried after all. It goes back where it came from,
+// or becomes free if that was a lesson that has since ended.
+pub fn Account.refund(edit self, paid: Charge, bytes: ByteCount) {
+  require bytes <= paid.bytes and bytes * paid.rate <= @spent
+
+  claim @spent == old @spent - bytes * paid.rate and @share == old @share
+  claim every booking, units in old @reserved {
+    is_source = paid.source is :reservation(own) and own == booking
+    @reserved.get(booking) == units + if is_source { bytes * paid.rate } else { 0 }
+  }
+
+  cost = bytes * paid.rate
+  @spent -= cost
+  match paid.source {
+    :reservation(booking) => if edit @reserved.get(booking) is some(units) { units += cost }
+    :allowance | :overdraft => @spent_by_day[paid.day] = @spent_on(paid.day) - cost
+  }
 }

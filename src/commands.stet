@@ -60,8 +60,10 @@ fn report_left(plan: Plan, school: Name) -> Text {
   fields = [
     "month={hour.month.year_month()}",
     "share={in_bytes(account.share)}",
+    "spent={account.spent.ceil_div(full_rate)}",
     "reserved={in_bytes(account.total_reserved())}",
     "free={in_bytes(account.free())}",
+    "today={in_bytes(account.left_today(hour))}",
     "later_days={hour.later_days}",
   ]
   "OK {fields.join(" ")}"

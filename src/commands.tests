@@ -6,6 +6,19 @@ with scenarios
 
 const nine = "2027-03-02T09:00:00-05:00"
 
+test "each school is told its own share, spread over the school days" {
+  with_relay(() => {
+    set_clock("2027-03-01T09:00:00-05:00")
+    expect ask("iqaluit", "LEFT")
+      == "OK month=2027-03 share=2300000 spent=0 reserved=0 free=2300000 today=100000 later_days=22"
+    expect ask("arviat", "LEFT")
+      == "OK month=2027-03 share=230000 spent=0 reserved=0 free=230000 today=10000 later_days=22"
+
+    set_clock("2027-03-30T09:00:00-04:00")
+    expect left("arviat", "today") == 115_000
+  })
+}
+
 test "a booking sets bytes aside until it's canceled" {
   with_relay(() => {
     expect ask("arviat", "BOOK math teacher {nine} 60 50000") == "OK"

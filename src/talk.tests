@@ -1,5 +1,5 @@
 import server/scenarios { checkpoint, send_sigterm, write_bytes }
-import ./scenes { ask, hello, say, with_relay }
+import ./scenes { hello, say, with_relay }
 
 with scenarios
 
@@ -26,15 +26,6 @@ test "a line that isn't a command closes the connection" {
     reply = write_bytes("classroom", "GET /\nLEFT\n", 1s)
     expect reply.bytes() == "ERR unknown\n"
     expect reply.is_closed()
-  })
-}
-
-test "each school is told its own share" {
-  with_relay(() => {
-    expect ask("iqaluit", "LEFT")
-      == "OK month=2027-03 share=2300000 reserved=0 free=2300000 later_days=23"
-    expect ask("arviat", "LEFT")
-      == "OK month=2027-03 share=230000 reserved=0 free=230000 later_days=23"
   })
 }
 
