@@ -12,6 +12,12 @@ pub data Booking { name: Name, teacher: Name, starts: Moment, ends: Moment }
 
 pub type Traffic = lesson(Booking) | browsing | bulk
 
+pub table Traffic.kind(self) -> Str {
+  :lesson(_) => "lesson"
+  :browsing  => "browsing"
+  :bulk      => "bulk"
+}
+
 pub type Account {
   pub readonly share: Units,
   pub readonly spent: Units = 0,

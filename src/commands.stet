@@ -3,9 +3,10 @@ import server/rules
 import ./account { Booking }
 import ./amounts { ByteCount, Name, Units, full_rate }
 import ./plan { Plan }
-import ./protocol { Command }
+import ./protocol { Command, Destination }
 import ./rejection { Rejection }
 import ./state { State, database }
+import ./switchboard { Call }
 
 const max_days_ahead = 366
 
@@ -51,6 +52,21 @@ fn book(
 fn cancel(edit state: State, plan: Plan, school: Name, name: Name, now: Moment) {
   lesson = state.lesson(plan, school, name, now) else fail Rejection.missing
   state.edit_account(plan, lesson.key, now, account => account.cancel(lesson.booking))
+}
+
+// A lesson's call goes to the teacher that it was booked with.
+pub fn call_to(plan: Plan, school: Name, destination: Destination) -> Call {
+  call = match destination {
+    :lesson(name) => {
+      lesson = database.state().lesson(plan, school, name, Clock.now()) else fail Rejection.missing
+      Call { school, remote: lesson.booking.teacher, traffic: :lesson(lesson.booking) }
+    }
+    :browsing(remote) => Call { school, remote, traffic: :browsing }
+    :bulk(remote, size) => Call { school, remote, traffic: :bulk, size }
+  }
+
+  if not plan.remotes.has(call.remote) { fail Rejection.missing }
+  call
 }
 
 fn report_left(plan: Plan, school: Name) -> Text {

@@ -12,6 +12,7 @@ import server/listener
 import server/saved_state
 import ./plan { Plan }
 import ./state { database }
+import ./switchboard { Switchboard }
 import ./talk
 
 data Options is cli.Cli {
@@ -28,7 +29,8 @@ fn main() {
   terms = plan.load(options.plan.path())
   tokens = load_tokens(terms)
   data: Path = options.data?.path() else "data"
-  with saved_state.Store = database.open_in(data, saved_state.Options {}) {
+  with saved_state.Store = database.open_in(data, saved_state.Options {}),
+      Switchboard = switchboard.new() {
     database.upkeep().run(() => run_listener(options.listen, terms, tokens))
   }
 }

@@ -7,6 +7,7 @@ import ./rejection { Rejection }
 const max_lesson_minutes = 24 * 60
 
 pub type Command = left | lessons | book(Booking, ByteCount) | cancel(lesson: Name)
+pub type Destination = lesson(Name) | browsing(remote: Name) | bulk(remote: Name, size: ByteCount)
 
 // Returns the token in a client's first line.
 pub fn parse_hello(line: [u8]) -> Text {
@@ -14,7 +15,19 @@ pub fn parse_hello(line: [u8]) -> Text {
   token
 }
 
-// Parses a line from a school.
+pub fn is_answer(line: [u8]) -> Bool { words_of(line) is ["ANSWER"] }
+
+// Returns none if the line isn't a CALL.
+pub fn parse_call(line: [u8]) -> Destination? {
+  match words_of(line) {
+    ["CALL", "lesson", lesson] => :lesson(parse_name(lesson))
+    ["CALL", "browsing", remote] => :browsing(parse_name(remote))
+    ["CALL", "bulk", remote, size] => :bulk(parse_name(remote), parse_bytes(size))
+    else => none
+  }
+}
+
+// Parses any other line from a school.
 pub fn parse_command(line: [u8]) -> Command {
   match words_of(line) {
     ["LEFT"] => :left

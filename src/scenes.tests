@@ -43,3 +43,19 @@ pub fn left(school: Str, field: Str) -> Int {
 pub fn set_clock(text: Str) {
   move_clock(samples.moment(text) - Moment.from_ms(checkpoint().at))
 }
+
+// Opens a session between two new connections.
+pub fn pair(classroom: Str, school: Str, call: Str, far_end: Str, remote: Str) {
+  _ = hello(classroom, school)
+  _ = hello(far_end, remote)
+  expect say(classroom, "CALL {call}") == ""
+  greeting = say(far_end, "ANSWER")
+  expect greeting.starts_with("OK ") and receive(classroom) == "{greeting}\n"
+}
+
+pub fn send(connection: Str, bytes: [u8]) {
+  expect write_bytes(connection, bytes, 1ms).bytes() == ""
+}
+
+// Returns what has arrived, or arrives within a second.
+pub fn receive(connection: Str) -> Text { write_bytes(connection, "", 1s).bytes().utf8_lossy() }

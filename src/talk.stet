@@ -1,4 +1,4 @@
-// Handles one connection: it signs the client in, and then answers each line.
+// Handles one connection: it signs the client in, and answers each line until a session begins.
 import error
 import net
 import server/auth_throttle
@@ -9,17 +9,20 @@ import ./commands
 import ./plan { Party, Plan }
 import ./protocol
 import ./rejection { Rejection }
+import ./session
 
 const max_line_size = 1_024
 
 pub const options: listener.Options = listener.Options {
   request_read_timeout: 30s,
   shutdown_timeout: 4s,
+  evict_when_full: :any_idle,
+  memory_per_connection: 256 << 10,
 }
 
 pub fn handle_connection(edit connection: listener.Connection, plan: Plan, tokens: config.Tokens) {
-  // A rejection that gets this far closes the connection, since the client may be speaking another
-  // protocol, whose later lines mustn't run as commands.
+  // A rejection that gets this far closes the connection. What follows may be another protocol, or
+  // a refused session's own bytes, and mustn't run as commands.
   serve(edit connection, plan, tokens) catch Rejection(reason) {
     connection.send("ERR {reason.name}\n")
   }
@@ -31,7 +34,11 @@ fn serve(edit connection: listener.Connection, plan: Plan, tokens: config.Tokens
       connection.send("OK school {name}\n")
       serve_school(edit connection, plan, name)
     }
-    :remote(name) => connection.send("OK remote {name}\n")
+    :remote(name) => {
+      connection.send("OK remote {name}\n")
+      if not protocol.is_answer(next_line(edit connection)) { fail Rejection.unknown }
+      session.run(edit connection, :answerer(name))
+    }
   }
 }
 
@@ -47,6 +54,10 @@ fn sign_in(edit connection: listener.Connection, plan: Plan, tokens: config.Toke
 fn serve_school(edit connection: listener.Connection, plan: Plan, school: Name) {
   loop {
     line = next_line(edit connection)
+    if protocol.parse_call(line) is some(destination) {
+      return session.run(edit connection, :caller(commands.call_to(plan, school, destination)))
+    }
+
     reply = commands.run(plan, school, protocol.parse_command(line)) catch e {
       match e {
         Rejection(:unknown) => fail Rejection.unknown

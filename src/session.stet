@@ -1,0 +1,80 @@
+// One end of a session. Its task reads its own connection and writes to its partner's, so once the
+// two are paired each socket still has just one reader and one writer.
+import net
+import shared_state
+import tasks
+import server/listener { Connection, EndReason }
+import ./switchboard { Link, Role, Session, Switchboard, news_for }
+
+// The most that's read and passed on in one step.
+const max_piece_size = 64 << 10
+
+// However the connection ends, even in a panic, its Seat is dropped, and that runs the cleanup.
+unique type Seat { id: Int } cleanup leave(id)
+
+fn leave(id: Int) {
+  shared_state.change(Switchboard, (board, tx) => board.leave(edit tx, id))
+}
+
+// Waits for a partner, and relays until both ends have finished sending.
+pub fn run(edit connection: Connection, role: Role) {
+  connection.flush()  // The partner's task may write here as soon as we've joined.
+  socket = connection.socket
+  seat = Seat {
+    id: shared_state.change(Switchboard, (board, tx) => board.join(edit tx, role, socket)),
+  }
+
+  // Either end may be silent for hours. TCP keepalive drops one that has died.
+  connection.idle_timeout = forever
+  connection.evict_when_full = :never
+  link = wait_for_partner(edit connection, seat.id)
+  tasks.cancel_when(
+    () => {
+      send_all(edit connection, link)
+      wait_until_partner_finishes(seat.id)
+    },
+    () => wait_until_partner_leaves(seat.id, link.partner),
+  )
+}
+
+fn wait_for_partner(edit connection: Connection, id: Int) -> Link {
+  _ = connection.wait_for(news_for(id), forever, () => link_of(id) is not none)
+  link_of(id) else fail EndReason.closed
+}
+
+fn link_of(id: Int) -> Link? { shared_state.read(Switchboard, board => board.link_of(id)) }
+
+fn send_all(edit connection: Connection, link: Link) {
+  // From here only a shutdown ends the stream cleanly, so a part can't be taken for the whole.
+  Net.reset_on_close(link.socket)
+  link.socket.add(greeting(link.session)) catch _ { fail EndReason.aborted }
+  loop {
+    connection.mark_idle()  // Otherwise the whole session would be timed as one request.
+    piece = connection.read_some(max_piece_size) catch :closed { break }
+    link.socket.add(piece) catch _ { fail EndReason.aborted }
+  }
+
+  Net.shutdown(link.socket)
+  shared_state.change(Switchboard, (board, tx) => board.finish_sending_to(edit tx, link.partner))
+}
+
+fn greeting(session: Session) -> Text {
+  call = session.call
+  lesson = if call.traffic is :lesson(booking) { " {booking.name}" } else { "" }
+  "OK {session.id} {call.school} {call.remote} {call.traffic.kind()}{lesson}\n"
+}
+
+fn wait_until_partner_finishes(id: Int) {
+  _ = news_for(id).wait_until(forever, () => has_partner_finished(id))
+  if not has_partner_finished(id) { fail EndReason.aborted }
+}
+
+fn has_partner_finished(id: Int) -> Bool {
+  shared_state.read(Switchboard, board => board.has_partner_finished(id))
+}
+
+fn wait_until_partner_leaves(id: Int, partner: Int) {
+  _ = news_for(id).wait_until(forever, () => {
+    shared_state.read(Switchboard, board => not board.has(partner))
+  })
+}

@@ -1,0 +1,108 @@
+// Pairs the classrooms that call with the remote parties that answer. It's kept in memory, since
+// no connection outlasts the process.
+import net
+import shared_state { SharedState, Table, Tx, Visitor }
+import tasks
+import ./account { Traffic }
+import ./amounts { ByteCount, Name }
+import ./rejection { Rejection }
+
+// For each school and kind of traffic, and for each remote party's waiting connections.
+pub const max_ends = 256
+
+const end_changed = tasks.Notify.new()
+
+pub shared port Switchboard = SharedState<Board>
+
+// `size` is what a bulk transfer expects to carry.
+pub data Call { school: Name, remote: Name, traffic: Traffic, size: ByteCount? = none }
+
+pub type Role = caller(Call) | answerer(remote: Name)
+
+// A session goes by the id of its caller's end.
+pub data Session { id: Int, call: Call }
+
+// What one end knows of the other.
+pub data Link { session: Session, partner: Int, socket: net.ConnId }
+
+data End { role: Role, socket: net.ConnId, link: Link? = none, has_partner_finished: Bool = false }
+
+pub type Board { ends: Table<Int, End> = Table(), last_id: Int = 0 }
+
+fn Board.visit_tables(edit self, edit visitor: Visitor) { @ends.visit(edit visitor) }
+
+pub fn new() -> SharedState<Board> { shared_state.new(Board {}, Board.visit_tables) }
+
+// Wakes an end's task when it's paired, and when its partner finishes or leaves.
+pub fn news_for(id: Int) -> tasks.Notify { end_changed.derive(id) }
+
+// Returns the call, if these two may be paired.
+fn call_between(a: Role, b: Role) -> Call? {
+  // A call goes only to the party that was called.
+  claim if result is some(call) {
+    (a == :caller(call) and b == :answerer(call.remote))
+      or (b == :caller(call) and a == :answerer(call.remote))
+  }
+
+  match (a, b) {
+    (:caller(call), :answerer(remote)) | (:answerer(remote), :caller(call)) => {
+      if call.remote == remote { call } else { none }
+    }
+    else => none
+  }
+}
+
+// Each kind of traffic has its own quota, so that browsing can't keep a lesson out.
+fn End.is_in_quota_of(self, role: Role) -> Bool {
+  match (@role, role) {
+    (:caller(a), :caller(b)) => a.school == b.school and a.traffic.kind() == b.traffic.kind()
+    (:answerer(a), :answerer(b)) => a == b and @link is none
+    else => false
+  }
+}
+
+// Adds an end, pairs it if its partner is waiting, and returns its id.
+pub fn Board.join(edit self, edit tx: Tx, role: Role, socket: net.ConnId) -> Int {
+  if @ends.count((_, end) => end.is_in_quota_of(role)) >= max_ends { fail Rejection.busy }
+  @last_id += 1
+  id = @last_id
+  found = @find_partner(role)
+  @ends.put(id, End { role, socket })
+  (partner, call) = found else return id
+
+  session = Session { id: if role is :caller(_) { id } else { partner }, call }
+  @ends.at_to_edit(id).link = Link { session, partner, socket: @ends.at(partner).socket }
+  @ends.at_to_edit(partner).link = Link { session, partner: id, socket }
+  tx.wake_all(news_for(partner))
+  id
+}
+
+// The school with the fewest sessions with that remote party goes first, so that one school's many
+// calls can't hold up another's. After that, it's whoever has waited longest.
+fn Board.find_partner(self, role: Role) -> (Int, Call)? {
+  var waiting = List<(Int, Call)>(), sessions = Map<Name, Int>()
+  @ends.each((id, end) => {
+    call = call_between(role, end.role) else return
+    if end.link is none { waiting.push((id, call)) } else { sessions.increment(call.school) }
+  })
+
+  waiting.min_by(((id, call)) => (sessions.get(call.school) else 0, id))
+}
+
+pub fn Board.link_of(self, id: Int) -> Link? { @ends.at(id).link }
+
+pub fn Board.has(self, id: Int) -> Bool { @ends.has(id) }
+
+pub fn Board.has_partner_finished(self, id: Int) -> Bool { @ends.at(id).has_partner_finished }
+
+// Tells an end that all of its partner's bytes have been carried.
+pub fn Board.finish_sending_to(edit self, edit tx: Tx, partner: Int) {
+  if edit @ends.get_to_edit(partner) is some(end) { end.has_partner_finished = true }
+  tx.wake_all(news_for(partner))
+}
+
+// It's safe to call this twice.
+pub fn Board.leave(edit self, edit tx: Tx, id: Int) {
+  if @ends.get(id)?.link is some(link) { tx.wake_all(news_for(link.partner)) }
+  @ends.remove(id)
+}
