@@ -1,5 +1,5 @@
 // Helpers for the tests that run the real main on a simulated network, disk and clock.
-import server/scenarios { checkpoint, move_clock, write_bytes }
+import server/scenarios { checkpoint, move_clock, write_bytes, write_bytes_until }
 import ./main
 import ./samples
 
@@ -59,3 +59,10 @@ pub fn send(connection: Str, bytes: [u8]) {
 
 // Returns what has arrived, or arrives within a second.
 pub fn receive(connection: Str) -> Text { write_bytes(connection, "", 1s).bytes().utf8_lossy() }
+
+pub fn filler(size: Size) -> Text { "x".repeat(size) }
+
+// Reads for that long, and returns how many bytes came.
+pub fn count_received(connection: Str, duration: Duration) -> Int {
+  write_bytes_until(connection, "", duration, _ => false).bytes().size
+}

@@ -4,9 +4,11 @@ import net
 import shared_state
 import tasks
 import server/listener { Connection, EndReason }
+import ./meter
+import ./plan { Plan }
 import ./switchboard { Link, Role, Session, Switchboard, news_for }
 
-// The most that's read and passed on in one step.
+// The most that's read and passed on in one step, and so the most that a crash can overcharge.
 const max_piece_size = 64 << 10
 
 // However the connection ends, even in a panic, its Seat is dropped, and that runs the cleanup.
@@ -17,7 +19,7 @@ fn leave(id: Int) {
 }
 
 // Waits for a partner, and relays until both ends have finished sending.
-pub fn run(edit connection: Connection, role: Role) {
+pub fn run(edit connection: Connection, plan: Plan, role: Role) {
   connection.flush()  // The partner's task may write here as soon as we've joined.
   socket = connection.socket
   seat = Seat {
@@ -30,7 +32,7 @@ pub fn run(edit connection: Connection, role: Role) {
   link = wait_for_partner(edit connection, seat.id)
   tasks.cancel_when(
     () => {
-      send_all(edit connection, link)
+      send_all(edit connection, plan, link)
       wait_until_partner_finishes(seat.id)
     },
     () => wait_until_partner_leaves(seat.id, link.partner),
@@ -44,14 +46,22 @@ fn wait_for_partner(edit connection: Connection, id: Int) -> Link {
 
 fn link_of(id: Int) -> Link? { shared_state.read(Switchboard, board => board.link_of(id)) }
 
-fn send_all(edit connection: Connection, link: Link) {
+fn send_all(edit connection: Connection, plan: Plan, link: Link) {
   // From here only a shutdown ends the stream cleanly, so a part can't be taken for the whole.
   Net.reset_on_close(link.socket)
   link.socket.add(greeting(link.session)) catch _ { fail EndReason.aborted }
   loop {
     connection.mark_idle()  // Otherwise the whole session would be timed as one request.
     piece = connection.read_some(max_piece_size) catch :closed { break }
-    link.socket.add(piece) catch _ { fail EndReason.aborted }
+    var at = 0
+    while at < piece.size {
+      // A paused session neither reads nor writes, so it wouldn't notice a reset otherwise.
+      if Net.peek(connection.socket) is :broken or Net.peek(link.socket) is :broken {
+        fail EndReason.aborted
+      }
+
+      at += meter.carry_some(plan, link.session.call, link.socket, piece[at..])
+    }
   }
 
   Net.shutdown(link.socket)

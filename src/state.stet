@@ -2,8 +2,8 @@
 import time
 import server/saved_state
 import server/store
-import ./account { Account, Booking }
-import ./amounts { Name, Units }
+import ./account { Account, Booking, Charge, Traffic }
+import ./amounts { ByteCount, Name, Units }
 import ./plan { Plan }
 
 // A month goes by its first day.
@@ -41,6 +41,38 @@ pub fn State.edit_account<T: Owned, E>(
   @accounts.put(key, edited)
   outcome
 }
+
+// ## Charges
+
+// Says that some bytes are paid for, if they're carried before it expires.
+pub data Receipt { key: AccountKey, paid: Charge, expires: Moment }
+
+// Returns none if the traffic has to wait.
+pub fn State.charge(
+  edit self,
+  plan: Plan,
+  school: Name,
+  traffic: Traffic,
+  wanted: ByteCount,
+  now: Moment,
+) -> Receipt? {
+  hour = plan.calendar.hour_at(now)
+  key: AccountKey = (hour.month, school)
+  paid = try @edit_account(plan, key, now, account => account.charge(traffic, wanted, hour, now))
+  expires = if paid.source is :reservation(booking) {
+    min(booking.ends, hour.ends)
+  } else {
+    hour.ends
+  }
+
+  Receipt { key, paid, expires }
+}
+
+pub fn State.refund(edit self, plan: Plan, receipt: Receipt, bytes: ByteCount, now: Moment) {
+  @edit_account(plan, receipt.key, now, account => account.refund(receipt.paid, bytes))
+}
+
+// ## Lessons
 
 pub data Lesson { key: AccountKey, booking: Booking, reserved: Units }
 

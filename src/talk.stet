@@ -37,7 +37,7 @@ fn serve(edit connection: listener.Connection, plan: Plan, tokens: config.Tokens
     :remote(name) => {
       connection.send("OK remote {name}\n")
       if not protocol.is_answer(next_line(edit connection)) { fail Rejection.unknown }
-      session.run(edit connection, :answerer(name))
+      session.run(edit connection, plan, :answerer(name))
     }
   }
 }
@@ -55,7 +55,8 @@ fn serve_school(edit connection: listener.Connection, plan: Plan, school: Name) 
   loop {
     line = next_line(edit connection)
     if protocol.parse_call(line) is some(destination) {
-      return session.run(edit connection, :caller(commands.call_to(plan, school, destination)))
+      call = commands.call_to(plan, school, destination)
+      return session.run(edit connection, plan, :caller(call))
     }
 
     reply = commands.run(plan, school, protocol.parse_command(line)) catch e {

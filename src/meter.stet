@@ -1,0 +1,88 @@
+// Carries a session's bytes, and pays for them. The charge is on disk before a byte is sent, and
+// whatever wasn't sent while its terms held is refunded.
+import backoff
+import net
+import tasks
+import server/listener { EndReason }
+import server/rules
+import ./amounts { ByteCount }
+import ./plan { Plan }
+import ./state { Receipt, State, database }
+import ./switchboard { Call }
+
+// How long the receiver may go without reading.
+pub const write_timeout = 60s
+
+// How often a paused session asks again. Those times are round ones by the clock, so it resumes
+// just as a night or a lesson begins.
+const pause_step = 5s
+
+// Carries the first part of `bytes`, and returns its size. That's 0 after a pause.
+pub fn carry_some(plan: Plan, call: Call, to: net.ConnId, bytes: [u8]) -> Size {
+  wanted = ByteCount.of(bytes.size) else return 0
+  if not may_go(plan, call) { return pause() }
+  receipt = pay(plan, call, wanted) else return 0
+
+  delivery = deliver(to, bytes[..receipt.paid.bytes], receipt.expires)
+  if ByteCount.of(receipt.paid.bytes - delivery.sent) is some(unsent) {
+    refund(plan, receipt, unsent)
+  }
+
+  if delivery.is_broken { fail EndReason.aborted }
+  delivery.sent
+}
+
+// This only saves a paused session from queuing for the store. It's `pay` that decides.
+fn may_go(plan: Plan, call: Call) -> Bool {
+  now = Clock.now()
+  hour = plan.calendar.hour_at(now)
+  account = database.state().account(plan, (hour.month, call.school), now)
+  account.source_for(call.traffic, hour, now) is not none
+}
+
+fn pause() -> Size {
+  now = Clock.now()
+  if tasks.sleep(now.round_down(pause_step) + pause_step - now) is not :woke {
+    fail EndReason.aborted
+  }
+
+  0
+}
+
+data Delivery { sent: Size, is_broken: Bool }
+
+// Stops at `expires`, even if the receiver is still making room, since the rate may change then.
+fn deliver(to: net.ConnId, bytes: [u8], expires: Moment) -> Delivery {
+  time_left = expires - Clock.now()
+  if time_left <= 0s { return Delivery { sent: 0, is_broken: false } }
+
+  deadline = Clock.monotonic() + time_left
+  (outcome, sent) = tasks.limit_waits(time_left, () => net.write_counted(to, bytes, write_timeout))
+  has_expired = outcome is :timed_out and Clock.monotonic() >= deadline
+  Delivery { sent, is_broken: outcome is not :sent and not has_expired }
+}
+
+fn pay(plan: Plan, call: Call, wanted: ByteCount) -> Receipt? {
+  save((state, now) => state.charge(plan, call.school, call.traffic, wanted, now))
+}
+
+fn refund(plan: Plan, receipt: Receipt, bytes: ByteCount) {
+  save((state, now) => state.refund(plan, receipt, bytes, now))
+}
+
+// Waits out a disk that's full for a minute or so. A change that may have been saved isn't tried
+// again, since that could charge twice, and so it ends the session.
+fn save<T: Copy + Owned>(change: pure fn(edit State, Moment) -> T uses nothing) -> T {
+  backoff.retry(
+    // A session that's ending still has to learn what it paid, and to get its refund.
+    () => tasks.uncanceled(30s, () => {
+      database.change(rules.no_caller(), (state, tx) => change(edit state, tx.now))
+    }),
+    should_retry: e => e.had_no_effect(),
+    max_attempts: 24,
+    max_delay: 5s,
+  ) catch e {
+    Log.line("a session was ended, because a charge or a refund couldn't be saved: {e}")
+    fail EndReason.aborted
+  }
+}

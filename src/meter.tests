@@ -1,0 +1,171 @@
+import server/scenarios { close, power_loss, send_sigterm, set_disk_fault, start, wait }
+import ./scenes { ask, count_received, filler, left, pair, receive, send, set_clock, with_relay }
+
+with scenarios
+
+const morning = "2027-03-01T09:00:00-05:00"
+
+test "both directions are charged, at the rate of the hour, and the charges outlast a power cut" {
+  with_relay(() => {
+    pair("classroom", "arviat", "browsing library", "server", "library")
+    set_clock(morning)
+    send("classroom", filler(100))
+    expect receive("server") == filler(100)
+    set_clock("2027-03-01T23:00:00-05:00")
+    send("server", filler(2_000))
+    expect receive("classroom") == filler(2_000)
+
+    power_loss()
+    start([])
+    expect (left("arviat", "spent"), left("arviat", "today")) == (600, 9_400)
+    expect left("iqaluit", "spent") == 0
+  })
+}
+
+test "bulk is paused by day, and is charged at the rate of the night that carries it" {
+  with_relay(() => {
+    set_clock("2027-03-01T21:59:00-05:00")
+    pair("classroom", "arviat", "bulk library 400", "server", "library")
+    send("server", filler(400))
+    expect count_received("classroom", 50s) == 0
+    expect left("arviat", "spent") == 0
+    expect count_received("classroom", 15s) == 400
+    expect left("arviat", "spent") == 100
+  })
+}
+
+test "a lesson gets its bytes though browsing has taken all the rest, and gives back the unused" {
+  with_relay(() => {
+    set_clock("2027-03-31T09:00:00-04:00")
+    expect ask("arviat", "BOOK math teacher 2027-03-31T10:00:00-04:00 60 200000") == "OK"
+    pair("tab", "arviat", "browsing library", "server", "library")
+    send("server", filler(50_000))
+    expect count_received("tab", 10s) == 30_000
+
+    pair("classroom", "arviat", "lesson math", "studio", "teacher")
+    set_clock("2027-03-31T10:00:00-04:00")
+    for _ in 0..3 {
+      send("studio", filler(60_000))
+      expect receive("classroom") == filler(60_000)
+    }
+
+    expect count_received("tab", 10s) == 0
+    set_clock("2027-03-31T11:00:00-04:00")
+    expect count_received("tab", 10s) == 20_000
+    expect left("arviat", "spent") == 230_000
+  })
+}
+
+test "a canceled lesson's session can't use a new booking of the same name" {
+  with_relay(() => {
+    set_clock(morning)
+    expect ask("arviat", "BOOK math library {morning} 60 5000") == "OK"
+    pair("classroom", "arviat", "lesson math", "server", "library")
+    expect ask("arviat", "CANCEL math") == "OK"
+    expect ask("arviat", "BOOK math teacher {morning} 60 5000") == "OK"
+    send("server", filler(700))
+    expect receive("classroom") == filler(700)
+    expect (left("arviat", "spent"), left("arviat", "reserved")) == (700, 5_000)
+  })
+}
+
+test "a session that runs into a new month is charged to that month" {
+  with_relay(() => {
+    set_clock("2027-03-31T23:59:00-04:00")
+    pair("classroom", "arviat", "browsing library", "server", "library")
+    send("server", filler(400))
+    expect count_received("classroom", 1m) == 400
+    send("server", filler(40))
+    expect receive("classroom") == filler(40)
+    expect left("arviat", "spent") == 10
+  })
+}
+
+// Sends 100,000 bytes to a classroom that isn't reading, and so only has room for 65,536.
+fn overfill_classroom() {
+  pair("classroom", "iqaluit", "browsing library", "server", "library")
+  for _ in 0..2 {
+    send("server", filler(50_000))
+    wait(1s)
+  }
+}
+
+test "bytes that a slow reader takes after the rate has changed are charged at the new rate" {
+  with_relay(() => {
+    set_clock("2027-03-01T21:59:45-05:00")
+    overfill_classroom()
+    wait(20s)
+    expect count_received("classroom", 5s) == 100_000
+    expect left("iqaluit", "spent") == 65_536 + (100_000 - 65_536) / 4
+  })
+}
+
+test "bytes that were never taken aren't charged, however the session ends" {
+  with_relay(() => {
+    set_clock(morning)
+    overfill_classroom()
+    match each("stall", "hang up", "shutdown") {
+      "stall" => wait(2m)
+      "hang up" => close("classroom")
+      else => {
+        send_sigterm()
+        start([])
+      }
+    }
+
+    expect left("iqaluit", "spent") == 65_536
+  })
+}
+
+test "nothing is carried while its charge can't be saved" {
+  with_relay(() => {
+    set_clock(morning)
+    pair("classroom", "arviat", "browsing library", "server", "library")
+    set_disk_fault(:full)
+    send("server", filler(300))
+    expect count_received("classroom", 10s) == 0
+    set_disk_fault(:ok)
+    expect count_received("classroom", 10s) == 300
+    expect left("arviat", "spent") == 300
+  })
+}
+
+test "sessions that race for the last of a share get just that much between them" {
+  with_relay(() => {
+    set_clock("2027-03-31T09:00:00-04:00")
+    expect ask("arviat", "BOOK math teacher 2027-03-31T10:00:00-04:00 60 229000") == "OK"
+    for i in 0..3 {
+      pair("tab-{i}", "arviat", "browsing library", "server-{i}", "library")
+    }
+
+    counts = simulate(only: [], () => tasks.map_index(3, i => {
+      send("server-{i}", filler(600))
+      count_received("tab-{i}", 3s)
+    }))
+
+    expect counts.sorted() == [0, 400, 600]
+    expect (left("arviat", "spent"), left("arviat", "reserved")) == (1_000, 229_000)
+  })
+}
+
+// This runs many times, with a crash, a power cut or a bad disk at each write and sync in turn.
+test "whatever fails, what arrived was charged once, and at most one more piece was" {
+  with_relay(() => {
+    set_clock(morning)
+    pair("classroom", "arviat", "browsing library", "server", "library")
+    var arrived = simulate(() => {
+      var count = 0
+      for _ in 0..2 {
+        _ = scenarios.write_bytes("server", filler(100), 1ms)
+        reply = scenarios.write_bytes("classroom", "", 1s)
+        count += reply.bytes().size
+        if reply.is_closed() { break }
+      }
+
+      count
+    })
+
+    arrived += count_received("classroom", 20s)
+    expect left("arviat", "spent") - arrived is 0 | 100
+  })
+}
