@@ -10,6 +10,7 @@ import tasks
 import server/config
 import server/listener
 import server/saved_state
+import ./pace { Pacer }
 import ./plan { Plan }
 import ./state { database }
 import ./switchboard { Switchboard }
@@ -30,7 +31,8 @@ fn main() {
   tokens = load_tokens(terms)
   data: Path = options.data?.path() else "data"
   with saved_state.Store = database.open_in(data, saved_state.Options {}),
-      Switchboard = switchboard.new() {
+      Switchboard = switchboard.new(),
+      Pacer = pace.new() {
     database.upkeep().run(() => run_listener(options.listen, terms, tokens))
   }
 }

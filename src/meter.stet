@@ -2,27 +2,34 @@
 // whatever wasn't sent while its terms held is refunded.
 import backoff
 import net
+import shared_state
 import tasks
 import server/listener { EndReason }
 import server/rules
+import ./account { Source }
 import ./amounts { ByteCount }
+import ./pace { Pacer }
 import ./plan { Plan }
 import ./state { Receipt, State, database }
 import ./switchboard { Call }
 
 // How long the receiver may go without reading.
-pub const write_timeout = 60s
+const write_timeout = 60s
 
 // How often a paused session asks again. Those times are round ones by the clock, so it resumes
 // just as a night or a lesson begins.
 const pause_step = 5s
 
-// Carries the first part of `bytes`, and returns its size. That's 0 after a pause.
+// Carries the first part of `bytes`, and returns its size. That's 0 if it has only waited.
 pub fn carry_some(plan: Plan, call: Call, to: net.ConnId, bytes: [u8]) -> Size {
-  wanted = ByteCount.of(bytes.size) else return 0
-  if not may_go(plan, call) { return pause() }
-  receipt = pay(plan, call, wanted) else return 0
+  waiting = ByteCount.of(bytes.size) else return 0
+  source = database.state().source_for(plan, call.school, call.traffic, Clock.now()) else {
+    pause()
+    return 0
+  }
 
+  wanted = wait_for_turn(plan, call, source, waiting)
+  receipt = pay(plan, call, source, wanted) else return 0
   delivery = deliver(to, bytes[..receipt.paid.bytes], receipt.expires)
   if ByteCount.of(receipt.paid.bytes - delivery.sent) is some(unsent) {
     refund(plan, receipt, unsent)
@@ -32,21 +39,24 @@ pub fn carry_some(plan: Plan, call: Call, to: net.ConnId, bytes: [u8]) -> Size {
   delivery.sent
 }
 
-// This only saves a paused session from queuing for the store. It's `pay` that decides.
-fn may_go(plan: Plan, call: Call) -> Bool {
+fn pause() {
   now = Clock.now()
-  hour = plan.calendar.hour_at(now)
-  account = database.state().account(plan, (hour.month, call.school), now)
-  account.source_for(call.traffic, hour, now) is not none
+  sleep(now.round_down(pause_step) + pause_step - now)
 }
 
-fn pause() -> Size {
-  now = Clock.now()
-  if tasks.sleep(now.round_down(pause_step) + pause_step - now) is not :woke {
-    fail EndReason.aborted
-  }
+// Returns how many of the bytes may go.
+fn wait_for_turn(plan: Plan, call: Call, source: Source, waiting: ByteCount) -> ByteCount {
+  lane = pace.lane_for(call.traffic, source) else return waiting
+  turn = shared_state.change(Pacer, (lanes, _) => {
+    lanes.take_turn(plan, call.school, lane, waiting, Clock.monotonic())
+  })
 
-  0
+  sleep(turn.delay)
+  turn.bytes
+}
+
+fn sleep(duration: Duration) {
+  if tasks.sleep(duration) is not :woke { fail EndReason.aborted }
 }
 
 data Delivery { sent: Size, is_broken: Bool }
@@ -62,8 +72,12 @@ fn deliver(to: net.ConnId, bytes: [u8], expires: Moment) -> Delivery {
   Delivery { sent, is_broken: outcome is not :sent and not has_expired }
 }
 
-fn pay(plan: Plan, call: Call, wanted: ByteCount) -> Receipt? {
-  save((state, now) => state.charge(plan, call.school, call.traffic, wanted, now))
+// Returns none if another source would pay by now, since that may mean another speed.
+fn pay(plan: Plan, call: Call, source: Source, wanted: ByteCount) -> Receipt? {
+  save((state, now) => {
+    if state.source_for(plan, call.school, call.traffic, now) != source { return none }
+    state.charge(plan, call.school, call.traffic, wanted, now)
+  })
 }
 
 fn refund(plan: Plan, receipt: Receipt, bytes: ByteCount) {

@@ -3,7 +3,7 @@ import json { Json }
 import settings
 import time
 import tzdata
-import ./amounts { ByteCount, Name, Units, full_rate }
+import ./amounts { ByteCount, Name, Speed, Units, full_rate }
 import ./calendar { Calendar, Night }
 
 pub type Weight = Int where 1 <= it <= 1_000_000
@@ -13,6 +13,8 @@ pub data PlanFile is Json {
   time_zone: Text,
   night: Night,
   holidays: List<time.Date> = [],
+  bulk_bytes_per_second: Speed,  // for each school's bulk transfers together
+  slow_bytes_per_second: Speed,  // for each school that's past the day's allowance
   schools: Map<Name, Weight>,
   remotes: List<Name>,  // the distant teachers and the content servers
 }
@@ -21,6 +23,8 @@ pub data Plan {
   calendar: Calendar,
   shares: Map<Name, Units>,  // each school's part of a month's cap
   remotes: Set<Name>,
+  bulk_speed: Speed,
+  slow_speed: Speed,
 }
 
 pub type Party = school(Name) | remote(Name)
@@ -39,6 +43,8 @@ pub fn from_file(file: PlanFile) -> Plan {
     calendar: Calendar { zone, night: file.night, holidays: Set.of(file.holidays) },
     shares: divide(file.cap_bytes * full_rate, file.schools),
     remotes: Set.of(file.remotes),
+    bulk_speed: file.bulk_bytes_per_second,
+    slow_speed: file.slow_bytes_per_second,
   }
 }
 

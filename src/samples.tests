@@ -10,6 +10,8 @@ pub const plan_json = """
     "time_zone": "America/Iqaluit",
     "night": \{ "from_hour": 22, "until_hour": 6, "percent": 25 },
     "holidays": ["2027-04-02"],
+    "bulk_bytes_per_second": 1000,
+    "slow_bytes_per_second": 100,
     "schools": \{ "iqaluit": 10, "arviat": 1 },
     "remotes": ["teacher", "library"]
   }

@@ -2,7 +2,7 @@
 import time
 import server/saved_state
 import server/store
-import ./account { Account, Booking, Charge, Traffic }
+import ./account { Account, Booking, Charge, Source, Traffic }
 import ./amounts { ByteCount, Name, Units }
 import ./plan { Plan }
 
@@ -46,6 +46,12 @@ pub fn State.edit_account<T: Owned, E>(
 
 // Says that some bytes are paid for, if they're carried before it expires.
 pub data Receipt { key: AccountKey, paid: Charge, expires: Moment }
+
+// Says what would pay for the traffic now, or none if it has to wait.
+pub fn State.source_for(self, plan: Plan, school: Name, traffic: Traffic, now: Moment) -> Source? {
+  hour = plan.calendar.hour_at(now)
+  @account(plan, (hour.month, school), now).source_for(traffic, hour, now)
+}
 
 // Returns none if the traffic has to wait.
 pub fn State.charge(
