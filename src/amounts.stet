@@ -4,7 +4,7 @@ pub const max_bytes = 1_000_000_000_000_000
 
 pub type ByteCount = Int where 1 <= it <= max_bytes
 
-pub type Speed = Int where 1 <= it <= 1_000_000_000_000  // in bytes a second
+pub type Speed = Int where 1 <= it <= 100_000_000_000  // in bytes a second
 
 // What one byte costs, as a percentage of the price by day.
 pub type Rate = Int where 0 <= it <= full_rate

@@ -1,12 +1,14 @@
 // Carries out a school's commands, and words the replies. A change is on disk before its reply.
+import shared_state
 import server/rules
 import ./account { Booking }
 import ./amounts { ByteCount, Name, Units, full_rate }
+import ./forecast { Forecast }
 import ./plan { Plan }
 import ./protocol { Command, Destination }
 import ./rejection { Rejection }
 import ./state { State, database }
-import ./switchboard { Call }
+import ./switchboard { Call, Switchboard, Transfer }
 
 const max_days_ahead = 366
 
@@ -14,6 +16,7 @@ pub fn run(plan: Plan, school: Name, command: Command) -> Text {
   match command {
     :left => report_left(plan, school)
     :lessons => list_lessons(plan, school)
+    :transfers => list_transfers(plan, school)
     :book(booking, bytes) => {
       database.change(rules.no_caller(), (state, tx) => {
         book(edit state, plan, school, booking, bytes, tx.now)
@@ -91,6 +94,28 @@ fn list_lessons(plan: Plan, school: Name) -> Text {
     minutes = (ends - starts) / 1m
     "{name} {teacher} {local_time(plan, starts)} {minutes} {in_bytes(lesson.reserved)}"
   }))
+}
+
+fn list_transfers(plan: Plan, school: Name) -> Text {
+  transfers = shared_state.read(Switchboard, board => board.transfers(school))
+  outlook =
+    Forecast(database.state(), plan, school, transfers.filter_map(left_to_carry), Clock.now())
+  listing(transfers.map(transfer => {
+    ends = describe_end(plan, outlook, transfer)
+    "{transfer.id} {transfer.remote} {transfer.carried} {transfer.size} {ends}"
+  }))
+}
+
+// Returns none if it hasn't begun, or has carried all that it said it would.
+fn left_to_carry(transfer: Transfer) -> ByteCount? {
+  if transfer.is_answered { ByteCount.of(transfer.size - transfer.carried) } else { none }
+}
+
+fn describe_end(plan: Plan, outlook: Forecast, transfer: Transfer) -> Text {
+  if not transfer.is_answered { return "unanswered" }
+  left = left_to_carry(transfer) else return "unknown"
+  ends = outlook.finish_time(left) else return "distant"
+  local_time(plan, ends.round_up(1s))
 }
 
 fn listing(lines: [Text]) -> Text { (["OK {lines.size}"] + lines).join("\n") }

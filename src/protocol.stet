@@ -6,7 +6,7 @@ import ./rejection { Rejection }
 
 const max_lesson_minutes = 24 * 60
 
-pub type Command = left | lessons | book(Booking, ByteCount) | cancel(lesson: Name)
+pub type Command = left | lessons | transfers | book(Booking, ByteCount) | cancel(lesson: Name)
 pub type Destination = lesson(Name) | browsing(remote: Name) | bulk(remote: Name, size: ByteCount)
 
 // Returns the token in a client's first line.
@@ -32,6 +32,7 @@ pub fn parse_command(line: [u8]) -> Command {
   match words_of(line) {
     ["LEFT"] => :left
     ["LESSONS"] => :lessons
+    ["TRANSFERS"] => :transfers
     ["BOOK", lesson, teacher, start, minutes, bytes] => {
       starts = parse_moment(start)
       ends = starts + parse_minutes(minutes)

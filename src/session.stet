@@ -60,7 +60,9 @@ fn send_all(edit connection: Connection, plan: Plan, link: Link) {
         fail EndReason.aborted
       }
 
-      at += meter.carry_some(plan, link.session.call, link.socket, piece[at..])
+      carried = meter.carry_some(plan, link.session.call, link.socket, piece[at..])
+      shared_state.change(Switchboard, (board, _) => board.add_progress(link.session, carried))
+      at += carried
     }
   }
 

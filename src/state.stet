@@ -20,6 +20,8 @@ pub State is saved_state.Stored {
 
 pub const database = saved_state.Database<State>.new()
 
+pub fn State.new() -> State { State {} }
+
 // Returns the account as it stands at `now`. A lesson's reservation is released here, whenever the
 // account is read, so there's no timer that could be late or be lost in a restart.
 pub fn State.account(self, plan: Plan, key: AccountKey, now: Moment) -> Account {

@@ -25,7 +25,13 @@ pub data Session { id: Int, call: Call }
 // What one end knows of the other.
 pub data Link { session: Session, partner: Int, socket: net.ConnId }
 
-data End { role: Role, socket: net.ConnId, link: Link? = none, has_partner_finished: Bool = false }
+data End {
+  role: Role,
+  socket: net.ConnId,
+  link: Link? = none,
+  has_partner_finished: Bool = false,
+  carried: Int = 0,  // in both directions, and only counted at the caller's end
+}
 
 pub type Board { ends: Table<Int, End> = Table(), last_id: Int = 0 }
 
@@ -105,4 +111,25 @@ pub fn Board.finish_sending_to(edit self, edit tx: Tx, partner: Int) {
 pub fn Board.leave(edit self, edit tx: Tx, id: Int) {
   if @ends.get(id)?.link is some(link) { tx.wake_all(news_for(link.partner)) }
   @ends.remove(id)
+}
+
+// ## Transfers
+
+pub fn Board.add_progress(edit self, session: Session, bytes: Size) {
+  if edit @ends.get_to_edit(session.id) is some(end) { end.carried += bytes }
+}
+
+pub data Transfer { id: Int, remote: Name, size: ByteCount, carried: Int, is_answered: Bool }
+
+// Returns a school's bulk calls, oldest first.
+pub fn Board.transfers(self, school: Name) -> List<Transfer> {
+  var found = List<Transfer>()
+  @ends.each((id, end) => {
+    if end.role is :caller(call) and call.school == school and call.size is some(size) {
+      is_answered = end.link is not none
+      found.push(Transfer { id, remote: call.remote, size, carried: end.carried, is_answered })
+    }
+  })
+
+  found.sorted_by(transfer => transfer.id)
 }
