@@ -40,6 +40,16 @@ pub fn Account.free(self) -> Units {
   @share - @spent - @total_reserved()
 }
 
+// Returns false if the school has already spent or reserved more than that.
+pub fn Account.set_share(edit self, share: Units) -> Bool {
+  claim result == (@spent + @reserved.values().sum() <= share)
+  claim identical(self, Account { ..old self, share: if result { share } else { old @share } })
+
+  if @spent + @total_reserved() > share { return false }
+  @share = share
+  true
+}
+
 // ## Reservations
 
 // Reserves at the price by day, which is enough at any hour.

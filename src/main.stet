@@ -9,10 +9,11 @@ import system
 import tasks
 import server/config
 import server/listener
+import server/rules
 import server/saved_state
 import ./pace { Pacer }
 import ./plan { Plan }
-import ./state { database }
+import ./state { ShareTooSmall, database }
 import ./switchboard { Switchboard }
 import ./talk
 
@@ -33,6 +34,7 @@ fn main() {
   with saved_state.Store = database.open_in(data, saved_state.Options {}),
       Switchboard = switchboard.new(),
       Pacer = pace.new() {
+    adopt_shares(terms)
     database.upkeep().run(() => run_listener(options.listen, terms, tokens))
   }
 }
@@ -44,6 +46,20 @@ fn load_tokens(terms: Plan) -> config.Tokens {
   }
 
   tokens
+}
+
+// The plan may have been edited since the last run.
+fn adopt_shares(terms: Plan) {
+  database.change(
+    rules.no_caller(),
+    (state, tx) => state.adopt_shares(terms, tx.now),
+  ) catch ShareTooSmall(too_small) {
+    (month, school) = too_small.key
+    fail settings.invalid(
+      "--plan",
+      "{school} has spent or reserved more in {month.year_month()} than its new share",
+    )
+  }
 }
 
 fn run_listener(address: net.Address, terms: Plan, tokens: config.Tokens) {

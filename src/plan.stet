@@ -53,6 +53,9 @@ pub fn Plan.party(self, text: Str) -> Party? {
   if @shares.has(name) { :school(name) } else if @remotes.has(name) { :remote(name) } else { none }
 }
 
+// A school that has been taken out of the plan has no share.
+pub fn Plan.share_of(self, school: Name) -> Units { @shares.get(school) else 0 }
+
 // Divides in proportion to the weights, and rounds each part down.
 fn divide(cap: Units, weights: Map<Name, Weight>) -> Map<Name, Units> {
   claim result.values().sum() <= cap

@@ -25,7 +25,7 @@ pub fn State.new() -> State { State {} }
 // Returns the account as it stands at `now`. A lesson's reservation is released here, whenever the
 // account is read, so there's no timer that could be late or be lost in a restart.
 pub fn State.account(self, plan: Plan, key: AccountKey, now: Moment) -> Account {
-  var found = @accounts.get(key) else Account(plan.shares.get(key.1) else 0)
+  var found = @accounts.get(key) else Account(plan.share_of(key.1))
   found.release_ended(now)
   found
 }
@@ -42,6 +42,24 @@ pub fn State.edit_account<T: Owned, E>(
   outcome = make_edit(edit edited)
   @accounts.put(key, edited)
   outcome
+}
+
+pub data ShareTooSmall { key: AccountKey }
+
+// Gives this month's accounts, and later ones, the plan's shares. If one school kept a larger share
+// than the plan's, the others could pass the cap, so it fails unless they all fit.
+pub fn State.adopt_shares(edit self, plan: Plan, now: Moment) {
+  for key in @keys_from_this_month(plan, now) {
+    share = plan.share_of(key.1)
+    if @account(plan, key, now).share == share { continue }
+    if not @edit_account(plan, key, now, account => account.set_share(share)) {
+      fail ShareTooSmall { key }
+    }
+  }
+}
+
+fn State.keys_from_this_month(self, plan: Plan, now: Moment) -> List<AccountKey> {
+  @accounts.all().from(plan.calendar.hour_at(now).month).keys()
 }
 
 // ## Charges
@@ -87,7 +105,7 @@ pub data Lesson { key: AccountKey, booking: Booking, reserved: Units }
 // Returns a school's lessons that haven't ended, earliest first.
 pub fn State.lessons(self, plan: Plan, school: Name, now: Moment) -> List<Lesson> {
   var found = List<Lesson>()
-  for key in @accounts.all().from(plan.calendar.hour_at(now).month).keys() {
+  for key in @keys_from_this_month(plan, now) {
     if key.1 != school { continue }
     for booking, reserved in @account(plan, key, now).reserved {
       found.push(Lesson { key, booking, reserved })

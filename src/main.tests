@@ -1,0 +1,50 @@
+// Starting the relay, and starting it again with another plan.
+import io
+import server/scenarios { checkpoint, send_sigterm, start }
+import ./samples
+import ./scenes { ask, filler, left, pair, receive, send, set_clock, with_relay }
+
+with scenarios
+
+fn restart_with_weights(weights: Str) {
+  send_sigterm()
+  io.save("plan.json", samples.plan_json.replace(`"iqaluit": 10, "arviat": 1`, weights))
+  start([])
+}
+
+test "new shares apply at once, and what was spent or reserved still counts" {
+  with_relay(() => {
+    set_clock("2027-03-01T09:00:00-05:00")
+    expect ask("iqaluit", "BOOK math teacher 2027-03-02T09:00:00-05:00 60 1000000") == "OK"
+    pair("classroom", "iqaluit", "browsing library", "server", "library")
+    send("server", filler(5_000))
+    expect receive("classroom") == filler(5_000)
+
+    restart_with_weights(`"iqaluit": 1, "arviat": 1`)
+    expect (left("iqaluit", "free"), left("arviat", "free")) == (260_000, 1_265_000)
+  })
+}
+
+test "a plan that would break a booking is refused, and changes nothing" {
+  with_relay(() => {
+    expect ask("arviat", "BOOK art teacher 2027-03-02T09:00:00-05:00 60 1") == "OK"
+    expect ask("iqaluit", "BOOK math teacher 2027-05-04T09:00:00-04:00 60 2000000") == "OK"
+    since = checkpoint()
+    restart_with_weights(`"iqaluit": 1, "arviat": 1`)
+    expect since.exit_codes() == [0, 2]
+    expect since.was_logged("than its new share")
+
+    io.save("plan.json", samples.plan_json)
+    start([])
+    expect left("arviat", "share") == 230_000
+  })
+}
+
+test "the relay doesn't start if a token's owner isn't in the plan" {
+  with_relay(() => {
+    since = checkpoint()
+    restart_with_weights(`"iqaluit": 1`)
+    expect since.exit_codes() == [0, 2]
+    expect since.was_logged("isn't in the plan")
+  })
+}
