@@ -36,7 +36,11 @@ pub fn run(edit connection: Connection, plan: Plan, role: Role) {
       wait_until_partner_finishes(seat.id)
     },
     () => wait_until_partner_leaves(seat.id, link.partner),
-  )
+  ) catch _ {
+    // For any other reason, such as a shutdown, the listener would close cleanly or say goodbye,
+    // and the client would take that for its partner's doing.
+    fail EndReason.aborted
+  }
 }
 
 fn wait_for_partner(edit connection: Connection, id: Int) -> Link {

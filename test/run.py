@@ -1,0 +1,183 @@
+#!/usr/bin/env python3
+"""Runs the built relay on real sockets, for what a simulation can't show: half-closed
+connections, resets, the largest sizes and many sessions at once."""
+import hashlib
+import json
+import os
+import socket
+import subprocess
+import time
+from concurrent.futures import ThreadPoolExecutor
+from contextlib import contextmanager
+from datetime import datetime, timedelta, timezone
+
+PORT = int(os.environ["PORT"])
+PARTIES = ["iqaluit", "arviat", "teacher", "library"]
+MEGABYTE = 1 << 20
+
+# In this zone it's about noon, so neither the rate nor the month changes while the test runs.
+OFFSET = 12 - datetime.now(timezone.utc).hour
+ZONE = f"Etc/GMT{-OFFSET:+d}"
+
+
+def token_of(party):
+    return f"{party}-0123456789abcdef"
+
+
+@contextmanager
+def relay(data, is_night=False):
+    hours = (10, 15) if is_night else (22, 6)
+    with open("plan.json", "w") as file:
+        json.dump({
+            "cap_bytes": 10**15,
+            "time_zone": ZONE,
+            "night": {"from_hour": hours[0], "until_hour": hours[1], "percent": 25},
+            "bulk_bytes_per_second": MEGABYTE,
+            "slow_bytes_per_second": 16_000,
+            "schools": {"iqaluit": 1, "arviat": 1},
+            "remotes": ["teacher", "library"],
+        }, file)
+
+    tokens = ",".join(f"{party}:{token_of(party)}" for party in PARTIES)
+    process = subprocess.Popen(
+        [os.environ["PROGRAM"], "--listen", f"127.0.0.1:{PORT}", "--plan", "plan.json",
+         "--data", data],
+        env={**os.environ, "TOKENS": tokens}, stdout=subprocess.PIPE)
+    try:
+        assert process.stdout.readline().startswith(b"listening on")
+        yield process
+    finally:
+        process.kill()
+        process.wait()
+
+
+class Client:
+    def __init__(self, party):
+        self.socket = socket.create_connection(("127.0.0.1", PORT), timeout=60)
+        self.input = self.socket.makefile("rb")
+        assert self.ask(f"HELLO {token_of(party)}").startswith("OK")
+
+    def say(self, line):
+        self.socket.sendall(f"{line}\n".encode())
+
+    def line(self):
+        return self.input.readline().decode().strip()
+
+    def ask(self, line):
+        self.say(line)
+        return self.line()
+
+    def send_and_finish(self, data):
+        self.socket.sendall(data)
+        self.socket.shutdown(socket.SHUT_WR)
+
+    def close(self):
+        self.input.close()
+        self.socket.close()
+
+
+def pair(school, call, remote):
+    classroom, far_end = Client(school), Client(remote)
+    classroom.say(f"CALL {call}")
+    greeting = far_end.ask("ANSWER")
+    assert greeting.startswith("OK") and classroom.line() == greeting
+    return classroom, far_end
+
+
+def left(school, field):
+    fields = dict(word.split("=") for word in Client(school).ask("LEFT").split()[1:])
+    return int(fields[field])
+
+
+def expect_reset(client):
+    try:
+        client.input.read()
+    except ConnectionResetError:
+        return
+    raise AssertionError("a stream that was cut short ended as if it were whole")
+
+
+def large_streams_cross_whole_and_are_charged_exactly():
+    with relay("large"), ThreadPoolExecutor() as pool:
+        ends = pair("iqaluit", "browsing library", "library")
+        streams = [os.urandom(32 * MEGABYTE) for _ in ends]
+        senders = [pool.submit(end.send_and_finish, data) for end, data in zip(ends, streams)]
+        received = pool.map(lambda end: hashlib.sha256(end.input.read()).digest(), reversed(ends))
+        assert list(received) == [hashlib.sha256(data).digest() for data in streams]
+        for sender in senders:
+            sender.result()
+        assert left("iqaluit", "spent") == 64 * MEGABYTE
+
+
+def a_school_can_use_all_its_sessions_with_all_its_bookings():
+    with relay("many"), ThreadPoolExecutor(256) as pool:
+        office = Client("iqaluit")
+        start = datetime.now(timezone.utc).strftime("%Y-%m-%dT%H:%M:%SZ")
+        replies = [office.ask(f"BOOK {i:032} teacher {start} 60 1000000") for i in range(501)]
+        assert replies == ["OK"] * 500 + ["ERR many"]
+
+        def hold_lesson(ends):
+            classroom, studio = ends
+            classroom.send_and_finish(b"question")
+            assert studio.input.read() == b"question"
+            studio.send_and_finish(b"a" * 99_992)
+            studio.close()
+            assert classroom.input.read() == b"a" * 99_992
+            classroom.close()
+
+        lessons = [pair("iqaluit", f"lesson {i:032}", "teacher") for i in range(256)]
+        assert Client("iqaluit").ask(f"CALL lesson {0:032}") == "ERR busy"
+        list(pool.map(hold_lesson, lessons))
+        assert left("iqaluit", "spent") == 256 * 100_000
+        assert left("iqaluit", "reserved") == 500 * 1_000_000 - 256 * 100_000
+
+
+def bulk_is_paced_and_cheaper_at_night():
+    with relay("night", is_night=True), ThreadPoolExecutor() as pool:
+        classroom, server = pair("arviat", f"bulk library {2 * MEGABYTE}", "library")
+        office = Client("arviat")
+        asked = datetime.now(timezone.utc)
+        assert office.ask("TRANSFERS") == "OK 1"
+        ends = datetime.fromisoformat(office.line().split()[-1])
+        assert asked + timedelta(seconds=1.99) <= ends
+        assert ends <= datetime.now(timezone.utc) + timedelta(seconds=3)
+
+        started = time.monotonic()
+        pool.submit(server.send_and_finish, bytes(2 * MEGABYTE))
+        assert len(classroom.input.read()) == 2 * MEGABYTE
+        assert time.monotonic() - started >= 1.9
+        assert left("arviat", "spent") == 2 * MEGABYTE // 4
+
+
+def a_session_that_is_cut_short_is_reset():
+    for stop in ["kill", "terminate"]:
+        with relay("cut") as process:
+            classroom, server = pair("arviat", "browsing library", "library")
+            server.say("the first half")
+            assert classroom.line() == "the first half"
+            getattr(process, stop)()
+            expect_reset(classroom)
+            assert process.wait(10) == (0 if stop == "terminate" else -9)
+
+    with relay("cut"):
+        assert left("arviat", "spent") == 2 * len("the first half\n")
+
+        # Closing with unread input resets the server's connection, while its transfer is paused.
+        classroom, server = Client("arviat"), Client("library")
+        server.say("ANSWER\npaused until night")
+        assert classroom.ask("CALL bulk library 99").startswith("OK")
+        server.socket.recv(1, socket.MSG_PEEK)
+        server.close()
+        expect_reset(classroom)
+        assert Client("arviat").ask("TRANSFERS") == "OK 0"
+
+
+for test in [
+    large_streams_cross_whole_and_are_charged_exactly,
+    a_school_can_use_all_its_sessions_with_all_its_bookings,
+    bulk_is_paced_and_cheaper_at_night,
+    a_session_that_is_cut_short_is_reset,
+]:
+    began = time.monotonic()
+    test()
+    print(f"{test.__name__}: {time.monotonic() - began:.1f} s", flush=True)
