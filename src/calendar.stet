@@ -25,6 +25,9 @@ pub data Hour {
 }
 
 pub fn Calendar.hour_at(self, now: Moment) -> Hour {
+  claim result.is_night == @night.covers(@zone.to_local(now).time.hour)
+  claim result.rate == if result.is_night { @night.percent } else { 100 }
+
   zone.LocalTime { date, time: clock } = @zone.to_local(now)
   last_morning = if clock.hour >= @night.until_hour { date.day } else { date.day - 1 }
   school_days = @school_days(date.year_month())

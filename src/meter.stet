@@ -22,6 +22,27 @@ const pause_step = 5s
 
 // Carries the first part of `bytes`, and returns its size. That's 0 if it has only waited.
 pub fn carry_some(plan: Plan, call: Call, to: net.ConnId, bytes: [u8]) -> Size {
+  // **Charged once.** There's at most one charge, and one write, of just the bytes that it paid
+  // for.
+  claim pay.calls.size <= 1 and deliver.calls.size <= 1 and refund.calls.size <= 1
+  claim before deliver(_, sent, expires) {
+    last pay returned some(receipt)
+      and sent.size == receipt.paid.bytes
+      and expires == receipt.expires
+  }
+
+  // Whatever was paid for and not sent is refunded, and nothing else is.
+  claim before refund(_, refunded, unsent) {
+    last pay returned some(receipt)
+      and refunded == receipt
+      and last deliver returned delivery
+      and unsent == receipt.paid.bytes - delivery.sent
+  }
+
+  claim after deliver(_, paid_for, _) returned delivery {
+    delivery.sent == paid_for.size or refund called
+  }
+
   waiting = ByteCount.of(bytes.size) else return 0
   source = database.state().source_for(plan, call.school, call.traffic, Clock.now()) else {
     pause()

@@ -36,6 +36,11 @@ pub fn Lanes.take_turn(
   wanted: ByteCount,
   now: MonotonicTime,
 ) -> Turn {
+  // **Isolation.** A turn delays no other school, and no other lane.
+  claim every other: (Name, Lane) {
+    other == (school, lane) or @busy_until.get(other) == (old @busy_until).get(other)
+  }
+
   speed: Speed = match lane {
     :bulk => plan.bulk_speed
     :slow => plan.slow_speed

@@ -58,11 +58,39 @@ pub fn Plan.share_of(self, school: Name) -> Units { @shares.get(school) else 0 }
 
 // Divides in proportion to the weights, and rounds each part down.
 fn divide(cap: Units, weights: Map<Name, Weight>) -> Map<Name, Units> {
+  // **The cap.** The shares never add up to more.
   claim result.values().sum() <= cap
 
-  total = weights.values().sum()
+  entries = weights.entry_list()
+  total = entries.sum(entry => entry.value)
   var parts = Map<Name, Units>()
-  for name, weight in weights { parts[name] = Units(i128(cap) * weight / total) }
+  for at, entry in entries {
+    invariant fits(parts.values().sum(), entries[..at].sum(done => done.value), cap, total)
+
+    part = Units(i128(cap) * entry.value / total)
+    spec before = parts.values().sum()
+    parts[entry.key] = part
+    proof adding_fits(
+      before,
+      parts.values().sum(),
+      entries[..at].sum(done => done.value),
+      entry.value,
+      cap,
+      total,
+    )
+  }
 
   parts
+}
+
+// Whether `amount` is within the part of the cap that's due to `weight`.
+spec fn fits(amount: Int, weight: Int, cap: Int, total: Int) -> Bool {
+  amount * total <= cap * weight
+}
+
+proof fn adding_fits(before: Int, after: Int, done: Int, weight: Int, cap: Int, total: Int) {
+  require total > 0, cap >= 0, weight >= 0
+  require fits(before, done, cap, total), after <= before + cap * weight / total
+
+  claim fits(after, done + weight, cap, total)
 }

@@ -25,6 +25,8 @@ pub fn State.new() -> State { State {} }
 // Returns the account as it stands at `now`. A lesson's reservation is released here, whenever the
 // account is read, so there's no timer that could be late or be lost in a restart.
 pub fn State.account(self, plan: Plan, key: AccountKey, now: Moment) -> Account {
+  claim every booking, _ in result.reserved { now < booking.ends }
+
   var found = @accounts.get(key) else Account(plan.share_of(key.1))
   found.release_ended(now)
   found
@@ -73,6 +75,8 @@ pub fn State.source_for(self, plan: Plan, school: Name, traffic: Traffic, now: M
   @account(plan, (hour.month, school), now).source_for(traffic, hour, now)
 }
 
+spec fn State.spent(self, key: AccountKey) -> Int { @accounts.row(key)?.spent else 0 }
+
 // Returns none if the traffic has to wait.
 pub fn State.charge(
   edit self,
@@ -82,6 +86,20 @@ pub fn State.charge(
   wanted: ByteCount,
   now: Moment,
 ) -> Receipt? {
+  // **Isolation.** A school's traffic changes only its own account for this month.
+  spec terms = plan.calendar.hour_at(now)
+  claim @accounts.differs_only_at(old @accounts, (terms.month, school))
+
+  // **The price.** What's saved grows by the receipt's bytes at the rate in force now, and the
+  // receipt doesn't outlast that rate.
+  claim if result is some(receipt) {
+    receipt.key == (terms.month, school)
+      and receipt.expires <= terms.ends
+      and @spent(receipt.key) == (old self).spent(receipt.key) + receipt.paid.bytes * terms.rate
+  } else {
+    @spent((terms.month, school)) == (old self).spent((terms.month, school))
+  }
+
   hour = plan.calendar.hour_at(now)
   key: AccountKey = (hour.month, school)
   paid = try @edit_account(plan, key, now, account => account.charge(traffic, wanted, hour, now))
@@ -95,6 +113,9 @@ pub fn State.charge(
 }
 
 pub fn State.refund(edit self, plan: Plan, receipt: Receipt, bytes: ByteCount, now: Moment) {
+  claim @accounts.differs_only_at(old @accounts, receipt.key)
+  claim @spent(receipt.key) == (old self).spent(receipt.key) - bytes * receipt.paid.rate
+
   @edit_account(plan, receipt.key, now, account => account.refund(receipt.paid, bytes))
 }
 
@@ -117,4 +138,20 @@ pub fn State.lessons(self, plan: Plan, school: Name, now: Moment) -> List<Lesson
 
 pub fn State.lesson(self, plan: Plan, school: Name, name: Name, now: Moment) -> Lesson? {
   @lessons(plan, school, now).first_where(lesson => lesson.booking.name == name)
+}
+
+// **Isolation.** Whether a school's traffic goes, and in which lane, depends on no other account.
+pub proof fn other_schools_are_ignored(
+  a: State,
+  b: State,
+  plan: Plan,
+  school: Name,
+  traffic: Traffic,
+  now: Moment,
+) {
+  require every month: time.Date {
+    identical(a.accounts.row((month, school)), b.accounts.row((month, school)))
+  }
+
+  claim a.source_for(plan, school, traffic, now) == b.source_for(plan, school, traffic, now)
 }
