@@ -96,10 +96,17 @@ pub fn Account.spent_on(self, day: DayIndex) -> Units { @spent_by_day.get(day) e
 
 // Today's even part of what's free. Spending doesn't move it, but a booking or a release does.
 pub fn Account.allowance(self, hour: Hour) -> Int {
+  // It's the most that today and every later school day could all have.
+  spec days = hour.later_days + 1
+  claim result * days <= @free() + @spent_on(hour.day) < (result + 1) * days
+
   (@free() + @spent_on(hour.day)) / (hour.later_days + 1)
 }
 
 pub fn Account.left_today(self, hour: Hour) -> Units {
+  claim result + @spent_on(hour.day) == max(@allowance(hour), @spent_on(hour.day))
+  claim result <= @free()
+
   max(@allowance(hour) - @spent_on(hour.day), 0)
 }
 
@@ -174,6 +181,15 @@ pub fn Account.charge(
       and paid.rate == hour.rate
       and paid.day == hour.day
       and @spent == old @spent + paid.bytes * hour.rate
+  }
+
+  // Bytes that the allowance or the lesson's reservation covers are all let through at once.
+  claim if result is some(paid) and paid.bytes < wanted {
+    match paid.source {
+      :reservation(booking) => (@reserved.get(booking) else 0) < hour.rate
+      :allowance => @left_today(hour) < hour.rate
+      :overdraft => true
+    }
   }
 
   // **Reservations.** Other traffic never spends a lesson's bytes, and what a reservation pays for
