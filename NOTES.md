@@ -24,3 +24,32 @@ SPEC.md is a brief, so these are my readings. Each is the owner's to overrule.
 6. Bulk transfers move only at night.
 7. Our session is paired only with the party we called, and its bytes arrive whole and in order, or
    else the connection is reset.
+
+## Other rules
+- A day's allowance runs from one school morning, when the night ends, to the next, so Friday's also
+  covers the weekend. The time before a month's first school morning counts as one more day.
+- Nothing carries over from one month to the next.
+- A reservation is made at the daytime price, so a lesson at night gets more bytes from it.
+- A lesson's session counts as browsing before the lesson starts, after it ends or is canceled, and
+  once its reservation is empty. It isn't cut off.
+- A lesson lasts up to 24 hours, lies within one month, and starts on a whole second at most 366
+  days ahead. It may have begun already. Its name is free again once it ends.
+- A name is 1 to 32 lower-case letters, digits and hyphens.
+- A school can hold 500 bookings in a month, and 256 calls of each kind at once. A remote party can
+  have 256 connections waiting.
+- A call or an answer waits until it's paired or hangs up. Closing the sending side before the `OK`
+  counts as hanging up.
+- A remote party gets the call of the school that has the fewest sessions with it, and then the
+  oldest.
+- A transfer's size counts both directions. It's only for the forecast, and isn't enforced.
+- A school's transfers share its bulk speed evenly, and never go past the day's allowance.
+- A paused session is paused in both directions, and resumes within 5 seconds of being able to.
+- If nights cost 0 percent, they carry traffic even for a school that has nothing left.
+- A session is reset if an end reads nothing for a minute while bytes wait for it, if the disk stays
+  full for a minute or two, or if the relay stops. It may be silent for as long as it likes.
+- Outside a session, a connection is closed after a minute of silence, a line that isn't a command,
+  or a refused `HELLO`, `CALL` or `ANSWER`.
+- `LEFT` rounds `spent` up to a whole byte and the others down. The accounts aren't rounded.
+- An edited plan's shares apply at once, to this month and later ones. The relay refuses to start
+  if a school has already spent or reserved more than its new share, so a school that has used the
+  month can only be taken out in the next.
