@@ -70,10 +70,11 @@ With the relay above running, in bash:
 - The rule that matches calls with answers only gives a call to the party that was called.
 
 ## What's only tested
-The calendar (local time, school days and when an hour ends), sign-in and parsing, that each command
-and session uses the right school and lesson, the two speeds, the finishing times, and adopting an
-edited plan. So is all that touches a socket or the disk: that bytes arrive whole and in order, that
-a delivery counts what it sent and stops when the rate changes, and that charges survive crashes.
+The calendar (local time, school days and when an hour ends), reading the plan, sign-in and parsing,
+that each command and session uses the right school and lesson, the two speeds, the finishing times,
+and adopting an edited plan. So is all that touches a socket or the disk: that bytes arrive whole
+and in order, that a delivery counts what it sent and stops when the rate changes, and that charges
+survive crashes.
 
 A crash or a failing disk can leave up to 64 KiB in each direction of a session charged but not
 carried. NOTES.md has that choice and the other readings of the spec.

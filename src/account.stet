@@ -202,6 +202,7 @@ pub fn Account.charge(
 
   // **The month lasts.** The allowance leaves every later school day as much again, and even an
   // overdraft takes only half a day's worth from them.
+  claim @allowance(hour) == (old self).allowance(hour)
   spec kept = hour.later_days * (old self).allowance(hour)
   claim if @free() < old @free() {
     @free()

@@ -26,6 +26,11 @@ pub fn State.new() -> State { State {} }
 // account is read, so there's no timer that could be late or be lost in a restart.
 pub fn State.account(self, plan: Plan, key: AccountKey, now: Moment) -> Account {
   claim every booking, _ in result.reserved { now < booking.ends }
+  claim if @accounts.row(key) is some(saved) {
+    every booking, units in saved.reserved {
+      now >= booking.ends or result.reserved.get(booking) == units
+    }
+  }
 
   var found = @accounts.get(key) else Account(plan.share_of(key.1))
   found.release_ended(now)
