@@ -17,6 +17,7 @@ pub const options: listener.Options = listener.Options {
   request_read_timeout: 30s,
   shutdown_timeout: 4s,
   evict_when_full: :any_idle,
+  files_per_connection: 0,
   memory_per_connection: 256 << 10,
 }
 
