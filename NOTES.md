@@ -43,7 +43,9 @@ SPEC.md is a brief, so these are my readings. Each is the owner's to overrule.
   oldest.
 - A transfer's size counts both directions. It's only for the forecast, and isn't enforced.
 - A school's transfers share its bulk speed evenly, and never go past the day's allowance.
-- A paused session is paused in both directions, and resumes within 5 seconds of being able to.
+- A paused session is paused in both directions. A session that's paused or slowed goes at full speed
+  as soon as its lesson or a new day's allowance begins, and within 5 seconds of anything else that
+  lets it, such as a cancellation.
 - If nights cost 0 percent, they carry traffic even for a school that has nothing left.
 - A session is reset if an end reads nothing for a minute while bytes wait for it, if the disk stays
   full for a minute or two, or if the relay stops. It may be silent for as long as it likes.

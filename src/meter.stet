@@ -6,7 +6,7 @@ import shared_state
 import tasks
 import server/listener { EndReason }
 import server/rules
-import ./account { Source }
+import ./account { Source, Traffic }
 import ./amounts { ByteCount }
 import ./pace { Pacer }
 import ./plan { Plan }
@@ -16,9 +16,8 @@ import ./switchboard { Call }
 // How long the receiver may go without reading.
 const write_timeout = 60s
 
-// How often a paused session asks again. Those times are round ones by the clock, so it resumes
-// just as a night or a lesson begins.
-const pause_step = 5s
+// How often a session that's paused, or waiting for its turn, asks again what would pay for it.
+const check_step = 5s
 
 // Carries the first part of `bytes`, and returns its size. That's 0 if it has only waited.
 pub fn carry_some(plan: Plan, call: Call, to: net.ConnId, bytes: [u8]) -> Size {
@@ -44,12 +43,13 @@ pub fn carry_some(plan: Plan, call: Call, to: net.ConnId, bytes: [u8]) -> Size {
   }
 
   waiting = ByteCount.of(bytes.size) else return 0
-  source = database.state().source_for(plan, call.school, call.traffic, Clock.now()) else {
-    pause()
+  now = Clock.now()
+  source = source_at(plan, call, now) else {
+    sleep(time_to_next_check(call.traffic, now))
     return 0
   }
 
-  wanted = wait_for_turn(plan, call, source, waiting)
+  wanted = wait_for_turn(plan, call, source, waiting) else return 0
   receipt = pay(plan, call, source, wanted) else return 0
   delivery = deliver(to, bytes[..receipt.paid.bytes], receipt.expires)
   if ByteCount.of(receipt.paid.bytes - delivery.sent) is some(unsent) {
@@ -60,20 +60,37 @@ pub fn carry_some(plan: Plan, call: Call, to: net.ConnId, bytes: [u8]) -> Size {
   delivery.sent
 }
 
-fn pause() {
-  now = Clock.now()
-  sleep(now.round_down(pause_step) + pause_step - now)
+fn source_at(plan: Plan, call: Call, now: Moment) -> Source? {
+  database.state().source_for(plan, call.school, call.traffic, now)
 }
 
-// Returns how many of the bytes may go.
-fn wait_for_turn(plan: Plan, call: Call, source: Source, waiting: ByteCount) -> ByteCount {
+// The checks are at round times by the clock, so that one falls just as a night or a school morning
+// begins. A lesson can begin at any second, so it has one then too.
+fn time_to_next_check(traffic: Traffic, now: Moment) -> Duration {
+  step = now.round_down(check_step) + check_step - now
+  if traffic is :lesson(booking) and now < booking.starts {
+    min(step, booking.starts - now)
+  } else {
+    step
+  }
+}
+
+// Returns how many of the bytes may go. A crowded lane's turns can be minutes away, so it gives up
+// its turn and returns none if another source would pay in the meantime, as when a lesson begins.
+fn wait_for_turn(plan: Plan, call: Call, source: Source, waiting: ByteCount) -> ByteCount? {
   lane = pace.lane_for(call.traffic, source) else return waiting
+  asked = Clock.monotonic()
   turn = shared_state.change(Pacer, (lanes, _) => {
-    lanes.take_turn(plan, call.school, lane, waiting, Clock.monotonic())
+    lanes.take_turn(plan, call.school, lane, waiting, asked)
   })
 
-  sleep(turn.delay)
-  turn.bytes
+  loop {
+    now = Clock.now()
+    if source_at(plan, call, now) != source { return none }
+    time_left = asked + turn.delay - Clock.monotonic()
+    if time_left <= 0s { return turn.bytes }
+    sleep(min(time_left, time_to_next_check(call.traffic, now)))
+  }
 }
 
 fn sleep(duration: Duration) {

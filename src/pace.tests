@@ -1,5 +1,6 @@
 import tasks
 import server/scenarios
+import ./samples
 import ./scenes { ask, count_received, filler, left, pair, receive, send, set_clock, with_relay }
 
 with scenarios
@@ -43,6 +44,70 @@ test "a school that's slowed holds back neither another school nor its own lesso
       send(from, filler(size))
       expect seconds_to_receive(to, size) == 0
     }
+  })
+}
+
+// Arviat has 2,000,000 bytes for each school day, and is slowed to 32,000 a second.
+fn with_larger_plan(scene: fn()) {
+  larger = samples.plan_json.replace("2530000", "506000000")
+  scenes.with_plan(larger.replace(`_second": 100,`, `_second": 32000,`), scene)
+}
+
+// Spends Monday's allowance. Then, at that time, 200 sessions ask for 20 seconds of slow turns.
+fn crowd_the_slow_lane(when: Str, bytes_each: Size) {
+  for i in 0..200 {
+    pair("tab-{i}", "arviat", "browsing library", "server-{i}", "library")
+  }
+
+  set_clock("2027-03-01T09:00:00-05:00")
+  while left("arviat", "today") > 0 {
+    size = min(left("arviat", "today"), 60_000)
+    send("server-0", filler(size))
+    expect receive("tab-0").size == size
+  }
+
+  set_clock(when)
+  for i in 0..200 { send("server-{i}", filler(bytes_each)) }
+}
+
+test "a lesson that's waiting for a slow turn goes as soon as it begins" {
+  with_larger_plan(() => {
+    starts = "2027-03-01T10:00:0{each(0, 2)}-05:00"
+    expect ask("arviat", "BOOK math teacher {starts} 60 23000") == "OK"
+    pair("class", "arviat", "lesson math", "studio", "teacher")
+    crowd_the_slow_lane("2027-03-01T09:59:57-05:00", 30_000)
+    scenarios.wait(scenes.time_until(starts) - 1s)
+    send("studio", filler(1_000))
+    expect seconds_to_receive("class", 1_000) == 1
+    expect left("arviat", "reserved") == 22_000
+  })
+}
+
+test "browsing that's waiting for a slow turn goes as soon as the next school morning comes" {
+  with_larger_plan(() => {
+    crowd_the_slow_lane("2027-03-02T05:59:57-05:00", 3_200)
+    scenarios.wait(scenes.time_until("2027-03-02T05:59:59-05:00"))
+    expect seconds_to_receive("tab-199", 3_200) == 1
+  })
+}
+
+test "a cancellation that frees the allowance ends the wait for a slow turn" {
+  with_larger_plan(() => {
+    expect ask("arviat", "BOOK art teacher 2027-03-09T10:00:00-05:00 60 23000000") == "OK"
+    crowd_the_slow_lane("2027-03-01T10:00:00-05:00", 3_200)
+    expect ask("arviat", "CANCEL art") == "OK"
+    scenarios.wait(scenes.time_until("2027-03-01T10:00:04-05:00"))
+    expect seconds_to_receive("tab-199", 3_200) == 1
+  })
+}
+
+test "a lesson that's paused goes as soon as it begins, at whatever second" {
+  with_relay(() => {
+    expect ask("arviat", "BOOK math teacher 2027-03-01T10:00:01-05:00 60 230000") == "OK"
+    pair("class", "arviat", "lesson math", "studio", "teacher")
+    set_clock("2027-03-01T09:59:58-05:00")
+    send("studio", filler(1_000))
+    expect seconds_to_receive("class", 1_000) == 3
   })
 }
 

@@ -6,12 +6,14 @@ import ./samples
 fn token_of(party: Str) -> Text { "{party}-0123456789abcdef" }
 
 // The scene begins on Monday 2027-03-01, just after 04:00 in Iqaluit.
-pub fn with_relay(scene: fn()) {
+pub fn with_relay(scene: fn()) { with_plan(samples.plan_json, scene) }
+
+pub fn with_plan(plan_json: Str, scene: fn()) {
   tokens = ["iqaluit", "arviat", "teacher", "library"].map(party => "{party}:{token_of(party)}")
   scenarios.run(
     main.main,
     settings: ["--listen", "127.0.0.1:8090", "--plan", "plan.json", "TOKENS={tokens.join(",")}"],
-    files: [("plan.json", samples.plan_json)],
+    files: [("plan.json", plan_json)],
     scene,
   )
 }
@@ -39,10 +41,11 @@ pub fn left(school: Str, field: Str) -> Int {
   values.first() else panic("{reply} has no {field}")
 }
 
+// Returns how long it is until then by the relay's clock.
+pub fn time_until(text: Str) -> Duration { samples.moment(text) - Moment.from_ms(checkpoint().at) }
+
 // Sets the relay's date. Timers that are running aren't affected.
-pub fn set_clock(text: Str) {
-  move_clock(samples.moment(text) - Moment.from_ms(checkpoint().at))
-}
+pub fn set_clock(text: Str) { move_clock(time_until(text)) }
 
 // Opens a session between two new connections.
 pub fn pair(classroom: Str, school: Str, call: Str, far_end: Str, remote: Str) {
