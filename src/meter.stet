@@ -6,6 +6,7 @@ import shared_state
 import tasks
 import server/listener { EndReason }
 import server/rules
+import server/saved_state
 import ./account { Source, Traffic }
 import ./amounts { ByteCount }
 import ./pace { Pacer }
@@ -42,10 +43,21 @@ pub fn carry_some(plan: Plan, call: Call, to: net.ConnId, bytes: [u8]) -> Size {
     delivery.sent == paid_for.size or refund called
   }
 
+  // **Held back** only while its own account says to, and never past the start of its lesson.
+  claim before sleep(duration) {
+    last check_account(terms, asked) returned latest
+      and identical(terms, plan)
+      and asked == call
+      and is_held_back(call.traffic, latest.source)
+      and duration <= latest.good_for
+  }
+
+  claim never uses tasks.Tasks.sleep except [sleep, save]
+
   waiting = ByteCount.of(bytes.size) else return 0
-  now = Clock.now()
-  source = source_at(plan, call, now) else {
-    sleep(time_to_next_check(call.traffic, now))
+  standing = check_account(plan, call)
+  source = standing.source else {
+    sleep(standing.good_for)
     return 0
   }
 
@@ -60,13 +72,34 @@ pub fn carry_some(plan: Plan, call: Call, to: net.ConnId, bytes: [u8]) -> Size {
   delivery.sent
 }
 
-fn source_at(plan: Plan, call: Call, now: Moment) -> Source? {
-  database.state().source_for(plan, call.school, call.traffic, now)
+spec fn is_held_back(traffic: Traffic, source: Source?) -> Bool {
+  traffic is :bulk or source is none | some(:overdraft)
+}
+
+// What would pay for a call's traffic now, and how long it may wait before it asks again.
+data Standing { source: Source?, good_for: Duration }
+
+fn check_account(plan: Plan, call: Call) -> Standing {
+  claim last Clock.now returned at
+    and result.good_for == time_to_next_check(call.traffic, at)
+    and any saved_state.Database<State>.state(_) returned saved {
+      result.source == saved.source_for(plan, call.school, call.traffic, at)
+    }
+
+  now = Clock.now()
+  Standing {
+    source: database.state().source_for(plan, call.school, call.traffic, now),
+    good_for: time_to_next_check(call.traffic, now),
+  }
 }
 
 // The checks are at round times by the clock, so that one falls just as a night or a school morning
 // begins. A lesson can begin at any second, so it has one then too.
 fn time_to_next_check(traffic: Traffic, now: Moment) -> Duration {
+  claim result <= 5s and now + result <= now.round_down(5s) + 5s
+  claim result > 0s or now + 5s == now  // A Moment stops at the year 20237.
+  claim if traffic is :lesson(booking) and now < booking.starts { now + result <= booking.starts }
+
   step = now.round_down(check_step) + check_step - now
   if traffic is :lesson(booking) and now < booking.starts {
     min(step, booking.starts - now)
@@ -78,6 +111,37 @@ fn time_to_next_check(traffic: Traffic, now: Moment) -> Duration {
 // Returns how many of the bytes may go. A crowded lane's turns can be minutes away, so it gives up
 // its turn and returns none if another source would pay in the meantime, as when a lesson begins.
 fn wait_for_turn(plan: Plan, call: Call, source: Source, waiting: ByteCount) -> ByteCount? {
+  // Traffic that has no lane all goes at once.
+  claim if not is_held_back(call.traffic, source) {
+    succeeds and result == waiting and sleep never called and pace.Lanes.take_turn never called
+  }
+
+  // **Isolation.** The rest takes its turn in its own school's lane, and waits for just that.
+  claim before pace.Lanes.take_turn(_, terms, school, lane, wanted, _) {
+    identical(terms, plan)
+      and school == call.school
+      and pace.lane_for(call.traffic, source) == lane
+      and wanted == waiting
+  }
+
+  claim before sleep(duration) {
+    last pace.Lanes.take_turn(_, _, _, _, _, asked_at) returned given
+      and last Clock.monotonic returned at
+      and duration <= asked_at + given.delay - at
+  }
+
+  // It goes no sooner than its turn, and gives that up only if its source has changed.
+  claim if succeeds and result is some(bytes) and is_held_back(call.traffic, source) {
+    last pace.Lanes.take_turn(_, _, _, _, _, asked_at) returned given
+      and bytes == given.bytes
+      and last Clock.monotonic returned at
+      and asked_at + given.delay - at <= 0s
+  }
+
+  claim if succeeds and result is none {
+    last check_account returned latest and latest.source != source
+  }
+
   lane = pace.lane_for(call.traffic, source) else return waiting
   asked = Clock.monotonic()
   turn = shared_state.change(Pacer, (lanes, _) => {
@@ -85,11 +149,11 @@ fn wait_for_turn(plan: Plan, call: Call, source: Source, waiting: ByteCount) -> 
   })
 
   loop {
-    now = Clock.now()
-    if source_at(plan, call, now) != source { return none }
+    standing = check_account(plan, call)
+    if standing.source != source { return none }
     time_left = asked + turn.delay - Clock.monotonic()
     if time_left <= 0s { return turn.bytes }
-    sleep(min(time_left, time_to_next_check(call.traffic, now)))
+    sleep(min(time_left, standing.good_for))
   }
 }
 

@@ -41,6 +41,17 @@ pub fn Lanes.take_turn(
     other == (school, lane) or @busy_until.get(other) == (old @busy_until).get(other)
   }
 
+  // It waits for its own lane's earlier turns, and for nothing else.
+  spec free_at = (old @busy_until).get((school, lane)) else now
+  claim result.delay == if free_at > now { free_at - now } else { 0s }
+
+  // **The speed.** A turn is for a tenth of a second's bytes, and holds the lane for as long as
+  // they take at that speed, to the microsecond.
+  spec limit = if lane is :bulk { plan.bulk_speed } else { plan.slow_speed }
+  claim result.bytes == min(wanted, limit.ceil_div(10))
+  claim @busy_until.get((school, lane))
+    == now + result.delay + (result.bytes * 1_000_000).ceil_div(limit) * 1us
+
   speed: Speed = match lane {
     :bulk => plan.bulk_speed
     :slow => plan.slow_speed
