@@ -198,7 +198,24 @@ pub fn Account.charge(
     @reserved.get(booking) == units or (traffic is :lesson(own) and own == booking)
   }
 
+  claim every booking, _ in @reserved { (old @reserved).has(booking) }
   claim if result?.source is some(:reservation(_)) { @free() == old @free() }
+
+  // The price comes out of the reservation, or else counts against this day and no other.
+  claim if result is some(paid) and paid.source is :reservation(booking) {
+    @reserved.get(booking) == ((old @reserved).get(booking) else 0) - paid.bytes * hour.rate
+  } else {
+    identical(@reserved, old @reserved)
+  }
+
+  claim every day: DayIndex {
+    @spent_by_day.get(day) == (old @spent_by_day).get(day)
+      or (day == hour.day and result?.source is some(:allowance) | some(:overdraft))
+  }
+
+  claim if result is some(paid) and paid.source is not :reservation(_) {
+    @spent_on(hour.day) == old @spent_on(hour.day) + paid.bytes * hour.rate
+  }
 
   // **The month lasts.** The allowance leaves every later school day as much again, and even an
   // overdraft takes only half a day's worth from them.
@@ -232,10 +249,45 @@ pub fn Account.refund(edit self, paid: Charge, bytes: ByteCount) {
     @reserved.get(booking) == units + if is_source { bytes * paid.rate } else { 0 }
   }
 
+  claim every booking, _ in @reserved { (old @reserved).has(booking) }
+
+  // **The day's allowance** gets back what it paid, and stays the same size.
+  spec is_from_day = paid.source is not :reservation(_)
+  claim every day: DayIndex {
+    @spent_on(day)
+      == (old self).spent_on(day)
+        - if is_from_day and day == paid.day { bytes * paid.rate } else { 0 }
+  }
+
+  claim every hour: Hour {
+    if is_from_day and hour.day == paid.day { @allowance(hour) == (old self).allowance(hour) }
+  }
+
   cost = bytes * paid.rate
   @spent -= cost
   match paid.source {
     :reservation(booking) => if edit @reserved.get(booking) is some(units) { units += cost }
     :allowance | :overdraft => @spent_by_day[paid.day] = @spent_on(paid.day) - cost
   }
+}
+
+// **Refunds.** A charge that's refunded in full costs the school nothing, today or later, and the
+// lesson nothing. This function is only here to be proved.
+pub fn refund_undoes_charge(
+  before: Account,
+  traffic: Traffic,
+  wanted: ByteCount,
+  hour: Hour,
+  now: Moment,
+  later: Hour,
+) -> Bool {
+  claim result
+
+  var after = copy before
+  paid = after.charge(traffic, wanted, hour, now) else return true
+  after.refund(paid, paid.bytes)
+  after.spent == before.spent
+    and after.free() == before.free()
+    and after.left_today(later) == before.left_today(later)
+    and before.reserved.all((booking, units) => after.reserved.get(booking) == units)
 }
