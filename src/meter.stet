@@ -25,6 +25,7 @@ pub fn carry_some(plan: Plan, call: Call, to: net.ConnId, bytes: [u8]) -> Size {
   // **Charged once.** There's at most one charge, and one write, of just the bytes that it paid
   // for.
   claim pay.calls.size <= 1 and deliver.calls.size <= 1 and refund.calls.size <= 1
+  claim before pay(terms, payer, _, _) { identical(terms, plan) and payer == call }
   claim before deliver(_, sent, expires) {
     last pay returned some(receipt)
       and sent.size == receipt.paid.bytes
@@ -176,24 +177,52 @@ fn deliver(to: net.ConnId, bytes: [u8], expires: Moment) -> Delivery {
 
 // Returns none if another source would pay by now, since that may mean another speed.
 fn pay(plan: Plan, call: Call, source: Source, wanted: ByteCount) -> Receipt? {
+  // **Charged once,** to the caller's school and for the call's own traffic.
+  claim save.calls.size == 1
+  claim before State.charge(_, terms, school, traffic, bytes, _) {
+    identical(terms, plan) and school == call.school and traffic == call.traffic and bytes == wanted
+  }
+
+  claim if succeeds and result is some(receipt) {
+    receipt.key.1 == call.school and receipt.paid.source == source and receipt.paid.bytes <= wanted
+  }
+
+  // **Reservations.** One pays only for the call's own lesson, and only until that ends.
+  claim if succeeds and result is some(receipt) and receipt.paid.source is :reservation(booking) {
+    call.traffic is :lesson(own) and own == booking and receipt.expires <= booking.ends
+  }
+
   save((state, now) => {
+    claim State.charge.calls.size <= 1
+    claim before State.charge(_, _, _, _, _, at) { at == now }
+    claim every State.charge returned charged { charged == result }
+    claim result is none or State.charge called
+
     if state.source_for(plan, call.school, call.traffic, now) != source { return none }
     state.charge(plan, call.school, call.traffic, wanted, now)
   })
 }
 
 fn refund(plan: Plan, receipt: Receipt, bytes: ByteCount) {
-  save((state, now) => state.refund(plan, receipt, bytes, now))
+  claim save.calls.size == 1
+  claim before State.refund(_, _, refunded, unsent, _) { refunded == receipt and unsent == bytes }
+
+  save((state, now) => {
+    claim State.refund.calls.size == 1
+
+    state.refund(plan, receipt, bytes, now)
+  })
 }
 
 // Waits out a disk that's full for a minute or so. A change that may have been saved isn't tried
 // again, since that could charge twice, and so it ends the session.
 fn save<T: Copy + Owned>(change: pure fn(edit State, Moment) -> T uses nothing) -> T {
+  claim before save_once {
+    not save_once returned _ and every save_once<T> failed problem { problem.had_no_effect() }
+  }
+
   backoff.retry(
-    // A session that's ending still has to learn what it paid, and to get its refund.
-    () => tasks.uncanceled(30s, () => {
-      database.change(rules.no_caller(), (state, tx) => change(edit state, tx.now))
-    }),
+    () => save_once(change),
     should_retry: e => e.had_no_effect(),
     max_attempts: 24,
     max_delay: 5s,
@@ -201,4 +230,13 @@ fn save<T: Copy + Owned>(change: pure fn(edit State, Moment) -> T uses nothing) 
     Log.line("a session was ended, because a charge or a refund couldn't be saved: {e}")
     fail EndReason.aborted
   }
+}
+
+fn save_once<T: Copy + Owned>(change: pure fn(edit State, Moment) -> T uses nothing) -> T {
+  claim saved_state.Database.change.calls.size == 1
+
+  // A session that's ending still has to learn what it paid, and to get its refund.
+  tasks.uncanceled(30s, () => {
+    database.change(rules.no_caller(), (state, tx) => change(edit state, tx.now))
+  })
 }

@@ -100,6 +100,34 @@ test "bytes that a slow reader takes after the rate has changed are charged at t
   })
 }
 
+test "bytes that a slow reader takes after its lesson has ended count against the day" {
+  with_relay(() => {
+    expect ask("iqaluit", "BOOK math teacher 2027-03-01T09:00:00-05:00 45 230000") == "OK"
+    pair("classroom", "iqaluit", "lesson math", "studio", "teacher")
+    set_clock("2027-03-01T09:44:45-05:00")
+    for _ in 0..2 {
+      send("studio", filler(50_000))
+      wait(1s)
+    }
+
+    wait(20s)
+    expect count_received("classroom", 5s) == 100_000
+    expect left("iqaluit", "spent") == 100_000
+    expect left("iqaluit", "today") == (2_300_000 - 65_536) / 23 - (100_000 - 65_536)
+  })
+}
+
+test "a charge that's saved only after the rate has changed is refunded, and made again" {
+  with_relay(() => {
+    pair("classroom", "arviat", "browsing library", "server", "library")
+    set_clock("2027-03-02T05:59:59-05:00")
+    set_disk_fault(:slow(2s))
+    send("server", filler(400))
+    expect count_received("classroom", 30s) == 400
+    expect left("arviat", "spent") == 400
+  })
+}
+
 test "bytes that were never taken aren't charged, however the session ends" {
   with_relay(() => {
     set_clock(morning)

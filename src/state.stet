@@ -4,6 +4,7 @@ import server/saved_state
 import server/store
 import ./account { Account, Booking, Charge, Source, Traffic }
 import ./amounts { ByteCount, Name, Units }
+import ./calendar { DayIndex }
 import ./plan { Plan }
 
 // A month goes by its first day.
@@ -22,6 +23,25 @@ pub const database = saved_state.Database<State>.new()
 
 pub fn State.new() -> State { State {} }
 
+// ## What's saved, in the words that claims use
+
+pub spec fn State.spent(self, key: AccountKey) -> Int { @accounts.row(key)?.spent else 0 }
+
+pub spec fn State.spent_on(self, key: AccountKey, day: DayIndex) -> Int {
+  if @accounts.row(key) is some(saved) { saved.spent_on(day) } else { 0 }
+}
+
+// What the lesson has left, or none if it isn't booked or has ended.
+pub spec fn State.reservation(self, key: AccountKey, booking: Booking, now: Moment) -> Units? {
+  if @accounts.row(key) is some(saved) and now < booking.ends {
+    saved.reserved.get(booking)
+  } else {
+    none
+  }
+}
+
+// ## Accounts
+
 // Returns the account as it stands at `now`. A lesson's reservation is released here, whenever the
 // account is read, so there's no timer that could be late or be lost in a restart.
 pub fn State.account(self, plan: Plan, key: AccountKey, now: Moment) -> Account {
@@ -31,6 +51,13 @@ pub fn State.account(self, plan: Plan, key: AccountKey, now: Moment) -> Account 
       now >= booking.ends or result.reserved.get(booking) == units
     }
   }
+
+  claim every booking: Booking {
+    result.reserved.get(booking) == @reservation(key, booking, now)
+  }
+
+  claim result.spent == @spent(key)
+  claim every day: DayIndex { result.spent_on(day) == @spent_on(key, day) }
 
   var found = @accounts.get(key) else Account(plan.share_of(key.1))
   found.release_ended(now)
@@ -76,11 +103,24 @@ pub data Receipt { key: AccountKey, paid: Charge, expires: Moment }
 
 // Says what would pay for the traffic now, or none if it has to wait.
 pub fn State.source_for(self, plan: Plan, school: Name, traffic: Traffic, now: Moment) -> Source? {
+  // **Reservations.** A lesson that's on is paid for by its reservation, if that covers a byte.
+  spec terms = plan.calendar.hour_at(now)
+  claim if traffic is :lesson(own) and own.starts <= now {
+    if @reservation((terms.month, school), own, now) is some(units) and units >= terms.rate {
+      result is some(:reservation(booking)) and booking == own
+    }
+  }
+
+  // Traffic that the day's allowance covers goes, apart from bulk by day, which never does.
+  claim if traffic is :bulk and not terms.is_night {
+    result is none
+  } else if @account(plan, (terms.month, school), now).left_today(terms) >= terms.rate {
+    result is some(:allowance) | some(:reservation(_))
+  }
+
   hour = plan.calendar.hour_at(now)
   @account(plan, (hour.month, school), now).source_for(traffic, hour, now)
 }
-
-spec fn State.spent(self, key: AccountKey) -> Int { @accounts.row(key)?.spent else 0 }
 
 // Returns none if the traffic has to wait.
 pub fn State.charge(
@@ -99,10 +139,45 @@ pub fn State.charge(
   // receipt doesn't outlast that rate.
   claim if result is some(receipt) {
     receipt.key == (terms.month, school)
+      and receipt.paid.bytes <= wanted
+      and receipt.paid.rate == terms.rate
+      and receipt.paid.day == terms.day
       and receipt.expires <= terms.ends
       and @spent(receipt.key) == (old self).spent(receipt.key) + receipt.paid.bytes * terms.rate
   } else {
     @spent((terms.month, school)) == (old self).spent((terms.month, school))
+  }
+
+  // It's paid for by the source that `source_for` gives this very traffic.
+  claim result?.paid.source == (old self).source_for(plan, school, traffic, now)
+
+  // **Reservations.** One pays only for its own lesson, once that has begun, and then the receipt
+  // ends with the lesson. No other reservation changes.
+  claim if result is some(receipt) {
+    if receipt.paid.source is :reservation(booking) {
+      traffic is :lesson(own)
+        and own == booking
+        and booking.starts <= now < booking.ends
+        and receipt.expires == min(booking.ends, terms.ends)
+    } else {
+      receipt.expires == terms.ends
+    }
+  }
+
+  claim every booking: Booking {
+    was = (old self).reservation((terms.month, school), booking, now)
+    left = @reservation((terms.month, school), booking, now)
+    if result is some(receipt) and receipt.paid.source is :reservation(own) and own == booking {
+      was is some(units) and left == units - receipt.paid.bytes * terms.rate
+    } else {
+      left == was
+    }
+  }
+
+  // Any other source counts against the day.
+  claim if result is some(receipt) and receipt.paid.source is not :reservation(_) {
+    @spent_on(receipt.key, terms.day)
+      == (old self).spent_on(receipt.key, terms.day) + receipt.paid.bytes * terms.rate
   }
 
   hour = plan.calendar.hour_at(now)
@@ -120,6 +195,24 @@ pub fn State.charge(
 pub fn State.refund(edit self, plan: Plan, receipt: Receipt, bytes: ByteCount, now: Moment) {
   claim @accounts.differs_only_at(old @accounts, receipt.key)
   claim @spent(receipt.key) == (old self).spent(receipt.key) - bytes * receipt.paid.rate
+
+  // It goes back to the reservation or the day that paid, and to no other.
+  spec cost = bytes * receipt.paid.rate
+  claim every booking: Booking {
+    is_source = receipt.paid.source is :reservation(own) and own == booking
+    left = @reservation(receipt.key, booking, now)
+    if (old self).reservation(receipt.key, booking, now) is some(units) {
+      left == units + if is_source { cost } else { 0 }
+    } else {
+      left is none
+    }
+  }
+
+  claim every day: DayIndex {
+    is_source = receipt.paid.source is not :reservation(_) and day == receipt.paid.day
+    @spent_on(receipt.key, day)
+      == (old self).spent_on(receipt.key, day) - if is_source { cost } else { 0 }
+  }
 
   @edit_account(plan, receipt.key, now, account => account.refund(receipt.paid, bytes))
 }
