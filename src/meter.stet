@@ -26,10 +26,21 @@ pub fn carry_some(plan: Plan, call: Call, to: net.ConnId, bytes: [u8]) -> Size {
   // for.
   claim pay.calls.size <= 1 and deliver.calls.size <= 1 and refund.calls.size <= 1
   claim before pay(terms, payer, _, _) { identical(terms, plan) and payer == call }
-  claim before deliver(_, sent, expires) {
+  claim before deliver(receiver, sent, expires) {
     last pay returned some(receipt)
+      and receiver == to
       and sent.size == receipt.paid.bytes
+      and sent.is_prefix_of(bytes)
       and expires == receipt.expires
+  }
+
+  claim after pay returned some(_) { deliver called }
+
+  // **The result** is just what was sent, so the caller neither repeats a byte nor skips one.
+  claim if succeeds {
+    result <= bytes.size
+      and (result == 0 or deliver called)
+      and every deliver returned delivery { result == delivery.sent and not delivery.is_broken }
   }
 
   // Whatever was paid for and not sent is refunded, and nothing else is.
@@ -166,6 +177,16 @@ data Delivery { sent: Size, is_broken: Bool }
 
 // Stops at `expires`, even if the receiver is still making room, since the rate may change then.
 fn deliver(to: net.ConnId, bytes: [u8], expires: Moment) -> Delivery {
+  // It makes one write at most, which begins before then, and reports what that sent.
+  claim net.write_counted.calls.size <= 1
+  claim before net.write_counted(receiver, written, _) {
+    receiver == to and written == bytes and last Clock.now returned now and now < expires
+  }
+
+  claim every net.write_counted returned outcome { result.sent == outcome.1 }
+  claim result.sent == 0 or net.write_counted called
+  claim after Clock.now returned now { now >= expires or net.write_counted called }
+
   time_left = expires - Clock.now()
   if time_left <= 0s { return Delivery { sent: 0, is_broken: false } }
 

@@ -128,6 +128,40 @@ test "a charge that's saved only after the rate has changed is refunded, and mad
   })
 }
 
+// No long run of it comes twice, so a byte that's repeated, skipped or moved shows.
+fn numbered(size: Size) -> Text {
+  Text(List.filled_by(size, i => "{i},").join("").first_bytes(size))
+}
+
+test "a stream that's cut up by the allowance, slow turns and a pause arrives just as it was sent" {
+  with_relay(() => {
+    set_clock("2027-03-02T05:58:00-05:00")
+    pair("classroom", "arviat", "browsing library", "server", "library")
+    allowance = left("arviat", "today")
+    expect ask("arviat", "BOOK math teacher 2027-03-09T09:00:00-05:00 60 207000") == "OK"
+    expect (allowance, left("arviat", "today")) == (10_000, 1_000)
+
+    // At the night's price 4,000 bytes go at once and 2,000 slowly. The rest go in the morning.
+    send("server", numbered(6_500))
+    arrived = scenarios.write_bytes_until("classroom", "", 3m, _ => false).bytes()
+    expect arrived == numbered(6_500)
+    expect left("arviat", "spent") == 6_000 / 4 + 500
+  })
+}
+
+test "a shutdown ends a paused session, and doesn't charge for what it held" {
+  with_relay(() => {
+    set_clock(morning)
+    pair("classroom", "arviat", "bulk library 400", "server", "library")
+    send("server", filler(400))
+    since = scenarios.checkpoint()
+    send_sigterm()
+    expect since.exit_codes() == [0]
+    start([])
+    expect left("arviat", "spent") == 0
+  })
+}
+
 test "bytes that were never taken aren't charged, however the session ends" {
   with_relay(() => {
     set_clock(morning)

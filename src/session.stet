@@ -51,27 +51,65 @@ fn wait_for_partner(edit connection: Connection, id: Int) -> Link {
 fn link_of(id: Int) -> Link? { shared_state.read(Switchboard, board => board.link_of(id)) }
 
 fn send_all(edit connection: Connection, plan: Plan, link: Link) {
+  // **Whole and in order.** Each piece that's read is sent on once, before the next is read.
+  claim before send_piece(_, terms, target, sent) {
+    identical(terms, plan)
+      and target == link
+      and last Connection.read_some returned latest
+      and sent == latest
+      and send_piece.calls.size + 1 == Connection.read_some.calls.size
+  }
+
+  claim before Connection.read_some {
+    send_piece.calls.size == Connection.read_some.calls.size and send_piece never failed
+  }
+
+  // The stream ends cleanly only once the sender has closed it.
+  claim before Net.shutdown(socket) {
+    socket == link.socket and Connection.read_some failed :closed
+  }
+
   // From here only a shutdown ends the stream cleanly, so a part can't be taken for the whole.
   Net.reset_on_close(link.socket)
   link.socket.add(greeting(link.session)) catch _ { fail EndReason.aborted }
   loop {
+    invariant send_piece.calls.size == Connection.read_some.calls.size
+
     connection.mark_idle()  // Otherwise the whole session would be timed as one request.
     piece = connection.read_some(max_piece_size) catch :closed { break }
-    var at = 0
-    while at < piece.size {
-      // A paused session neither reads nor writes, so it wouldn't notice a reset otherwise.
-      if Net.peek(connection.socket) is :broken or Net.peek(link.socket) is :broken {
-        fail EndReason.aborted
-      }
-
-      carried = meter.carry_some(plan, link.session.call, link.socket, piece[at..])
-      shared_state.change(Switchboard, (board, _) => board.add_progress(link.session, carried))
-      at += carried
-    }
+    send_piece(connection.socket, plan, link, piece)
   }
 
   Net.shutdown(link.socket)
   shared_state.change(Switchboard, (board, tx) => board.finish_sending_to(edit tx, link.partner))
+}
+
+spec fn carried_so_far() -> Int { meter.carry_some.calls.sum(call => call.result else 0) }
+
+fn send_piece(sender: net.ConnId, plan: Plan, link: Link, piece: [u8]) {
+  // Each step starts at the first byte that hasn't been sent, and it returns only when all have.
+  claim before meter.carry_some(terms, call, to, rest) {
+    identical(terms, plan)
+      and call == link.session.call
+      and to == link.socket
+      and carried_so_far() < piece.size
+      and rest == piece[carried_so_far()..]
+  }
+
+  claim if succeeds {
+    carried_so_far() == piece.size and meter.carry_some never failed
+  }
+
+  var at = 0
+  while at < piece.size {
+    invariant at == carried_so_far() and at <= piece.size
+
+    // A paused session neither reads nor writes, so it wouldn't notice a reset otherwise.
+    if Net.peek(sender) is :broken or Net.peek(link.socket) is :broken { fail EndReason.aborted }
+    carried = meter.carry_some(plan, link.session.call, link.socket, piece[at..])
+    shared_state.change(Switchboard, (board, _) => board.add_progress(link.session, carried))
+    at += carried
+  }
 }
 
 fn greeting(session: Session) -> Text {
