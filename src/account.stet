@@ -26,6 +26,7 @@ pub type Account {
 }
   // A school never passes its share, and whatever is reserved is really there.
   claim @spent + @reserved.values().sum() <= @share
+  claim every method except [set_share] { @share == old @share }
 
 pub Account is store.Row
 

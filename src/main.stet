@@ -13,7 +13,7 @@ import server/rules
 import server/saved_state
 import ./pace { Pacer }
 import ./plan { Plan }
-import ./state { ShareTooSmall, database }
+import ./state { ShareTooSmall, State, database }
 import ./switchboard { Switchboard }
 import ./talk
 
@@ -26,6 +26,11 @@ data Options is cli.Cli {
 // The exit code is 2 for a bad setting, 3 if the data is in use, 4 if it's damaged, and 1 for any
 // other failure.
 fn main() {
+  // **The cap.** Nobody is served until the saved accounts have this plan's shares.
+  claim before run_listener(_, served, _) {
+    any adopt_shares(adopted) returned _ { identical(adopted, served) }
+  }
+
   system.private_file_modes()  // so that this machine's other users can't read what it saves
   options = cli.read<Options>("relay")
   terms = plan.load(options.plan.path())
@@ -50,6 +55,10 @@ fn load_tokens(terms: Plan) -> config.Tokens {
 
 // The plan may have been edited since the last run.
 fn adopt_shares(terms: Plan) {
+  claim if succeeds {
+    any State.adopt_shares(_, adopted, _) returned _ { identical(adopted, terms) }
+  }
+
   database.change(
     rules.no_caller(),
     (state, tx) => state.adopt_shares(terms, tx.now),

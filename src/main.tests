@@ -40,6 +40,45 @@ test "a plan that would break a booking is refused, and changes nothing" {
   })
 }
 
+test "a lesson that has ended doesn't stand in the way of a smaller share" {
+  with_relay(() => {
+    expect ask("iqaluit", "BOOK math teacher 2027-03-02T09:00:00-05:00 60 2000000") == "OK"
+    set_clock("2027-03-02T10:00:00-05:00")
+    restart_with_weights(`"iqaluit": 1, "arviat": 1`)
+    expect left("iqaluit", "free") == 1_265_000
+  })
+}
+
+test "new shares apply to a later month that has bookings, so its shares still fit the cap" {
+  with_relay(() => {
+    expect ask("iqaluit", "BOOK math teacher 2027-05-04T09:00:00-04:00 60 1265000") == "OK"
+    restart_with_weights(`"iqaluit": 1, "arviat": 1`)
+    expect ask("arviat", "BOOK art teacher 2027-05-04T09:00:00-04:00 60 1265000") == "OK"
+    for school in ["iqaluit", "arviat"] {
+      expect ask(school, "BOOK more teacher 2027-05-05T09:00:00-04:00 60 1") == "ERR funds"
+    }
+  })
+}
+
+test "a school that has used the month can only be taken out of the plan in the next" {
+  with_relay(() => {
+    pair("classroom", "arviat", "browsing library", "server", "library")
+    send("server", filler(1))
+    expect receive("classroom") == filler(1)
+
+    since = checkpoint()
+    send_sigterm()
+    io.save("plan.json", samples.plan_json.replace(`, "arviat": 1`, ""))
+    start(["TOKENS=iqaluit:iqaluit-0123456789abcdef"])
+    expect since.exit_codes() == [0, 2]
+    expect since.was_logged("than its new share")
+
+    set_clock("2027-04-01T00:00:00-04:00")
+    start(["TOKENS=iqaluit:iqaluit-0123456789abcdef"])
+    expect left("iqaluit", "share") == 2_530_000
+  })
+}
+
 test "the relay doesn't start if a token's owner isn't in the plan" {
   with_relay(() => {
     since = checkpoint()

@@ -19,19 +19,24 @@ pub data PlanFile is Json {
   remotes: List<Name>,  // the distant teachers and the content servers
 }
 
-pub data Plan {
-  calendar: Calendar,
-  shares: Map<Name, Units>,  // each school's part of a month's cap
-  remotes: Set<Name>,
-  bulk_speed: Speed,
-  slow_speed: Speed,
+pub type Plan {
+  pub readonly calendar: Calendar,
+  pub readonly cap: Units,
+  pub readonly shares: Map<Name, Units>,  // each school's part of a month's cap
+  pub readonly remotes: Set<Name>,
+  pub readonly bulk_speed: Speed,
+  pub readonly slow_speed: Speed,
 }
+  // **The cap.** The shares never add up to more.
+  claim @shares.values().sum() <= @cap
 
 pub type Party = school(Name) | remote(Name)
 
 pub fn load(file: Path) -> Plan { from_file(settings.json_file<PlanFile>(file)) }
 
 pub fn from_file(file: PlanFile) -> Plan {
+  claim if succeeds { result.cap == file.cap_bytes * 100 }
+
   zone = tzdata.load(file.time_zone)
     else fail settings.invalid("--plan", "there's no time zone {file.time_zone}")
   if file.schools.is_empty() { fail settings.invalid("--plan", "it lists no schools") }
@@ -39,9 +44,11 @@ pub fn from_file(file: PlanFile) -> Plan {
     fail settings.invalid("--plan", "{name} is both a school and a remote")
   }
 
+  cap = file.cap_bytes * full_rate
   Plan {
     calendar: Calendar { zone, night: file.night, holidays: Set.of(file.holidays) },
-    shares: divide(file.cap_bytes * full_rate, file.schools),
+    cap,
+    shares: divide(cap, file.schools),
     remotes: Set.of(file.remotes),
     bulk_speed: file.bulk_bytes_per_second,
     slow_speed: file.slow_bytes_per_second,
@@ -58,7 +65,6 @@ pub fn Plan.share_of(self, school: Name) -> Units { @shares.get(school) else 0 }
 
 // Divides in proportion to the weights, and rounds each part down.
 fn divide(cap: Units, weights: Map<Name, Weight>) -> Map<Name, Units> {
-  // **The cap.** The shares never add up to more.
   claim result.values().sum() <= cap
 
   entries = weights.entry_list()
@@ -93,4 +99,24 @@ proof fn adding_fits(before: Int, after: Int, done: Int, weight: Int, cap: Int, 
   require fits(before, done, cap, total), after <= before + cap * weight / total
 
   claim fits(after, done + weight, cap, total)
+}
+
+// Whichever schools have accounts, even ones that have left the plan, their shares fit the cap.
+pub proof fn shares_fit(plan: Plan, schools: [Name]) {
+  require schools.all_distinct(school => school)
+
+  claim schools.sum(school => plan.share_of(school)) <= plan.cap
+
+  some_shares_fit(SpecMap.of(plan.shares), schools)
+}
+
+proof fn some_shares_fit(shares: SpecMap<Name, Units>, schools: [Name]) {
+  require schools.all_distinct(school => school)
+
+  claim schools.sum(school => shares.get(school) else 0)
+    <= shares.entry_list().sum(entry => entry.value)
+
+  if schools.last() is some(last) {
+    some_shares_fit(shares.without(last), schools[..schools.size - 1])
+  }
 }

@@ -5,7 +5,7 @@ import server/store
 import ./account { Account, Booking, Charge, Source, Traffic }
 import ./amounts { ByteCount, Name, Units }
 import ./calendar { DayIndex }
-import ./plan { Plan }
+import ./plan { Plan, shares_fit }
 
 // A month goes by its first day.
 pub type AccountKey = (time.Date, Name)
@@ -24,6 +24,23 @@ pub const database = saved_state.Database<State>.new()
 pub fn State.new() -> State { State {} }
 
 // ## What's saved, in the words that claims use
+
+// An account that hasn't been saved yet will get the plan's share.
+pub spec fn State.share(self, plan: Plan, key: AccountKey) -> Int {
+  @accounts.row(key)?.share else plan.share_of(key.1)
+}
+
+// Whether every account from that month on has the plan's share.
+pub spec fn State.follows(self, plan: Plan, first_month: time.Date) -> Bool {
+  every key: AccountKey {
+    key.0 < first_month or @share(plan, key) == plan.share_of(key.1)
+  }
+}
+
+// Whether no other account has changed since `before`, and no share has.
+pub spec fn State.changed_only(self, before: State, plan: Plan, key: AccountKey) -> Bool {
+  @accounts.differs_only_at(before.accounts, key) and @share(plan, key) == before.share(plan, key)
+}
 
 pub spec fn State.spent(self, key: AccountKey) -> Int { @accounts.row(key)?.spent else 0 }
 
@@ -56,7 +73,7 @@ pub fn State.account(self, plan: Plan, key: AccountKey, now: Moment) -> Account 
     result.reserved.get(booking) == @reservation(key, booking, now)
   }
 
-  claim result.spent == @spent(key)
+  claim result.share == @share(plan, key) and result.spent == @spent(key)
   claim every day: DayIndex { result.spent_on(day) == @spent_on(key, day) }
 
   var found = @accounts.get(key) else Account(plan.share_of(key.1))
@@ -83,7 +100,32 @@ pub data ShareTooSmall { key: AccountKey }
 // Gives this month's accounts, and later ones, the plan's shares. If one school kept a larger share
 // than the plan's, the others could pass the cap, so it fails unless they all fit.
 pub fn State.adopt_shares(edit self, plan: Plan, now: Moment) {
-  for key in @keys_from_this_month(plan, now) {
+  claim if succeeds { @follows(plan, plan.calendar.hour_at(now).month) }
+  claim if fails ShareTooSmall(small) { @promised(small.key) > plan.share_of(small.key.1) }
+
+  // It forgets nothing that was spent, and breaks no booking.
+  claim every key: AccountKey { @spent(key) == (old self).spent(key) }
+  claim every key: AccountKey {
+    every booking: Booking {
+      @reservation(key, booking, now) == (old self).reservation(key, booking, now)
+    }
+  }
+
+  month = plan.calendar.hour_at(now).month
+  keys = @accounts.keys_in(:all).filter(key => key.0 >= month)
+  for done, key in keys {
+    invariant every i in 0..done { @share(plan, keys[i]) == plan.share_of(keys[i].1) }
+    invariant every other: AccountKey {
+      (@accounts.row(other) is none) == ((old self).accounts.row(other) is none)
+    }
+
+    invariant every other: AccountKey { @spent(other) == (old self).spent(other) }
+    invariant every other: AccountKey {
+      every booking: Booking {
+        @reservation(other, booking, now) == (old self).reservation(other, booking, now)
+      }
+    }
+
     share = plan.share_of(key.1)
     if @account(plan, key, now).share == share { continue }
     if not @edit_account(plan, key, now, account => account.set_share(share)) {
@@ -92,8 +134,38 @@ pub fn State.adopt_shares(edit self, plan: Plan, now: Moment) {
   }
 }
 
-fn State.keys_from_this_month(self, plan: Plan, now: Moment) -> List<AccountKey> {
-  @accounts.all().from(plan.calendar.hour_at(now).month).keys()
+// **The cap.** Once the plan's shares are adopted, all that any schools have spent and reserved in
+// a month fits the cap, and so do their shares.
+pub proof fn month_fits_cap(
+  state: State,
+  plan: Plan,
+  adopted: time.Date,
+  month: time.Date,
+  schools: [Name],
+) {
+  require state.follows(plan, adopted), month >= adopted, schools.all_distinct(school => school)
+
+  claim schools.sum(school => state.share(plan, (month, school))) <= plan.cap
+  claim schools.sum(school => state.promised((month, school))) <= plan.cap
+
+  shares_fit(plan, schools)
+}
+
+spec fn State.promised(self, key: AccountKey) -> Int {
+  if @accounts.row(key) is some(saved) { saved.spent + saved.reserved.values().sum() } else { 0 }
+}
+
+// A charge, a refund, a booking or a cancellation leaves the plan's shares in place.
+pub proof fn shares_stay(
+  before: State,
+  after: State,
+  plan: Plan,
+  adopted: time.Date,
+  key: AccountKey,
+) {
+  require before.follows(plan, adopted), after.changed_only(before, plan, key)
+
+  claim after.follows(plan, adopted)
 }
 
 // ## Charges
@@ -133,7 +205,7 @@ pub fn State.charge(
 ) -> Receipt? {
   // **Isolation.** A school's traffic changes only its own account for this month.
   spec terms = plan.calendar.hour_at(now)
-  claim @accounts.differs_only_at(old @accounts, (terms.month, school))
+  claim @changed_only(old self, plan, (terms.month, school))
 
   // **The price.** What's saved grows by the receipt's bytes at the rate in force now, and the
   // receipt doesn't outlast that rate.
@@ -193,7 +265,7 @@ pub fn State.charge(
 }
 
 pub fn State.refund(edit self, plan: Plan, receipt: Receipt, bytes: ByteCount, now: Moment) {
-  claim @accounts.differs_only_at(old @accounts, receipt.key)
+  claim @changed_only(old self, plan, receipt.key)
   claim @spent(receipt.key) == (old self).spent(receipt.key) - bytes * receipt.paid.rate
 
   // It goes back to the reservation or the day that paid, and to no other.
@@ -224,7 +296,7 @@ pub data Lesson { key: AccountKey, booking: Booking, reserved: Units }
 // Returns a school's lessons that haven't ended, earliest first.
 pub fn State.lessons(self, plan: Plan, school: Name, now: Moment) -> List<Lesson> {
   var found = List<Lesson>()
-  for key in @keys_from_this_month(plan, now) {
+  for key in @accounts.all().from(plan.calendar.hour_at(now).month).keys() {
     if key.1 != school { continue }
     for booking, reserved in @account(plan, key, now).reserved {
       found.push(Lesson { key, booking, reserved })
