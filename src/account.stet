@@ -62,6 +62,11 @@ pub fn Account.book(edit self, booking: Booking, bytes: ByteCount) {
   claim if succeeds { @reserved.get(booking) == bytes * 100 }
   claim if succeeds { @free() == old @free() - bytes * 100 } else { identical(self, old self) }
   claim every other, units in old @reserved { @reserved.get(other) == units }
+  claim every other: Booking {
+    other == booking or @reserved.get(other) == (old @reserved).get(other)
+  }
+
+  claim identical(self, Account { ..old self, reserved: @reserved })
 
   if @reserved.has(booking) { fail Rejection.exists }
   if @reserved.size >= max_bookings { fail Rejection.many }
@@ -73,7 +78,11 @@ pub fn Account.cancel(edit self, booking: Booking) {
   // **Returns.** All that the lesson didn't use is free again, and no other lesson is touched.
   claim @free() == old @free() + ((old @reserved).get(booking) else 0)
   claim not @reserved.has(booking)
-  claim every other, units in old @reserved { other == booking or @reserved.get(other) == units }
+  claim every other: Booking {
+    other == booking or @reserved.get(other) == (old @reserved).get(other)
+  }
+
+  claim identical(self, Account { ..old self, reserved: @reserved })
 
   _ = @reserved.swap_remove(booking)
 }

@@ -13,6 +13,10 @@ import ./switchboard { Call, Switchboard, Transfer }
 const max_days_ahead = 366
 
 pub fn run(plan: Plan, school: Name, command: Command) -> Text {
+  // A school books and cancels only for itself.
+  claim before book(_, terms, booker, _, _, _) { identical(terms, plan) and booker == school }
+  claim before cancel(_, terms, owner, _, _) { identical(terms, plan) and owner == school }
+
   match command {
     :left => report_left(plan, school)
     :lessons => list_lessons(plan, school)
@@ -42,6 +46,18 @@ fn book(
   bytes: ByteCount,
   now: Moment,
 ) {
+  // **Isolation.** It changes just this school's account, for the lesson's month.
+  spec key = (plan.calendar.hour_at(booking.starts).month, school)
+  claim state.changed_only(old state, plan, key) and state.spent(key) == (old state).spent(key)
+  claim if fails { identical(state, old state) }
+
+  // **Reservations.** It sets aside all the bytes, and touches no other lesson's.
+  claim if succeeds { state.reservation(key, booking, now) == bytes * 100 }
+  claim every other: Booking {
+    other == booking
+      or state.reservation(key, other, now) == (old state).reservation(key, other, now)
+  }
+
   if not plan.remotes.has(booking.teacher) { fail Rejection.missing }
   if booking.ends <= now { fail Rejection.past }
   if booking.starts > now + max_days_ahead * 24h { fail Rejection.far }
@@ -53,12 +69,42 @@ fn book(
 }
 
 fn cancel(edit state: State, plan: Plan, school: Name, name: Name, now: Moment) {
+  // **Isolation.** It removes just this school's lesson of that name, and changes nothing else.
+  claim if (old state).lesson(plan, school, name, now) is some(found) {
+    succeeds
+      and found.key.1 == school
+      and found.booking.name == name
+      and state.changed_only(old state, plan, found.key)
+      and state.spent(found.key) == (old state).spent(found.key)
+      and every booking: Booking {
+        left = state.reservation(found.key, booking, now)
+        if booking == found.booking {
+          left is none
+        } else {
+          left == (old state).reservation(found.key, booking, now)
+        }
+      }
+  } else {
+    fails and identical(state, old state)
+  }
+
   lesson = state.lesson(plan, school, name, now) else fail Rejection.missing
   state.edit_account(plan, lesson.key, now, account => account.cancel(lesson.booking))
 }
 
 // A lesson's call goes to the teacher that it was booked with.
 pub fn call_to(plan: Plan, school: Name, destination: Destination) -> Call {
+  // The call is this school's own, of the kind and to the party that it asked for.
+  claim if succeeds {
+    result.school == school and match destination {
+      :lesson(name) => result.traffic is :lesson(booking)
+        and booking.name == name
+        and result.remote == booking.teacher
+      :browsing(remote) => result.traffic is :browsing and result.remote == remote
+      :bulk(remote, _) => result.traffic is :bulk and result.remote == remote
+    }
+  }
+
   call = match destination {
     :lesson(name) => {
       lesson = database.state().lesson(plan, school, name, Clock.now()) else fail Rejection.missing

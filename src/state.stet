@@ -295,10 +295,16 @@ pub data Lesson { key: AccountKey, booking: Booking, reserved: Units }
 
 // Returns a school's lessons that haven't ended, earliest first.
 pub fn State.lessons(self, plan: Plan, school: Name, now: Moment) -> List<Lesson> {
+  claim every lesson in result { lesson.key.1 == school }
+
   var found = List<Lesson>()
   for key in @accounts.all().from(plan.calendar.hour_at(now).month).keys() {
+    invariant every lesson in found { lesson.key.1 == school }  // It shortens the proof's search.
+
     if key.1 != school { continue }
     for booking, reserved in @account(plan, key, now).reserved {
+      invariant every lesson in found { lesson.key.1 == school }
+
       found.push(Lesson { key, booking, reserved })
     }
   }
@@ -307,6 +313,8 @@ pub fn State.lessons(self, plan: Plan, school: Name, now: Moment) -> List<Lesson
 }
 
 pub fn State.lesson(self, plan: Plan, school: Name, name: Name, now: Moment) -> Lesson? {
+  claim if result is some(found) { found.key.1 == school and found.booking.name == name }
+
   @lessons(plan, school, now).first_where(lesson => lesson.booking.name == name)
 }
 
