@@ -34,6 +34,38 @@ data End {
 }
 
 pub type Board { ends: Table<Int, End> = Table(), last_id: Int = 0 }
+  // An id is never given out twice, so a link can't come to mean someone else.
+  claim every id: Int {
+    if @ends.get(id) is some(end) { id <= @last_id and (end.link?.partner else id) <= @last_id }
+  }
+  // **Pairing.** An end's partner, if that's still here, is paired with that end and no other.
+  claim every id: Int {
+    if @ends.get(id) is some(end)
+        and end.link is some(link)
+        and @ends.get(link.partner) is some(other) {
+      other.link is some(back)
+        and back.partner == id
+        and back.session == link.session
+        and link.socket == other.socket
+        and are_parties_to(link.session.call, end.role, other.role)
+    }
+  }
+  // An end keeps its role, its socket and its partner until it leaves.
+  claim every method {
+    every id: Int {
+      if (old @ends).get(id) is some(was) and @ends.get(id) is some(end) {
+        end.role == was.role
+          and end.socket == was.socket
+          and (was.link is none or end.link == was.link)
+      }
+    }
+  }
+
+// Whether one of the two made the call, and the other is the party that was called.
+spec fn are_parties_to(call: Call, a: Role, b: Role) -> Bool {
+  (a == :caller(call) and b == :answerer(call.remote))
+    or (b == :caller(call) and a == :answerer(call.remote))
+}
 
 fn Board.visit_tables(edit self, edit visitor: Visitor) { @ends.visit(edit visitor) }
 
@@ -45,10 +77,8 @@ pub fn news_for(id: Int) -> tasks.Notify { end_changed.derive(id) }
 // Returns the call, if these two may be paired.
 fn call_between(a: Role, b: Role) -> Call? {
   // A call goes only to the party that was called.
-  claim if result is some(call) {
-    (a == :caller(call) and b == :answerer(call.remote))
-      or (b == :caller(call) and a == :answerer(call.remote))
-  }
+  claim if result is some(call) { are_parties_to(call, a, b) }
+  claim every call: Call { not are_parties_to(call, a, b) or result == call }
 
   match (a, b) {
     (:caller(call), :answerer(remote)) | (:answerer(remote), :caller(call)) => {
@@ -69,6 +99,13 @@ fn End.is_in_quota_of(self, role: Role) -> Bool {
 
 // Adds an end, pairs it if its partner is waiting, and returns its id.
 pub fn Board.join(edit self, edit tx: Tx, role: Role, socket: net.ConnId) -> Int {
+  claim if succeeds {
+    not (old @ends).has(result)
+      and @ends.get(result) is some(end)
+      and end.role == role
+      and end.socket == socket
+  }
+
   if @ends.count((_, end) => end.is_in_quota_of(role)) >= max_ends { fail Rejection.busy }
   @last_id += 1
   id = @last_id
@@ -83,14 +120,25 @@ pub fn Board.join(edit self, edit tx: Tx, role: Role, socket: net.ConnId) -> Int
   id
 }
 
+spec fn Board.is_waiting_for(self, id: Int, role: Role, call: Call) -> Bool {
+  @ends.get(id) is some(end) and end.link is none and are_parties_to(call, role, end.role)
+}
+
 // The school with the fewest sessions with that remote party goes first, so that one school's many
 // calls can't hold up another's. After that, it's whoever has waited longest.
 fn Board.find_partner(self, role: Role) -> (Int, Call)? {
+  claim if result is some((partner, call)) { @is_waiting_for(partner, role, call) }
+
   var waiting = List<(Int, Call)>(), sessions = Map<Name, Int>()
-  @ends.each((id, end) => {
-    call = call_between(role, end.role) else return
+
+  // Each row is read by its key, since a proof knows nothing of those that `each` visits.
+  for id in @ends.keys_where((_, end) => call_between(role, end.role) is not none) {
+    invariant every found in waiting { @is_waiting_for(found.0, role, found.1) }
+
+    end = @ends.at(id)
+    call = call_between(role, end.role) else continue
     if end.link is none { waiting.push((id, call)) } else { sessions.increment(call.school) }
-  })
+  }
 
   waiting.min_by(((id, call)) => (sessions.get(call.school) else 0, id))
 }
