@@ -11,11 +11,31 @@ import server/config
 import server/listener
 import server/rules
 import server/saved_state
+import ./account { Account }
+import ./commands
+import ./meter
 import ./pace { Pacer }
 import ./plan { Plan }
 import ./state { ShareTooSmall, State, database }
 import ./switchboard { Switchboard }
 import ./talk
+
+// The claims on these functions are the whole story only if nothing goes around them.
+claim never uses State.edit_account except [
+  State.adopt_shares,
+  State.charge,
+  State.refund,
+  commands.book,
+  commands.cancel,
+]
+
+claim never uses Account.set_share except [State.adopt_shares]
+claim never uses State.adopt_shares except [adopt_shares]
+claim never uses State.charge except [meter.pay]
+claim never uses State.refund except [meter.refund]
+claim never uses meter.pay except [meter.carry_some]
+claim never uses meter.refund except [meter.carry_some]
+claim never uses meter.deliver except [meter.carry_some]
 
 data Options is cli.Cli {
   listen: net.Address,  // where classrooms and remote parties connect

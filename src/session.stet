@@ -6,7 +6,7 @@ import tasks
 import server/listener { Connection, EndReason }
 import ./meter
 import ./plan { Plan }
-import ./switchboard { Link, Role, Session, Switchboard, news_for }
+import ./switchboard { Board, Link, Role, Session, Switchboard, news_for }
 
 // The most that's read and passed on in one step, and so the most that a crash can overcharge.
 const max_piece_size = 64 << 10
@@ -20,6 +20,14 @@ fn leave(id: Int) {
 
 // Waits for a partner, and relays until both ends have finished sending.
 pub fn run(edit connection: Connection, plan: Plan, role: Role) {
+  // It joins as who it is, and sends on the link that the board gave its own end.
+  claim before Board.join(_, _, joiner, _) { joiner == role }
+  claim before send_all(_, terms, given) {
+    identical(terms, plan) and any wait_for_partner(_, own) returned found {
+      found == given and any Board.join returned id { id == own }
+    }
+  }
+
   connection.flush()  // The partner's task may write here as soon as we've joined.
   socket = connection.socket
   seat = Seat {

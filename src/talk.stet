@@ -30,6 +30,18 @@ pub fn handle_connection(edit connection: listener.Connection, plan: Plan, token
 }
 
 fn serve(edit connection: listener.Connection, plan: Plan, tokens: config.Tokens) {
+  // Each command, call and answer is made in the name of whoever signed in.
+  claim before commands.run(_, school, _) {
+    any sign_in returned :school(own) { own == school }
+  }
+
+  claim before session.run(_, _, role) {
+    match role {
+      :caller(call) => any sign_in returned :school(own) { own == call.school }
+      :answerer(remote) => any sign_in returned :remote(own) { own == remote }
+    }
+  }
+
   match sign_in(edit connection, plan, tokens) {
     :school(name) => {
       connection.send("OK school {name}\n")
