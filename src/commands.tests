@@ -70,6 +70,8 @@ test "a booking that can't be kept is refused, and the connection stays open" {
       ("math teacher {nine} 60 1000000000000000", "ERR funds"),
       ("math teacher {nine} 60 1000000000000001", "ERR bad"),
       ("math teacher {nine} 60 0", "ERR bad"),
+      ("math teacher {nine} 60 -5", "ERR bad"),
+      ("math teacher {nine} an-hour 1", "ERR bad"),
       ("math teacher {nine} 0 1", "ERR bad"),
       ("math teacher {nine} 1441 1", "ERR bad"),
       ("Math teacher {nine} 60 1", "ERR bad"),

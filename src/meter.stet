@@ -66,6 +66,16 @@ pub fn carry_some(plan: Plan, call: Call, to: net.ConnId, bytes: [u8]) -> Size {
 
   claim never uses tasks.Tasks.sleep except [sleep, save]
 
+  // It pays for just what its turn allows, and does go on to pay whenever its account lets it.
+  claim before pay(_, _, payer, allowed) {
+    last wait_for_turn(terms, asked, source, offered) returned some(granted)
+      and identical(terms, plan)
+      and (asked, source, offered, granted) == (call, payer, bytes.size, allowed)
+  }
+
+  claim ByteCount.of(bytes.size) is none or sleep called or wait_for_turn called
+  claim after wait_for_turn returned some(_) { pay called }
+
   waiting = ByteCount.of(bytes.size) else return 0
   standing = check_account(plan, call)
   source = standing.source else {
@@ -185,6 +195,7 @@ fn deliver(to: net.ConnId, bytes: [u8], expires: Moment) -> Delivery {
 
   claim every net.write_counted returned outcome { result.sent == outcome.1 }
   claim result.sent == 0 or net.write_counted called
+  claim Clock.now called
   claim after Clock.now returned now { now >= expires or net.write_counted called }
 
   time_left = expires - Clock.now()
@@ -204,6 +215,10 @@ fn pay(plan: Plan, call: Call, source: Source, wanted: ByteCount) -> Receipt? {
     identical(terms, plan) and school == call.school and traffic == call.traffic and bytes == wanted
   }
 
+  claim if succeeds {
+    result is none or any State.charge returned charged { charged == result }
+  }
+
   claim if succeeds and result is some(receipt) {
     receipt.key.1 == call.school and receipt.paid.source == source and receipt.paid.bytes <= wanted
   }
@@ -217,7 +232,8 @@ fn pay(plan: Plan, call: Call, source: Source, wanted: ByteCount) -> Receipt? {
     claim State.charge.calls.size <= 1
     claim before State.charge(_, _, _, _, _, at) { at == now }
     claim every State.charge returned charged { charged == result }
-    claim result is none or State.charge called
+    claim State.charge.calls.size == 1
+      or (result is none and (old state).source_for(plan, call.school, call.traffic, now) != source)
 
     if state.source_for(plan, call.school, call.traffic, now) != source { return none }
     state.charge(plan, call.school, call.traffic, wanted, now)
