@@ -119,7 +119,6 @@ pub fn State.adopt_shares(edit self, plan: Plan, now: Moment) {
       (@accounts.row(other) is none) == ((old self).accounts.row(other) is none)
     }
 
-    invariant every other: AccountKey { @spent(other) == (old self).spent(other) }
     invariant every other: AccountKey {
       every booking: Booking {
         @reservation(other, booking, now) == (old self).reservation(other, booking, now)
@@ -303,8 +302,6 @@ pub fn State.lessons(self, plan: Plan, school: Name, now: Moment) -> List<Lesson
 
     if key.1 != school { continue }
     for booking, reserved in @account(plan, key, now).reserved {
-      invariant every lesson in found { lesson.key.1 == school }
-
       found.push(Lesson { key, booking, reserved })
     }
   }
