@@ -16,7 +16,8 @@ SPEC.md is a brief, so these are my readings. Each is the owner's to overrule.
   carried. It never leaves a byte carried but not charged.
 
 ## Rules that always hold
-1. Bytes reserved for our lesson are spent by that lesson alone.
+1. Bytes reserved for our lesson are spent by that lesson alone, and while it's on and has them,
+   our other traffic never holds it back.
 2. What our lesson didn't use comes back to us when it ends or is canceled.
 3. Every byte is charged once, at the rate in force when it was carried.
 4. While we stay within our share, nothing that another school uses slows us.
@@ -43,9 +44,9 @@ SPEC.md is a brief, so these are my readings. Each is the owner's to overrule.
   oldest.
 - A transfer's size counts both directions. It's only for the forecast, and isn't enforced.
 - A school's transfers share its bulk speed evenly, and never go past the day's allowance.
-- A paused session is paused in both directions. A session that's paused or slowed goes at full speed
-  as soon as its lesson or a new day's allowance begins, and within 5 seconds of anything else that
-  lets it, such as a cancellation.
+- A paused session is paused in both directions. One that's paused or slowed stops waiting as soon
+  as its lesson, the night or a new day's allowance lets it, and within 5 seconds of anything else
+  that does, such as a cancellation.
 - If nights cost 0 percent, they carry traffic even for a school that has nothing left.
 - A session is reset if an end reads nothing for a minute while bytes wait for it, if the disk stays
   full for a minute or two, or if the relay stops. It may be silent for as long as it likes.
@@ -55,3 +56,5 @@ SPEC.md is a brief, so these are my readings. Each is the owner's to overrule.
 - An edited plan's shares apply at once, to this month and later ones. The relay refuses to start
   if a school has already spent or reserved more than its new share, so a school that has used the
   month can only be taken out in the next.
+- A reservation stays in the month that it was booked for. If an edit to the plan's time zone moves
+  the lesson into another month, it counts as browsing there.

@@ -54,27 +54,66 @@ With the relay above running, in bash:
     head -n 4 <&4
 
 ## What's proved
-- The shares add up to no more than the cap, and what a school has spent and reserved never passes
-  its share.
-- A reservation pays only for its own lesson, while that's on, and always does if it has bytes left.
-  When the lesson ends or is canceled, the rest is free again.
-- A charge adds exactly its bytes times the rate at that moment to what's spent, and a refund takes
-  off exactly what its bytes cost. Each step of carrying makes at most one charge and one delivery,
-  of just the bytes that were paid for, and asks for a refund of just those that weren't sent.
-- A charge changes no other school's account. Whether a school's traffic goes, waits or is slowed
-  depends on no other school's account, and its turns delay no other school's.
-- Within the day's allowance, lessons and browsing are neither paused nor slowed. Bulk is never let
-  through by day.
+The proofs are about calls that return. They take the libraries' word for the store, the shared
+tables and how much a socket's write sent, and they take the calendar's word for the hour.
+
+**The cap**
+- The plan's shares add up to no more than the cap, and what a school has spent and reserved never
+  passes its share.
+- Nobody is served until every saved account, from the current month on, has the plan's share. That
+  forgets no spending and breaks no booking, and no later charge, refund, booking or cancellation
+  changes a share. So each of those months fits the cap, however the plan was edited. An earlier
+  month isn't covered, should the clock be set back into it.
 - Spending the allowance leaves as much again for every later school day, and going over takes at
-  most half a day's worth from them.
-- The rule that matches calls with answers only gives a call to the party that was called.
+  most half a day's worth from them. Bulk is never paid for by day.
+
+**Reservations**
+- A booking sets all its bytes aside. A reservation pays only for its own lesson's session, while
+  the lesson is on, and always does if it covers a byte. What it pays for is only written before the
+  lesson ends. Stopping a write that's under way by then is only tested.
+- When the lesson ends or is canceled, the rest is free again.
+- Booking and canceling change only that lesson's reservation, in the school's own account. That a
+  lesson is found by its name, and that a valid booking is accepted, are only tested.
+
+**Charges**
+- Each piece that's read from a session is written on in order, and each step starts at the first
+  byte that hasn't been sent. The stream ends cleanly only after the sender's has.
+- Each step makes at most one charge, to the caller's school, and writes just the bytes that it paid
+  for, after the charge is saved. A save is only tried again if it had no effect.
+- A charge adds exactly its bytes times the rate at that moment, and no write begins after that hour
+  has ended. Stopping one that's under way is only tested.
+- A refund is asked for just the bytes that weren't sent. It takes off exactly what they cost, and
+  gives it back to the reservation or the day's allowance that paid.
+- No other code changes an account or makes a charge. The compiler checks that.
+
+**Waiting**
+- A charge changes no other school's account. Whether a school's traffic goes, waits or is slowed
+  depends on no other school's account.
+- A lesson or browsing is never paused or slowed while a reservation or the day's allowance covers
+  it. A session that's held back asks again within 5 seconds, and never plans to sleep past the start
+  of its lesson.
+- Slowed and bulk traffic waits for its own school's earlier turns in that lane, and no others. A
+  turn holds the lane for as long as its bytes take at the plan's speed, and they aren't sent before
+  it.
+- This covers the waits that the relay chooses. The schools still share its processor and its disk.
+
+**Pairing**
+- An end has one partner at most, and keeps it until it leaves. One of the two made the call, the
+  other is the party that was called, and each is given the other's socket.
+- Each command, call and answer is made in the name of whoever signed in. Checking the token is only
+  tested.
 
 ## What's only tested
-The calendar (local time, school days and when an hour ends), reading the plan, sign-in and parsing,
-that each command and session uses the right school and lesson, the two speeds, the finishing times,
-and adopting an edited plan. So is all that touches a socket or the disk: that bytes arrive whole
-and in order, that a delivery counts what it sent and stops when the rate changes, and that charges
+The calendar (local time, school days and when an hour ends), reading the plan, dividing the cap in
+proportion to the weights, sign-in, parsing and the wording of replies, the limits on calls, that a
+call and an answer that are due to be paired are, and in which order, that a school gets its
+overdraft before it's paused, and the finishing times. So is what the sockets, the timers and the
+disk really do: that a session wakes on time, that one that's cut short is reset, and that charges
 survive crashes.
+
+## What's checked at run time
+An account that's read from disk is within its share. A refund is for no more than was charged, and
+leaves no total below zero. One that broke that would be a bug, and wouldn't be saved.
 
 A crash or a failing disk can leave up to 64 KiB in each direction of a session charged but not
 carried. NOTES.md has that choice and the other readings of the spec.
