@@ -69,15 +69,15 @@ tables and how much a socket's write sent, and they take the calendar's word for
 
 **Reservations**
 - A booking sets all its bytes aside. A reservation pays only for its own lesson's session, while
-  the lesson is on, and always does if it covers a byte. What it pays for is only written before the
-  lesson ends. Stopping a write that's under way by then is only tested.
+  the lesson is on, and always does if it covers a byte. No write that it has paid for begins after
+  the lesson ends. Stopping one that's under way is only tested.
 - When the lesson ends or is canceled, the rest is free again.
 - Booking and canceling change only that lesson's reservation, in the school's own account. That a
   lesson is found by its name, and that a valid booking is accepted, are only tested.
 
 **Charges**
 - Each piece that's read from a session is written on in order, and each step starts at the first
-  byte that hasn't been sent. The stream ends cleanly only after the sender's has.
+  byte that hasn't been sent. The relay shuts a stream down only once its sender has.
 - Each step makes at most one charge, to the caller's school, and writes just the bytes that it paid
   for, after the charge is saved. A save is only tried again if it had no effect.
 - A charge adds exactly its bytes times the rate at that moment, and no write begins after that hour
