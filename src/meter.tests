@@ -128,6 +128,34 @@ test "a charge that's saved only after the rate has changed is refunded, and mad
   })
 }
 
+test "when a fast clock is put back into the day, the day's rate applies at once" {
+  with_relay(() => {
+    pair("classroom", "arviat", "browsing library", "server", "library")
+    for when in ["2027-03-01T22:00:10-05:00", "2027-03-01T21:59:30-05:00"] {
+      set_clock(when)
+      send("server", filler(400))
+      expect receive("classroom") == filler(400)
+    }
+
+    expect left("arviat", "spent") == 400 / 4 + 400
+  })
+}
+
+test "when a fast clock is put back into a lesson, the lesson goes on, on its reservation" {
+  with_relay(() => {
+    expect ask("arviat", "BOOK math teacher {morning} 60 5000") == "OK"
+    pair("classroom", "arviat", "lesson math", "studio", "teacher")
+    set_clock("2027-03-01T10:00:10-05:00")
+    expect ask("iqaluit", "BOOK art teacher 2027-03-02T09:00:00-05:00 60 1") == "OK"
+    set_clock("2027-03-01T09:59:30-05:00")
+    expect ask("arviat", "BOOK art teacher 2027-03-02T09:00:00-05:00 60 1") == "OK"
+    expect ask("arviat", "CANCEL art") == "OK"
+    send("studio", filler(400))
+    expect receive("classroom") == filler(400)
+    expect left("arviat", "reserved") == 4_600
+  })
+}
+
 // No long run of it comes twice, so a byte that's repeated, skipped or moved shows.
 fn numbered(size: Size) -> Text {
   Text(List.filled_by(size, i => "{i},").join("").first_bytes(size))
