@@ -37,6 +37,15 @@ claim never uses meter.pay except [meter.carry_some]
 claim never uses meter.refund except [meter.carry_some]
 claim never uses meter.deliver except [meter.carry_some]
 
+// **One clock.** An account is changed as of a time that was read for that very change, from the
+// clock that sessions and replies go by.
+claim before State.edit_account(_, _, _, at, _) inside commands.run,
+  meter.pay,
+  meter.refund,
+  adopt_shares {
+    any Clock.now returned now { at == now }
+  }
+
 data Options is cli.Cli {
   listen: net.Address,  // where classrooms and remote parties connect
   plan: cli.File,       // the satellite plan and the schools that share it, in JSON
