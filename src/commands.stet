@@ -22,15 +22,15 @@ pub fn run(plan: Plan, school: Name, command: Command) -> Text {
     :lessons => list_lessons(plan, school)
     :transfers => list_transfers(plan, school)
     :book(booking, bytes) => {
-      database.change(rules.no_caller(), (state, tx) => {
-        book(edit state, plan, school, booking, bytes, tx.now)
+      database.change(rules.no_caller(), (state, _) => {
+        book(edit state, plan, school, booking, bytes, Clock.now())
       })
 
       "OK"
     }
     :cancel(name) => {
-      database.change(rules.no_caller(), (state, tx) => {
-        cancel(edit state, plan, school, name, tx.now)
+      database.change(rules.no_caller(), (state, _) => {
+        cancel(edit state, plan, school, name, Clock.now())
       })
 
       "OK"

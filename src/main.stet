@@ -38,7 +38,8 @@ claim never uses meter.refund except [meter.carry_some]
 claim never uses meter.deliver except [meter.carry_some]
 
 // **One clock.** An account is changed as of a time that was read for that very change, from the
-// clock that sessions and replies go by.
+// clock that sessions and replies go by. The store's `tx.now` won't do, since it stands still when
+// the clock is put back a little.
 claim before State.edit_account(_, _, _, at, _) inside commands.run,
   meter.pay,
   meter.refund,
@@ -90,7 +91,7 @@ fn adopt_shares(terms: Plan) {
 
   database.change(
     rules.no_caller(),
-    (state, tx) => state.adopt_shares(terms, tx.now),
+    (state, _) => state.adopt_shares(terms, Clock.now()),
   ) catch ShareTooSmall(too_small) {
     (month, school) = too_small.key
     fail settings.invalid(

@@ -274,6 +274,6 @@ fn save_once<T: Copy + Owned>(change: pure fn(edit State, Moment) -> T uses noth
 
   // A session that's ending still has to learn what it paid, and to get its refund.
   tasks.uncanceled(30s, () => {
-    database.change(rules.no_caller(), (state, tx) => change(edit state, tx.now))
+    database.change(rules.no_caller(), (state, _) => change(edit state, Clock.now()))
   })
 }
