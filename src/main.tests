@@ -6,11 +6,13 @@ import ./scenes { ask, filler, left, pair, receive, send, set_clock, with_relay 
 
 with scenarios
 
-fn restart_with_weights(weights: Str) {
+fn restart_with_edit(before: Str, after: Str) {
   send_sigterm()
-  io.save("plan.json", samples.plan_json.replace(`"iqaluit": 10, "arviat": 1`, weights))
+  io.save("plan.json", samples.plan_json.replace(before, after))
   start([])
 }
+
+fn restart_with_weights(weights: Str) { restart_with_edit(`"iqaluit": 10, "arviat": 1`, weights) }
 
 test "new shares apply at once, and what was spent or reserved still counts" {
   with_relay(() => {
@@ -37,6 +39,37 @@ test "a plan that would break a booking is refused, and changes nothing" {
     io.save("plan.json", samples.plan_json)
     start([])
     expect left("arviat", "share") == 230_000
+  })
+}
+
+test "a time zone that would take a lesson out of its month is refused, until the lesson ends" {
+  with_relay(() => {
+    (starts, minutes, zone) = each(
+      ("2027-03-31T23:00:00-04:00", 60, "Halifax"),   // It would all be in April.
+      ("2027-03-31T22:00:00-04:00", 61, "Halifax"),   // Its last minute would.
+      ("2027-04-01T00:59:00-04:00", 60, "Winnipeg"),  // Its first minute would be in March.
+    )
+    expect ask("arviat", "BOOK math teacher {starts} {minutes} 5000") == "OK"
+    since = checkpoint()
+    restart_with_edit("Iqaluit", zone)
+    expect since.exit_codes() == [0, 2]
+    expect since.was_logged("into another month")
+
+    set_clock(starts)
+    start([])
+    expect since.exit_codes() == [0, 2, 2]
+
+    scenarios.move_clock(minutes * 1m)
+    start([])
+    expect ask("arviat", "LESSONS") == "OK 0"
+  })
+}
+
+test "a time zone that leaves each lesson in its month is adopted" {
+  with_relay(() => {
+    expect ask("arviat", "BOOK math teacher 2027-03-31T22:00:00-04:00 60 5000") == "OK"
+    restart_with_edit("Iqaluit", "Halifax")
+    expect ask("arviat", "LESSONS") == "OK 1\nmath teacher 2027-03-31T23:00:00-03:00 60 5000"
   })
 }
 
