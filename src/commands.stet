@@ -7,7 +7,7 @@ import ./forecast { Forecast }
 import ./plan { Plan }
 import ./protocol { Command, Destination }
 import ./rejection { Rejection }
-import ./state { State, database }
+import ./state { State, database, is_held_in }
 import ./switchboard { Call, Switchboard, Transfer }
 
 const max_days_ahead = 366
@@ -51,7 +51,9 @@ fn book(
   claim state.changed_only(old state, plan, key) and state.spent(key) == (old state).spent(key)
   claim if fails { identical(state, old state) }
 
-  // **Reservations.** It sets aside all the bytes, and touches no other lesson's.
+  // **Reservations.** It sets aside all the bytes, where the lesson can reach them, and touches no
+  // other lesson's.
+  claim if succeeds { is_held_in(plan, booking, key.0) }
   claim if succeeds { state.reservation(key, booking, now) == bytes * 100 }
   claim every other: Booking {
     other == booking

@@ -57,6 +57,13 @@ pub spec fn State.reservation(self, key: AccountKey, booking: Booking, now: Mome
   }
 }
 
+// Traffic is charged to the month that it's carried in, so that's where a lesson looks for its
+// reservation.
+pub spec fn is_held_in(plan: Plan, booking: Booking, month: time.Date) -> Bool {
+  plan.calendar.hour_at(booking.starts).month == month
+    and plan.calendar.hour_at(booking.ends - 1us).month == month
+}
+
 // ## Accounts
 
 // Returns the account as it stands at `now`. A lesson's reservation is released here, whenever the
@@ -108,6 +115,15 @@ pub fn State.adopt_shares(edit self, plan: Plan, now: Moment) {
   claim every key: AccountKey {
     every booking: Booking {
       @reservation(key, booking, now) == (old self).reservation(key, booking, now)
+    }
+  }
+
+  // Each lesson that's still to be given can reach its reservation.
+  claim if succeeds {
+    every key: AccountKey {
+      every booking: Booking {
+        @reservation(key, booking, now) is none or is_held_in(plan, booking, key.0)
+      }
     }
   }
 
