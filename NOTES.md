@@ -56,5 +56,5 @@ SPEC.md is a brief, so these are my readings. Each is the owner's to overrule.
 - An edited plan's shares apply at once, to this month and later ones. The relay refuses to start
   if a school has already spent or reserved more than its new share, so a school that has used the
   month can only be taken out in the next.
-- A reservation stays in the month that it was booked for. If an edit to the plan's time zone moves
-  the lesson into another month, it counts as browsing there.
+- The relay also refuses to start if a change of time zone would move a booked lesson, or part of
+  one, into another month. The school can cancel it under the old zone, or it can be left to end.

@@ -42,6 +42,12 @@ pub fn Calendar.hour_at(self, now: Moment) -> Hour {
   }
 }
 
+// Returns none if the time from `starts` up to `ends` runs into another month.
+pub fn Calendar.month_holding(self, starts: Moment, ends: Moment) -> time.Date? {
+  month = @hour_at(starts).month
+  if @hour_at(ends - 1us).month == month { month } else { none }
+}
+
 fn Calendar.school_days(self, month: time.YearMonth) -> List<time.Day> {
   dates = month.first_day().through(month.last_day())
   dates.filter(date => date.weekday() <= 5 and not @holidays.has(date)).map(date => date.day)

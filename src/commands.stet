@@ -64,8 +64,7 @@ fn book(
   if booking.ends <= now { fail Rejection.past }
   if booking.starts > now + max_days_ahead * 24h { fail Rejection.far }
 
-  month = plan.calendar.hour_at(booking.starts).month
-  if plan.calendar.hour_at(booking.ends - 1us).month != month { fail Rejection.split }
+  month = plan.calendar.month_holding(booking.starts, booking.ends) else fail Rejection.split
   if state.lesson(plan, school, booking.name, now) is not none { fail Rejection.exists }
   state.edit_account(plan, (month, school), now, account => account.book(booking, bytes))
 }

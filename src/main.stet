@@ -16,7 +16,7 @@ import ./commands
 import ./meter
 import ./pace { Pacer }
 import ./plan { Plan }
-import ./state { ShareTooSmall, State, database }
+import ./state { Conflict, State, database }
 import ./switchboard { Switchboard }
 import ./talk
 
@@ -92,12 +92,13 @@ fn adopt_shares(terms: Plan) {
   database.change(
     rules.no_caller(),
     (state, _) => state.adopt_shares(terms, Clock.now()),
-  ) catch ShareTooSmall(too_small) {
-    (month, school) = too_small.key
-    fail settings.invalid(
-      "--plan",
-      "{school} has spent or reserved more in {month.year_month()} than its new share",
-    )
+  ) catch Conflict(conflict) {
+    fail settings.invalid("--plan", match conflict {
+      :share_too_small((month, school)) =>
+        "{school} has spent or reserved more in {month.year_month()} than its new share"
+      :lesson_moved((_, school), booking) =>
+        "its time zone would move {school}'s lesson {booking.name} into another month"
+    })
   }
 }
 

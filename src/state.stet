@@ -64,6 +64,17 @@ pub spec fn is_held_in(plan: Plan, booking: Booking, month: time.Date) -> Bool {
     and plan.calendar.hour_at(booking.ends - 1us).month == month
 }
 
+// Whether each lesson that's still to be given can reach its reservation.
+spec fn State.lessons_stay(self, plan: Plan, now: Moment) -> Bool {
+  every key: AccountKey { @lessons_stay_in(plan, key, now) }
+}
+
+spec fn State.lessons_stay_in(self, plan: Plan, key: AccountKey, now: Moment) -> Bool {
+  every booking: Booking {
+    @reservation(key, booking, now) is none or is_held_in(plan, booking, key.0)
+  }
+}
+
 // ## Accounts
 
 // Returns the account as it stands at `now`. A lesson's reservation is released here, whenever the
@@ -102,13 +113,41 @@ pub fn State.edit_account<T: Owned, E>(
   outcome
 }
 
-pub data ShareTooSmall { key: AccountKey }
+// Why an edited plan can't be adopted.
+pub type Conflict = share_too_small(AccountKey) | lesson_moved(AccountKey, Booking)
+
+spec fn State.has_conflict(self, plan: Plan, conflict: Conflict, now: Moment) -> Bool {
+  match conflict {
+    :share_too_small(key) => @promised(key) > plan.share_of(key.1)
+    :lesson_moved(key, booking) =>
+      @reservation(key, booking, now) is not none and not is_held_in(plan, booking, key.0)
+  }
+}
+
+// Fails if the plan's time zone takes a lesson out of the month that holds its reservation. That
+// may be a month that's over, by the new zone.
+fn State.check_lessons_stay(self, plan: Plan, now: Moment) {
+  claim if succeeds { @lessons_stay(plan, now) }
+  claim if fails Conflict(conflict) { @has_conflict(plan, conflict, now) }
+
+  keys = @accounts.keys_in(:all)
+  for done, key in keys {
+    invariant every i in 0..done { @lessons_stay_in(plan, keys[i], now) }
+
+    for booking, _ in @account(plan, key, now).reserved {
+      if plan.calendar.month_holding(booking.starts, booking.ends) != key.0 {
+        fail Conflict.lesson_moved(key, booking)
+      }
+    }
+  }
+}
 
 // Gives this month's accounts, and later ones, the plan's shares. If one school kept a larger share
-// than the plan's, the others could pass the cap, so it fails unless they all fit.
+// than the plan's, the others could pass the cap, so it fails unless they all fit. It also fails
+// if the plan would part a lesson from its reservation.
 pub fn State.adopt_shares(edit self, plan: Plan, now: Moment) {
   claim if succeeds { @follows(plan, plan.calendar.hour_at(now).month) }
-  claim if fails ShareTooSmall(small) { @promised(small.key) > plan.share_of(small.key.1) }
+  claim if fails Conflict(conflict) { @has_conflict(plan, conflict, now) }
 
   // It forgets nothing that was spent, and breaks no booking.
   claim every key: AccountKey { @spent(key) == (old self).spent(key) }
@@ -118,15 +157,9 @@ pub fn State.adopt_shares(edit self, plan: Plan, now: Moment) {
     }
   }
 
-  // Each lesson that's still to be given can reach its reservation.
-  claim if succeeds {
-    every key: AccountKey {
-      every booking: Booking {
-        @reservation(key, booking, now) is none or is_held_in(plan, booking, key.0)
-      }
-    }
-  }
+  claim if succeeds { @lessons_stay(plan, now) }
 
+  @check_lessons_stay(plan, now)
   month = plan.calendar.hour_at(now).month
   keys = @accounts.keys_in(:all).filter(key => key.0 >= month)
   for done, key in keys {
@@ -144,7 +177,7 @@ pub fn State.adopt_shares(edit self, plan: Plan, now: Moment) {
     share = plan.share_of(key.1)
     if @account(plan, key, now).share == share { continue }
     if not @edit_account(plan, key, now, account => account.set_share(share)) {
-      fail ShareTooSmall { key }
+      fail Conflict.share_too_small(key)
     }
   }
 }
