@@ -139,3 +139,24 @@ test "a transfer stops at dawn, and goes on the next night" {
     expect left("iqaluit", "spent") == 9_000 / 4
   })
 }
+
+// Starts a transfer that asks for a turn of a tenth of a second. Its classroom never reads.
+fn start_transfer(name: Str) {
+  _ = scenes.hello("room-{name}", "iqaluit")
+  _ = scenes.hello("server-{name}", "library")
+  send("room-{name}", "CALL bulk library 100\n")
+  expect scenes.say("server-{name}", "ANSWER").starts_with("OK")
+}
+
+test "a transfer doesn't wait for the turns of transfers that have hung up" {
+  with_relay(() => {
+    set_clock("2027-03-01T23:00:00-05:00")
+    pair("classroom", "iqaluit", "bulk library 100", "server", "library")
+    for i in 0..100 { start_transfer("{i}") }
+    for i in 0..100 { send("server-{i}", filler(100)) }
+    for i in 0..100 { scenarios.close("room-{i}") }
+
+    send("server", filler(100))
+    expect seconds_to_receive("classroom", 100) == 0
+  })
+}
