@@ -160,3 +160,25 @@ test "a transfer doesn't wait for the turns of transfers that have hung up" {
     expect seconds_to_receive("classroom", 100) == 0
   })
 }
+
+// At a byte a second, each turn takes a second.
+test "whichever transfers hang up, the lane is held for just those that stay" (stays: [Bool; 6]) {
+  scenes.with_plan(samples.plan_json.replace(`_second": 1000,`, `_second": 1,`), () => {
+    set_clock("2027-03-01T23:00:00-05:00")
+    for name in ["first", "last"] {
+      pair("room-{name}", "iqaluit", "bulk library 9", "server-{name}", "library")
+    }
+
+    for i in 0..stays.size { start_transfer("{i}") }
+    send("server-first", "x")
+    for i in 0..stays.size { send("server-{i}", "x") }
+    for i, is_staying in stays {
+      if not is_staying { scenarios.close("room-{i}") }
+    }
+
+    // Its turn is the first that's free.
+    send("server-last", "x")
+    ahead = stays.find(false) else stays.size
+    expect seconds_to_receive("room-last", 1) == 1 + ahead
+  })
+}
