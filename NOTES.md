@@ -44,6 +44,8 @@ SPEC.md is a brief, so these are my readings. Each is the owner's to overrule.
   oldest.
 - A transfer's size counts both directions. It's only for the forecast, and isn't enforced.
 - A school's transfers share its bulk speed evenly, and never go past the day's allowance.
+- A slowed or bulk session that hangs up frees its turn for whoever asks next. Those that are already
+  waiting keep their times.
 - A paused session is paused in both directions. One that's paused or slowed stops waiting as soon
   as its lesson, the night or a new day's allowance lets it, and within 5 seconds of anything else
   that does, such as a cancellation.

@@ -9,8 +9,9 @@ import server/rules
 import server/saved_state
 import ./account { Source, Traffic }
 import ./amounts { ByteCount }
-import ./pace { Pacer }
+import ./pace { LaneKey, Pacer }
 import ./plan { Plan }
+import ./schedule { Span }
 import ./state { Receipt, State, database }
 import ./switchboard { Call }
 
@@ -130,6 +131,13 @@ fn time_to_next_check(traffic: Traffic, now: Moment) -> Duration {
   }
 }
 
+// However the wait for a turn is cut short, its Ticket is dropped, and that frees the turn's time.
+unique type Ticket { key: LaneKey, span: Span } cleanup give_up(key, span)
+
+fn give_up(key: LaneKey, span: Span) {
+  shared_state.change(Pacer, (lanes, _) => lanes.give_up(key, span))
+}
+
 // Returns how many of the bytes may go. A crowded lane's turns can be minutes away, so it gives up
 // its turn and returns none if another source would pay in the meantime, as when a lesson begins.
 fn wait_for_turn(plan: Plan, call: Call, source: Source, waiting: ByteCount) -> ByteCount? {
@@ -147,22 +155,25 @@ fn wait_for_turn(plan: Plan, call: Call, source: Source, waiting: ByteCount) -> 
   }
 
   claim before sleep(duration) {
-    last pace.Lanes.take_turn(_, _, _, _, _, asked_at) returned given
+    last pace.Lanes.take_turn returned given
       and last Clock.monotonic returned at
-      and duration <= asked_at + given.delay - at
+      and duration <= given.span.starts - at
   }
 
   // It goes no sooner than its turn, and gives that up only if its source has changed.
   claim if succeeds and result is some(bytes) and is_held_back(call.traffic, source) {
-    last pace.Lanes.take_turn(_, _, _, _, _, asked_at) returned given
+    last pace.Lanes.take_turn returned given
       and bytes == given.bytes
       and last Clock.monotonic returned at
-      and asked_at + given.delay - at <= 0s
+      and given.span.starts - at <= 0s
   }
 
   claim if succeeds and result is none {
     last check_account returned latest and latest.source != source
   }
+
+  // A turn that's used keeps its time, and one that isn't frees it.
+  claim if succeeds and result is not none { give_up never called } else { give_up called }
 
   lane = pace.lane_for(call.traffic, source) else return waiting
   asked = Clock.monotonic()
@@ -170,13 +181,17 @@ fn wait_for_turn(plan: Plan, call: Call, source: Source, waiting: ByteCount) -> 
     lanes.take_turn(plan, call.school, lane, waiting, asked)
   })
 
+  ticket = Ticket { key: (call.school, lane), span: turn.span }
   loop {
     standing = check_account(plan, call)
     if standing.source != source { return none }
-    time_left = asked + turn.delay - Clock.monotonic()
-    if time_left <= 0s { return turn.bytes }
+    time_left = turn.span.starts - Clock.monotonic()
+    if time_left <= 0s { break }
     sleep(min(time_left, standing.good_for))
   }
+
+  ticket.cancel_cleanup()
+  turn.bytes
 }
 
 fn sleep(duration: Duration) {
