@@ -4,6 +4,7 @@ connections, resets, the largest sizes and many sessions at once."""
 import hashlib
 import json
 import os
+import resource
 import socket
 import subprocess
 import time
@@ -25,7 +26,7 @@ def token_of(party):
 
 
 @contextmanager
-def relay(data, is_night=False):
+def relay(data, is_night=False, max_files=None):
     hours = (10, 15) if is_night else (22, 6)
     with open("plan.json", "w") as file:
         json.dump({
@@ -38,17 +39,25 @@ def relay(data, is_night=False):
             "remotes": ["teacher", "library"],
         }, file)
 
+    def limit_files():
+        resource.setrlimit(resource.RLIMIT_NOFILE, (max_files, max_files))
+
     tokens = ",".join(f"{party}:{token_of(party)}" for party in PARTIES)
     process = subprocess.Popen(
         [os.environ["PROGRAM"], "--listen", f"127.0.0.1:{PORT}", "--plan", "plan.json",
          "--data", data],
-        env={**os.environ, "TOKENS": tokens}, stdout=subprocess.PIPE)
+        env={**os.environ, "TOKENS": tokens}, stdout=subprocess.PIPE,
+        preexec_fn=limit_files if max_files else None)
     try:
         assert process.stdout.readline().startswith(b"listening on")
         yield process
     finally:
         process.kill()
         process.wait()
+
+
+class Busy(Exception):
+    pass
 
 
 class Client:
@@ -61,7 +70,10 @@ class Client:
         self.socket.sendall(f"{line}\n".encode())
 
     def line(self):
-        return self.input.readline().decode().strip()
+        line = self.input.readline().decode().strip()
+        if line == "ERR busy":
+            raise Busy
+        return line
 
     def ask(self, line):
         self.say(line)
@@ -87,6 +99,27 @@ def pair(school, call, remote):
 def left(school, field):
     fields = dict(word.split("=") for word in Client(school).ask("LEFT").split()[1:])
     return int(fields[field])
+
+
+def take_all(take_one):
+    """Returns what was taken before the relay said that it's busy."""
+    taken = []
+    try:
+        while True:
+            taken.append(take_one())
+    except Busy:
+        return taken
+
+
+def book_now(school):
+    start = datetime.now(timezone.utc).strftime("%Y-%m-%dT%H:%M:%SZ")
+    assert Client(school).ask(f"BOOK math teacher {start} 60 1000000000") == "OK"
+
+
+def expect_to_hold_lesson(school):
+    classroom, studio = pair(school, "lesson math", "teacher")
+    studio.say("good morning")
+    assert classroom.line() == "good morning"
 
 
 def expect_reset(client):
@@ -126,10 +159,18 @@ def a_school_can_use_all_its_sessions_with_all_its_bookings():
             classroom.close()
 
         lessons = [pair("iqaluit", f"lesson {i:032}", "teacher") for i in range(256)]
-        assert Client("iqaluit").ask(f"CALL lesson {0:032}") == "ERR busy"
+        assert take_all(lambda: Client("iqaluit").ask(f"CALL lesson {0:032}")) == []
         list(pool.map(hold_lesson, lessons))
         assert left("iqaluit", "spent") == 256 * 100_000
         assert left("iqaluit", "reserved") == 500 * 1_000_000 - 256 * 100_000
+
+
+def a_school_that_fills_a_small_machine_shuts_out_no_other():
+    with relay("small", max_files=400):
+        book_now("arviat")
+        tabs = take_all(lambda: pair("iqaluit", "browsing library", "library"))
+        expect_to_hold_lesson("arviat")
+        assert len(tabs) >= 40
 
 
 def bulk_is_paced_and_cheaper_at_night():
@@ -175,6 +216,7 @@ def a_session_that_is_cut_short_is_reset():
 for test in [
     large_streams_cross_whole_and_are_charged_exactly,
     a_school_can_use_all_its_sessions_with_all_its_bookings,
+    a_school_that_fills_a_small_machine_shuts_out_no_other,
     bulk_is_paced_and_cheaper_at_night,
     a_session_that_is_cut_short_is_reset,
 ]:
