@@ -2,6 +2,7 @@
 """Runs the built relay on real sockets, for what a simulation can't show: half-closed
 connections, resets, the largest sizes and many sessions at once."""
 import hashlib
+import itertools
 import json
 import os
 import resource
@@ -166,11 +167,26 @@ def a_school_can_use_all_its_sessions_with_all_its_bookings():
 
 
 def a_school_that_fills_a_small_machine_shuts_out_no_other():
-    with relay("small", max_files=400):
-        book_now("arviat")
-        tabs = take_all(lambda: pair("iqaluit", "browsing library", "library"))
-        expect_to_hold_lesson("arviat")
-        assert len(tabs) >= 40
+    ways = {
+        "lesson": lambda: pair("iqaluit", "lesson math", "teacher"),
+        "browsing": lambda: pair("iqaluit", "browsing library", "library"),
+        "bulk": lambda: pair("iqaluit", "bulk library 99", "library"),
+        "commands": lambda: Client("iqaluit"),
+    }
+    for size in range(1, len(ways) + 1):
+        for kinds in itertools.combinations(ways, size):
+            with relay("-".join(kinds), max_files=400):
+                for school in ["iqaluit", "arviat"]:
+                    book_now(school)
+                held = [take_all(ways[kind]) for kind in kinds]
+
+                # It gets far more than an even part of the 125 sessions that would fit.
+                assert len(held[0]) >= 40, kinds
+                expect_to_hold_lesson("arviat")
+                pair("arviat", "browsing library", "library")
+                pair("arviat", "bulk library 99", "library")
+                if "lesson" not in kinds and "commands" not in kinds:
+                    expect_to_hold_lesson("iqaluit")
 
 
 def bulk_is_paced_and_cheaper_at_night():
