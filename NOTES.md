@@ -37,7 +37,9 @@ SPEC.md is a brief, so these are my readings. Each is the owner's to overrule.
   days ahead. It may have begun already. Its name is free again once it ends.
 - A name is 1 to 32 lower-case letters, digits and hyphens.
 - A school can hold 500 bookings in a month, and 256 calls of each kind at once. A remote party can
-  have 256 connections waiting.
+  have 256 connections waiting. A school also gets `ERR busy` once its own connections of that kind
+  and the shared ones are all in use. A quarter of the machine's connections are left for signing in
+  and for remote parties that are waiting, and those aren't divided.
 - A call or an answer waits until it's paired or hangs up. Closing the sending side before the `OK`
   counts as hanging up.
 - A remote party gets the call of the school that has the fewest sessions with it, and then the

@@ -23,6 +23,11 @@ In the plan, `cap_bytes` is for a calendar month at the daytime price, and a byt
 `percent` of one. School days are Monday to Friday, apart from `holidays`. Both speeds are for each
 school. To change the plan or the tokens, restart the relay.
 
+The machine's memory and file descriptors decide how many connections fit. Each school has some of
+its own for commands and for each kind of session, and the rest are shared. The relay logs both
+numbers as it starts. If the first is 0, a busy school can shut out the others, so raise the relay's
+limits until it isn't.
+
 ## The protocol
 A request is a line of words. The reply is `OK …` or `ERR word` (src/rejection.stet explains each
 word), and a listing is `OK n` and then n lines. `ERR down` means that a change may not have been

@@ -16,6 +16,7 @@ import ./commands
 import ./meter
 import ./pace { Pacer }
 import ./plan { Plan }
+import ./room { Room }
 import ./state { Conflict, State, database }
 import ./switchboard { Switchboard }
 import ./talk
@@ -103,12 +104,14 @@ fn adopt_shares(terms: Plan) {
 }
 
 fn run_listener(address: net.Address, terms: Plan, tokens: config.Tokens) {
+  room = Room(talk.options.effective_max_connections(), terms.shares.size)
+  Log.line("each school has {room.own} connections of each kind, and all share {room.common} more")
   has_listened = listener.serve(
     address.host,
     address.port,
     talk.options,
     port => Console.line("listening on {address.line_with_port(port)}"),
-    connection => talk.handle_connection(edit connection, terms, tokens),
+    connection => talk.handle_connection(edit connection, terms, tokens, room),
     talk.send_goodbye,
   )
   if not has_listened { tasks.quit(1) }

@@ -9,7 +9,9 @@ import ./commands
 import ./plan { Party, Plan }
 import ./protocol
 import ./rejection { Rejection }
+import ./room { Room }
 import ./session
+import ./switchboard { Call }
 
 const max_line_size = 1_024
 
@@ -21,15 +23,20 @@ pub const options: listener.Options = listener.Options {
   memory_per_connection: 256 << 10,
 }
 
-pub fn handle_connection(edit connection: listener.Connection, plan: Plan, tokens: config.Tokens) {
+pub fn handle_connection(
+  edit connection: listener.Connection,
+  plan: Plan,
+  tokens: config.Tokens,
+  room: Room,
+) {
   // A rejection that gets this far closes the connection. What follows may be another protocol, or
   // a refused session's own bytes, and mustn't run as commands.
-  serve(edit connection, plan, tokens) catch Rejection(reason) {
+  serve(edit connection, plan, tokens, room) catch Rejection(reason) {
     connection.send("ERR {reason.name}\n")
   }
 }
 
-fn serve(edit connection: listener.Connection, plan: Plan, tokens: config.Tokens) {
+fn serve(edit connection: listener.Connection, plan: Plan, tokens: config.Tokens, room: Room) {
   // Each command, call and answer is made in the name of whoever signed in.
   claim before commands.run(_, school, _) {
     any sign_in returned :school(own) { own == school }
@@ -44,8 +51,12 @@ fn serve(edit connection: listener.Connection, plan: Plan, tokens: config.Tokens
 
   match sign_in(edit connection, plan, tokens) {
     :school(name) => {
-      connection.send("OK school {name}\n")
-      serve_school(edit connection, plan, name)
+      call = room.occupy(name, "commands", () => answer_until_call(edit connection, plan, name))
+      room.occupy(
+        name,
+        call.traffic.kind(),
+        () => session.run(edit connection, plan, :caller(call)),
+      )
     }
     :remote(name) => {
       connection.send("OK remote {name}\n")
@@ -64,12 +75,12 @@ fn sign_in(edit connection: listener.Connection, plan: Plan, tokens: config.Toke
   }
 }
 
-fn serve_school(edit connection: listener.Connection, plan: Plan, school: Name) {
+fn answer_until_call(edit connection: listener.Connection, plan: Plan, school: Name) -> Call {
+  connection.send("OK school {school}\n")
   loop {
     line = next_line(edit connection)
     if protocol.parse_call(line) is some(destination) {
-      call = commands.call_to(plan, school, destination)
-      return session.run(edit connection, plan, :caller(call))
+      return commands.call_to(plan, school, destination)
     }
 
     reply = commands.run(plan, school, protocol.parse_command(line)) catch e {

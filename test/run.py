@@ -92,8 +92,14 @@ class Client:
 def pair(school, call, remote):
     classroom, far_end = Client(school), Client(remote)
     classroom.say(f"CALL {call}")
-    greeting = far_end.ask("ANSWER")
-    assert greeting.startswith("OK") and classroom.line() == greeting
+    far_end.say("ANSWER")
+    try:
+        greeting = classroom.line()
+    except Busy:
+        far_end.send_and_finish(b"")  # so that it doesn't get the next call
+        assert far_end.input.read() == b""
+        raise
+    assert greeting.startswith("OK") and far_end.line() == greeting
     return classroom, far_end
 
 

@@ -1,0 +1,32 @@
+// Divides the connections that the machine can hold, so that no school can shut out another. Each
+// school has some places of its own for each use, and the rest go to whoever asks first.
+import server/slots
+import ./amounts { Name }
+import ./rejection { Rejection }
+
+// Commands, and the three kinds of traffic.
+const uses_per_school = 4
+
+pub data Room { own: Size, common: Size }
+
+pub fn Room.new(max_connections: Size, schools: Size) -> Room {
+  require schools > 0
+
+  // With every place taken by a session, which has two ends, a quarter of the connections are still
+  // left for those that are signing in, and for remote parties that are waiting.
+  spec places = result.own * uses_per_school * schools + result.common
+  claim places * 2 <= max_connections * 3 / 4 < (places + 1) * 2
+  claim result.own > 0 or max_connections < 22 * schools
+
+  total = max_connections * 3 / 8
+  own = total / 2 / (uses_per_school * schools)
+  Room { own, common: total - own * uses_per_school * schools }
+}
+
+// Runs `f` in one of the school's own places for that use, or else in a common one.
+pub fn Room.occupy<T, E>(self, school: Name, use: Str, f: fn() -> T fails E) -> T
+    fails E | Rejection {
+  slots.try_run(slots.Limit { name: "own", max_per_key: @own }, "{school} {use}", f)
+    else slots.try_run(slots.Limit { name: "common", max_per_key: @common }, "", f)
+    else fail Rejection.busy
+}
