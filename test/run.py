@@ -195,6 +195,23 @@ def a_school_that_fills_a_small_machine_shuts_out_no_other():
                     expect_to_hold_lesson("iqaluit")
 
 
+def a_school_that_keeps_asking_leaves_the_processor_to_the_others():
+    with relay("asking") as process:
+        def seconds_used():
+            with open(f"/proc/{process.pid}/stat") as file:
+                return sum(map(int, file.read().split()[13:15])) / os.sysconf("SC_CLK_TCK")
+
+        book_now("arviat")
+        offices = [Client("iqaluit") for _ in range(50)]
+        for office in offices:
+            office.say("\n".join(["TRANSFERS"] * 1000))
+        began, used = time.monotonic(), seconds_used()
+        time.sleep(2)
+        assert seconds_used() - used < 0.7 * (time.monotonic() - began)
+        expect_to_hold_lesson("arviat")
+        assert offices[0].line() == "OK 0"
+
+
 def bulk_is_paced_and_cheaper_at_night():
     with relay("night", is_night=True), ThreadPoolExecutor() as pool:
         classroom, server = pair("arviat", f"bulk library {2 * MEGABYTE}", "library")
@@ -239,6 +256,7 @@ for test in [
     large_streams_cross_whole_and_are_charged_exactly,
     a_school_can_use_all_its_sessions_with_all_its_bookings,
     a_school_that_fills_a_small_machine_shuts_out_no_other,
+    a_school_that_keeps_asking_leaves_the_processor_to_the_others,
     bulk_is_paced_and_cheaper_at_night,
     a_session_that_is_cut_short_is_reset,
 ]:
