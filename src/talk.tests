@@ -1,3 +1,4 @@
+import tasks
 import server/scenarios { checkpoint, send_sigterm, write_bytes }
 import ./scenes { hello, say, with_relay }
 
@@ -36,5 +37,35 @@ test "a shutdown doesn't wait for an idle client" {
     send_sigterm()
     expect since.exit_codes() == [0]
     expect checkpoint().at - since.at < 1000
+  })
+}
+
+test "however a school's commands arrive, it gets 40 a second, and no other school waits for them" {
+  with_relay(() => {
+    command = each(
+      "LEFT",
+      "LESSONS",
+      "TRANSFERS",
+      "CANCEL math",
+      "BOOK math teacher 2027-03-02T09:00:00-05:00 60 999999999",
+    )
+    offices = each(1, 8)
+    for i in 0..offices { _ = hello("office-{i}", "iqaluit") }
+    _ = hello("neighbor", "arviat")
+
+    // 80 commands take 2 seconds, and a reply is returned a tenth of a second after it has come.
+    began = checkpoint().at
+    ended = tasks.map_index(offices + 1, i => {
+      (name, count) = if i < offices { ("office-{i}", 80 / offices) } else { ("neighbor", 1) }
+      reply = scenarios.write_bytes_until(name, "{command}\n".repeat(count), 5s, so_far => {
+        so_far.bytes().count(byte => byte == '\n') == count
+      })
+
+      expect reply.bytes().count(byte => byte == '\n') == count
+      checkpoint().at - began
+    })
+
+    expect 2_000 <= (ended[..offices].max() else 0) <= 2_200
+    expect ended[offices] <= 200
   })
 }
