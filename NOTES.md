@@ -40,6 +40,8 @@ SPEC.md is a brief, so these are my readings. Each is the owner's to overrule.
   have 256 connections waiting. A school also gets `ERR busy` once its own connections of that kind
   and the shared ones are all in use. A quarter of the machine's connections are left for signing in
   and for remote parties that are waiting, and those aren't divided.
+- A school's commands are answered one at a time, and at most 40 a second. Its calls don't wait for
+  them.
 - A call or an answer waits until it's paired or hangs up. Closing the sending side before the `OK`
   counts as hanging up.
 - A remote party gets the call of the school that has the fewest sessions with it, and then the

@@ -1,9 +1,11 @@
 // Handles one connection: it signs the client in, and answers each line until a session begins.
 import error
 import net
+import tasks
 import server/auth_throttle
 import server/config
 import server/listener
+import server/slots
 import ./amounts { Name }
 import ./commands
 import ./plan { Party, Plan }
@@ -14,6 +16,9 @@ import ./session
 import ./switchboard { Call }
 
 const max_line_size = 1_024
+
+// The longest commands take about a fifth of this.
+const rest_before_command = 25ms
 
 pub const options: listener.Options = listener.Options {
   request_read_timeout: 30s,
@@ -83,18 +88,31 @@ fn answer_until_call(edit connection: listener.Connection, plan: Plan, school: N
       return commands.call_to(plan, school, destination)
     }
 
-    reply = commands.run(plan, school, protocol.parse_command(line)) catch e {
-      match e {
-        Rejection(:unknown) => fail Rejection.unknown
-        Rejection(reason) => "ERR {reason.name}"
-        error.Error(failure) => {
-          Log.line("can't save a change for {school}: {failure}")
-          "ERR down"
-        }
+    connection.flush()  // Earlier replies don't wait for this command's turn.
+    reply = in_turn(school, () => reply_to(plan, school, line))
+    connection.send("{reply}\n")
+  }
+}
+
+// A school's commands run one at a time, with a rest before each. So however many it sends, the
+// processor and the disk have time for the other schools' sessions.
+fn in_turn(school: Name, run_command: fn() -> Text fails Rejection) -> Text {
+  slots.run_when_free("commands of {school}", () => 1, forever, () => {
+    if tasks.sleep(rest_before_command) is not :woke { fail listener.EndReason.aborted }
+    run_command()
+  }) else fail listener.EndReason.aborted
+}
+
+fn reply_to(plan: Plan, school: Name, line: [u8]) -> Text {
+  commands.run(plan, school, protocol.parse_command(line)) catch e {
+    match e {
+      Rejection(:unknown) => fail Rejection.unknown
+      Rejection(reason) => "ERR {reason.name}"
+      error.Error(failure) => {
+        Log.line("can't save a change for {school}: {failure}")
+        "ERR down"
       }
     }
-
-    connection.send("{reply}\n")
   }
 }
 
