@@ -17,6 +17,15 @@ pub fn run(plan: Plan, school: Name, command: Command) -> Text {
   claim before book(_, terms, booker, _, _, _) { identical(terms, plan) and booker == school }
   claim before cancel(_, terms, owner, _, _) { identical(terms, plan) and owner == school }
 
+  // It's told OK only if that very booking or cancellation was made.
+  claim if succeeds and command is :book(asked, size) {
+    any book(_, _, _, booked, bytes, _) returned _ { booked == asked and bytes == size }
+  }
+
+  claim if succeeds and command is :cancel(asked) {
+    any cancel(_, _, _, name, _) returned _ { name == asked }
+  }
+
   match command {
     :left => report_left(plan, school)
     :lessons => list_lessons(plan, school)

@@ -30,6 +30,7 @@ claim never uses State.edit_account except [
   commands.cancel,
 ]
 
+claim never uses State.new except [saved_state.Database.open_in]
 claim never uses Account.set_share except [State.adopt_shares]
 claim never uses State.adopt_shares except [adopt_shares]
 claim never uses State.charge except [meter.pay]

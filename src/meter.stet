@@ -147,11 +147,12 @@ fn wait_for_turn(plan: Plan, call: Call, source: Source, waiting: ByteCount) -> 
   }
 
   // **Isolation.** The rest takes its turn in its own school's lane, and waits for just that.
-  claim before pace.Lanes.take_turn(_, terms, school, lane, wanted, _) {
+  claim before pace.Lanes.take_turn(_, terms, school, lane, wanted, asked_at) {
     identical(terms, plan)
       and school == call.school
       and pace.lane_for(call.traffic, source) == lane
       and wanted == waiting
+      and any Clock.monotonic returned at { asked_at == at }
   }
 
   claim before sleep(duration) {

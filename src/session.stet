@@ -21,7 +21,7 @@ fn leave(id: Int) {
 // Waits for a partner, and relays until both ends have finished sending.
 pub fn run(edit connection: Connection, plan: Plan, role: Role) {
   // It joins as who it is, and sends on the link that the board gave its own end.
-  claim before Board.join(_, _, joiner, _) { joiner == role }
+  claim before Board.join(_, _, joiner, own) { joiner == role and own == old connection.socket }
   claim before send_all(_, terms, given) {
     identical(terms, plan) and any wait_for_partner(_, own) returned found {
       found == given and any Board.join returned id { id == own }
@@ -52,6 +52,10 @@ pub fn run(edit connection: Connection, plan: Plan, role: Role) {
 }
 
 fn wait_for_partner(edit connection: Connection, id: Int) -> Link {
+  claim if succeeds {
+    any Board.link_of(_, asked) returned found { asked == id and found == result }
+  }
+
   _ = connection.wait_for(news_for(id), forever, () => link_of(id) is not none)
   link_of(id) else fail EndReason.closed
 }
@@ -70,6 +74,12 @@ fn send_all(edit connection: Connection, plan: Plan, link: Link) {
 
   claim before Connection.read_some {
     send_piece.calls.size == Connection.read_some.calls.size and send_piece never failed
+  }
+
+  // **Charged.** After the greeting, nothing is written but what `send_piece` pays for.
+  claim never uses Net.write except [send_piece, net.Conn.add, Connection.read_some]
+  claim before net.Conn.add {
+    net.Conn.add never called and Connection.read_some never called
   }
 
   // The stream ends cleanly only once the sender has closed it.
@@ -107,6 +117,8 @@ fn send_piece(sender: net.ConnId, plan: Plan, link: Link, piece: [u8]) {
   claim if succeeds {
     carried_so_far() == piece.size and meter.carry_some never failed
   }
+
+  claim never uses Net.write except [meter.deliver]
 
   var at = 0
   while at < piece.size {

@@ -143,7 +143,11 @@ fn Board.find_partner(self, role: Role) -> (Int, Call)? {
   waiting.min_by(((id, call)) => (sessions.get(call.school) else 0, id))
 }
 
-pub fn Board.link_of(self, id: Int) -> Link? { @ends.at(id).link }
+pub fn Board.link_of(self, id: Int) -> Link? {
+  claim result == @ends.get(id)?.link
+
+  @ends.at(id).link
+}
 
 pub fn Board.has(self, id: Int) -> Bool { @ends.has(id) }
 
