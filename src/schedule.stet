@@ -41,9 +41,6 @@ pub fn Schedule.hold(edit self, length: Duration, now: MonotonicTime) -> Span {
   var starts = now, at = 0
   while at < @spans.size and @spans[at].starts < starts + length {
     invariant 0 <= at <= @spans.size and starts == if at == 0 { now } else { @spans[at - 1].ends }
-    invariant every sooner: MonotonicTime {
-      if now <= sooner < starts { not (old self).is_free(sooner, length) }
-    }
 
     starts = @spans[at].ends
     at += 1

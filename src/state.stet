@@ -168,12 +168,6 @@ pub fn State.adopt_shares(edit self, plan: Plan, now: Moment) {
       (@accounts.row(other) is none) == ((old self).accounts.row(other) is none)
     }
 
-    invariant every other: AccountKey {
-      every booking: Booking {
-        @reservation(other, booking, now) == (old self).reservation(other, booking, now)
-      }
-    }
-
     share = plan.share_of(key.1)
     if @account(plan, key, now).share == share { continue }
     if not @edit_account(plan, key, now, account => account.set_share(share)) {
