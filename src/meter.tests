@@ -238,24 +238,43 @@ test "sessions that race for the last of a share get just that much between them
   })
 }
 
+// Sends 100 bytes twice, unless the session ends first. Returns what was sent and what arrived.
+fn send_twice() -> (Int, Int) {
+  var sent = 0, arrived = 0
+  for _ in 0..2 {
+    _ = scenarios.write_bytes("server", filler(100), 1ms)
+    sent += 100
+    reply = scenarios.write_bytes("classroom", "", 1s)
+    arrived += reply.bytes().size
+    if reply.is_closed() { break }
+  }
+
+  (sent, arrived)
+}
+
 // This runs many times, with a crash, a power cut or a bad disk at each write and sync in turn.
 test "whatever fails, what arrived was charged once, and at most one more piece was" {
   with_relay(() => {
     set_clock(morning)
     pair("classroom", "arviat", "browsing library", "server", "library")
-    var arrived = simulate(() => {
-      var count = 0
-      for _ in 0..2 {
-        _ = scenarios.write_bytes("server", filler(100), 1ms)
-        reply = scenarios.write_bytes("classroom", "", 1s)
-        count += reply.bytes().size
-        if reply.is_closed() { break }
-      }
+    (sent, arrived) = simulate(send_twice)
+    late = count_received("classroom", 20s)
 
-      count
-    })
+    // Reads can split or join the writes, so that piece may be any of what hasn't arrived.
+    expect arrived + late <= left("arviat", "spent") <= sent
+  })
+}
 
-    arrived += count_received("classroom", 20s)
-    expect left("arviat", "spent") - arrived is 0 | 100
+test "a crash overcharges just one piece, when a write is read in two or two are read as one" {
+  with_relay(() => {
+    set_clock(morning)
+    pair("classroom", "arviat", "browsing library", "server", "library")
+    (steps, order, dice, arrived) = each(
+      ([1, 2, 3][..], 4027268768, 886171676889, 198),
+      ([1, 2, 4, 5][..], 3621377472, 100038, 0),
+    )
+    faults = steps.map(step => "random_fault(step, {step})").join(", ")
+    expect simulate(replay: "{faults}, order({order}), dice({dice})", send_twice) == (200, arrived)
+    expect left("arviat", "spent") == 200
   })
 }
