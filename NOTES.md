@@ -10,14 +10,30 @@ SPEC.md is a brief, so these are my readings. Each is the owner's to overrule.
 - **What is overuse?** Going past the day's allowance. That school is slowed, and borrows from its
   own later days. No school can go past its share of the month.
 - **When is a byte carried?** When the relay hands it to the connection at the other end. Both
-  directions count, and the relay's own commands and replies don't.
-- **Which way should a crash err?** The disk and the network can't be written in one step. The charge
-  is saved first, so a crash can leave up to 64 KiB in each direction of a session charged but not
-  carried. It never leaves a byte carried but not charged.
+  directions count, and the relay's own commands and replies don't. The system's buffers lie beyond
+  that point, so a few hundred KB of a session, or more on a fast link, can cross the satellite
+  after the rate has changed, or be charged and then lost in a reset. And a paused session's sender
+  can put about 160 KB into the relay by day. Charging on acknowledgment would be closer, but a
+  crash could then leave bytes carried and not charged.
+- **Which way should a crash err?** The disk and the network can't be written in one step. The
+  charge is saved first, so a crash can leave up to 64 KiB in each direction of a session charged
+  but not carried. It never leaves a byte carried but not charged.
+- **Should a teacher choose which call to answer?** `ANSWER` takes the next call, whatever its kind.
+  So a teacher who dials in for a 9:00 lesson can get a class that called early for 10:00, or a
+  transfer, and has to dial again. `ANSWER school lesson` would settle that. Just putting lessons
+  first would let a school jump the line with a one-byte booking.
+- **What if the clock is set back into an earlier month?** The relay goes on with that month's
+  accounts. If the plan has been edited since, some schools have their old shares there and some
+  their new ones, which together can pass the cap, until the relay is restarted. The other choice is
+  to stop all traffic, lessons too, until then.
+- **How far must the schools' sessions be kept apart on the disk?** Every piece waits for its charge
+  to be saved, in one log. Beside a school with 500 bookings and 250 sessions that never stop
+  sending single bytes, another's lesson ran at 2 MB/s, with delays of 10 ms and at worst 150.
+  Paying for several pieces at once would help, but a crash would overcharge more.
 
 ## Rules that always hold
 1. Bytes reserved for our lesson are spent by that lesson alone, and while it's on and has them,
-   our other traffic never holds it back.
+   our other traffic never holds back its session.
 2. What our lesson didn't use comes back to us when it ends or is canceled.
 3. Every byte is charged once, at the rate in force when it was carried.
 4. While we stay within our share, nothing that another school uses slows us.
@@ -48,14 +64,16 @@ SPEC.md is a brief, so these are my readings. Each is the owner's to overrule.
   oldest.
 - A transfer's size counts both directions. It's only for the forecast, and isn't enforced.
 - A school's transfers share its bulk speed evenly, and never go past the day's allowance.
-- A slowed or bulk session that hangs up frees its turn for whoever asks next. Those that are already
-  waiting keep their times.
+- A slowed or bulk session that hangs up frees its turn for whoever asks next. Those that are
+  already waiting keep their times.
 - A paused session is paused in both directions. One that's paused or slowed stops waiting as soon
   as its lesson, the night or a new day's allowance lets it, and within 5 seconds of anything else
   that does, such as a cancellation.
 - If nights cost 0 percent, they carry traffic even for a school that has nothing left.
 - A session is reset if an end reads nothing for a minute while bytes wait for it, if the disk stays
-  full for a minute or two, or if the relay stops. It may be silent for as long as it likes.
+  full for a minute or two, or if the relay stops. TCP reports reading in large steps, so an end
+  that reads only about 1 KB a second counts as reading nothing. A session may be silent for as long
+  as it likes.
 - Outside a session, a connection is closed after a minute of silence, a line that isn't a command,
   or a refused `HELLO`, `CALL` or `ANSWER`.
 - `LEFT` rounds `spent` up to a whole byte and the others down. The accounts aren't rounded.

@@ -43,8 +43,8 @@ saved. Everyone begins with `HELLO token`.
 | `CALL lesson LESSON`, `CALL browsing REMOTE` or `CALL bulk REMOTE SIZE` | a session |
 
 A transfer's `finish` is a time, or `unanswered`, `distant` (over 90 days off) or `unknown` (it has
-reached its size). It supposes that the school does no more browsing, and that lessons use all that
-they've reserved.
+reached its size). It supposes that the school does no more browsing, that lessons use all that
+they've reserved, and that only the transfers that are answered and under their size go on.
 
 A remote party sends `ANSWER`, and is given one call. A content server should always keep a spare
 connection waiting. Once two ends are paired, both get `OK session school remote kind [lesson]`, and
@@ -66,9 +66,9 @@ tables and how much a socket's write sent, and they take the calendar's word for
 - The plan's shares add up to no more than the cap, and what a school has spent and reserved never
   passes its share.
 - Nobody is served until every saved account, from the current month on, has the plan's share. That
-  forgets no spending and breaks no booking, and no later charge, refund, booking or cancellation
-  changes a share. So each of those months fits the cap, however the plan was edited. An earlier
-  month isn't covered, should the clock be set back into it.
+  forgets no spending or reservation, and no later charge, refund, booking or cancellation changes a
+  share. So each of those months fits the cap, however the plan was edited. An earlier month isn't
+  covered, should the clock be set back into it.
 - Spending the allowance leaves as much again for every later school day, and going over takes at
   most half a day's worth from them. Bulk is never paid for by day.
 
@@ -76,6 +76,8 @@ tables and how much a socket's write sent, and they take the calendar's word for
 - A booking sets all its bytes aside. A reservation pays only for its own lesson's session, while
   the lesson is on, and always does if it covers a byte. No write that it has paid for begins after
   the lesson ends. Stopping one that's under way is only tested.
+- A lesson begins and ends in the month that holds its reservation, when it's booked and each time
+  that the relay starts.
 - When the lesson ends or is canceled, the rest is free again.
 - Booking and canceling change only that lesson's reservation, in the school's own account. That a
   lesson is found by its name, and that a valid booking is accepted, are only tested.
@@ -84,23 +86,26 @@ tables and how much a socket's write sent, and they take the calendar's word for
 - Each piece that's read from a session is written on in order, and each step starts at the first
   byte that hasn't been sent. The relay shuts a stream down only once its sender has.
 - Each step makes at most one charge, to the caller's school, and writes just the bytes that it paid
-  for, after the charge is saved. A save is only tried again if it had no effect.
-- A charge adds exactly its bytes times the rate at that moment, and no write begins after that hour
-  has ended. Stopping one that's under way is only tested.
+  for, after the charge is saved. Only the greeting is written without a charge. A save is only
+  tried again if it had no effect.
+- A charge adds exactly its bytes times the rate at that moment, by the same clock that sessions go
+  by, and no write begins after that hour has ended. Stopping one that's under way is only tested.
 - A refund is asked for just the bytes that weren't sent. It takes off exactly what they cost, and
   gives it back to the reservation or the day's allowance that paid.
-- No other code changes an account or makes a charge. The compiler checks that.
+- Outside src/state.stet, no other code edits an account, makes a charge or starts the accounts
+  afresh. The compiler checks that.
 
 **Waiting**
 - A charge changes no other school's account. Whether a school's traffic goes, waits or is slowed
   depends on no other school's account.
 - A lesson or browsing is never paused or slowed while a reservation or the day's allowance covers
-  it. A session that's held back asks again within 5 seconds, and never plans to sleep past the start
-  of its lesson.
-- Slowed and bulk traffic waits for its own school's earlier turns in that lane, and no others. A
-  turn holds the lane for as long as its bytes take at the plan's speed, and they aren't sent before
-  it.
-- This covers the waits that the relay chooses. The schools still share its processor and its disk.
+  it. A session that's held back asks again within 5 seconds, and never plans to sleep past the
+  start of its lesson.
+- Slowed and bulk traffic gets the first turn that's free in its own school's lane. A turn holds the
+  lane for as long as its bytes take at the plan's speed, no two overlap, and the bytes aren't sent
+  before it. A session that stops waiting gives up a turn. That it's the right one is only tested.
+- This covers the waits that the relay chooses for a session. The schools still share its processor
+  and its disk.
 
 **Pairing**
 - An end has one partner at most, and keeps it until it leaves. One of the two made the call, the
@@ -110,11 +115,11 @@ tables and how much a socket's write sent, and they take the calendar's word for
 
 ## What's only tested
 The calendar (local time, school days and when an hour ends), reading the plan, dividing the cap in
-proportion to the weights, sign-in, parsing and the wording of replies, the limits on calls, that a
-call and an answer that are due to be paired are, and in which order, that a school gets its
-overdraft before it's paused, and the finishing times. So is what the sockets, the timers and the
-disk really do: that a session wakes on time, that one that's cut short is reset, and that charges
-survive crashes.
+proportion to the weights, sign-in, parsing and the wording of replies, the limits on calls,
+connections and commands, that a call and an answer that are due to be paired are, and in which
+order, that a school gets its overdraft before it's paused, and the finishing times. So is what the
+sockets, the timers and the disk really do: that a session sleeps only as long as it planned to,
+that one that's cut short is reset, and that charges survive crashes.
 
 ## What's checked at run time
 An account that's read from disk is within its share. A refund is for no more than was charged, and
