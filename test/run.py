@@ -5,7 +5,9 @@ import hashlib
 import itertools
 import json
 import os
+import re
 import resource
+import select
 import socket
 import subprocess
 import time
@@ -14,7 +16,9 @@ from contextlib import contextmanager
 from datetime import datetime, timedelta, timezone
 
 PORT = int(os.environ["PORT"])
-PARTIES = ["iqaluit", "arviat", "teacher", "library"]
+SCHOOLS = ["iqaluit", "arviat"]
+SERVERS = ["library", "videos", "updates"]
+REMOTES = ["teacher"] + SERVERS
 MEGABYTE = 1 << 20
 
 # In this zone it's about noon, so neither the rate nor the month changes while the test runs.
@@ -37,13 +41,13 @@ def relay(data, is_night=False, max_files=None):
             "bulk_bytes_per_second": MEGABYTE,
             "slow_bytes_per_second": 16_000,
             "schools": {"iqaluit": 1, "arviat": 1},
-            "remotes": ["teacher", "library"],
+            "remotes": REMOTES,
         }, file)
 
     def limit_files():
         resource.setrlimit(resource.RLIMIT_NOFILE, (max_files, max_files))
 
-    tokens = ",".join(f"{party}:{token_of(party)}" for party in PARTIES)
+    tokens = ",".join(f"{party}:{token_of(party)}" for party in SCHOOLS + REMOTES)
     process = subprocess.Popen(
         [os.environ["PROGRAM"], "--listen", f"127.0.0.1:{PORT}", "--plan", "plan.json",
          "--data", data],
@@ -79,6 +83,11 @@ class Client:
     def ask(self, line):
         self.say(line)
         return self.line()
+
+    def is_waiting(self):
+        poll = select.poll()
+        poll.register(self.socket, select.POLLIN)
+        return not poll.poll(0)
 
     def send_and_finish(self, data):
         self.socket.sendall(data)
@@ -116,6 +125,24 @@ def take_all(take_one):
             taken.append(take_one())
     except Busy:
         return taken
+
+
+def keep_waiting(party, line, count):
+    """Sends the line on that many connections, and returns those that weren't refused."""
+    clients = []
+    for _ in range(count):
+        clients.append(Client(party))
+        clients[-1].say(line)
+
+    # One that waits is told nothing, but a command rests first, so any refusals come before this.
+    left("arviat", "spent")
+    kept = []
+    for client in clients:
+        if client.is_waiting():
+            kept.append(client)
+        else:
+            assert client.input.read() == b"ERR busy\n"
+    return kept
 
 
 def book_now(school):
@@ -195,6 +222,21 @@ def a_school_that_fills_a_small_machine_shuts_out_no_other():
                     expect_to_hold_lesson("iqaluit")
 
 
+def waiting_content_servers_shut_out_no_lesson():
+    for sessions, counts in [(0, [250, 250, 204]), (0, [250, 250, 250]), (100, [256, 248])]:
+        with relay(f"servers-{sum(counts)}", max_files=1024):
+            book_now("arviat")
+            held = [pair("iqaluit", "browsing library", "library") for _ in range(sessions)]
+            held += [keep_waiting(name, "ANSWER", count) for name, count in zip(SERVERS, counts)]
+
+            classroom = Client("arviat")
+            assert classroom.ask("LEFT").startswith("OK")
+            classroom.say("CALL lesson math")
+            greeting = Client("teacher").ask("ANSWER")
+            assert re.fullmatch(r"OK \d+ arviat teacher lesson math", greeting)
+            assert classroom.line() == greeting
+
+
 def a_school_that_keeps_asking_leaves_the_processor_to_the_others():
     with relay("asking") as process:
         def seconds_used():
@@ -256,6 +298,7 @@ for test in [
     large_streams_cross_whole_and_are_charged_exactly,
     a_school_can_use_all_its_sessions_with_all_its_bookings,
     a_school_that_fills_a_small_machine_shuts_out_no_other,
+    waiting_content_servers_shut_out_no_lesson,
     a_school_that_keeps_asking_leaves_the_processor_to_the_others,
     bulk_is_paced_and_cheaper_at_night,
     a_session_that_is_cut_short_is_reset,
