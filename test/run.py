@@ -237,6 +237,37 @@ def waiting_content_servers_shut_out_no_lesson():
             assert classroom.line() == greeting
 
 
+def whatever_the_others_hold_everyone_can_use_all_their_own_at_once():
+    def take_all_as(party):
+        if party in REMOTES:
+            return keep_waiting(party, "ANSWER", 257)
+        return take_all(lambda: pair(party, "browsing teacher", "teacher"))
+
+    mixes = [SERVERS[:1], SERVERS, SCHOOLS + SERVERS, SERVERS + SCHOOLS, ["videos", "iqaluit"]]
+    for (max_files, own), greedy in itertools.product([(400, 5), (1024, 16)], mixes):
+        with relay(f"{max_files}-{'-'.join(greedy)}", max_files=max_files):
+            for school in SCHOOLS:
+                book_now(school)
+            held = {party: take_all_as(party) for party in greedy}
+
+            sessions = []
+            for school in SCHOOLS:
+                calls = ["lesson math", "bulk teacher 99"]
+                if school in greedy:
+                    assert len(held[school]) >= own
+                else:
+                    calls.append("browsing teacher")
+                sessions += [pair(school, call, "teacher") for call in calls * own]
+            for remote in REMOTES:
+                if remote not in greedy:
+                    held[remote] = take_all_as(remote)
+            offices = [Client(school) for school in SCHOOLS * own]
+            assert offices[-1].ask("LEFT").startswith("OK")
+
+            for remote in REMOTES:
+                assert held[remote] and all(answer.is_waiting() for answer in held[remote])
+
+
 def a_school_that_keeps_asking_leaves_the_processor_to_the_others():
     with relay("asking") as process:
         def seconds_used():
@@ -299,6 +330,7 @@ for test in [
     a_school_can_use_all_its_sessions_with_all_its_bookings,
     a_school_that_fills_a_small_machine_shuts_out_no_other,
     waiting_content_servers_shut_out_no_lesson,
+    whatever_the_others_hold_everyone_can_use_all_their_own_at_once,
     a_school_that_keeps_asking_leaves_the_processor_to_the_others,
     bulk_is_paced_and_cheaper_at_night,
     a_session_that_is_cut_short_is_reset,
