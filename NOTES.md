@@ -41,6 +41,7 @@ SPEC.md is a brief, so these are my readings. Each is the owner's to overrule.
 6. Bulk transfers move only at night.
 7. Our session is paired only with the party we called, and its bytes arrive whole and in order, or
    else the connection is reset.
+8. Connections that other parties keep waiting never keep our booked lesson from connecting.
 
 ## Other rules
 - A day's allowance runs from one school morning, when the night ends, to the next, so Friday's also
@@ -52,10 +53,15 @@ SPEC.md is a brief, so these are my readings. Each is the owner's to overrule.
 - A lesson lasts up to 24 hours, lies within one month, and starts on a whole second at most 366
   days ahead. It may have begun already. Its name is free again once it ends.
 - A name is 1 to 32 lower-case letters, digits and hyphens.
-- A school can hold 500 bookings in a month, and 256 calls of each kind at once. A remote party can
-  have 256 connections waiting. A school also gets `ERR busy` once its own connections of that kind
-  and the shared ones are all in use. A quarter of the machine's connections are left for signing in
-  and for remote parties that are waiting, and those aren't divided.
+- A school can hold 500 bookings in a month, and 256 calls of each kind at once. It also gets
+  `ERR busy` once its own connections of that kind and the shared ones are all in use.
+- Three quarters of the machine's connections are for the schools and both ends of their sessions,
+  an eighth for answers that are waiting, and an eighth for signing in.
+- About a quarter of the places for waiting answers are divided evenly among the plan's remote
+  parties, with at least one each if there are enough to go round. The rest are shared.
+- An answer that would have to wait gets `ERR busy` if its party has 256 waiting, or if that party's
+  own places and the shared ones are all in use. An answer whose call is waiting is never refused
+  for either reason, and one that's waiting is never dropped to make room.
 - A school's commands are answered one at a time, and at most 40 a second. Its calls don't wait for
   them.
 - A call or an answer waits until it's paired or hangs up. Closing the sending side before the `OK`

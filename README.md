@@ -28,6 +28,13 @@ its own for commands and for each kind of session, and the rest are shared. The 
 numbers as it starts. If the first is 0, a busy school can shut out the others, so raise the relay's
 limits until it isn't.
 
+An eighth of the connections are for answers that are waiting for a call. Each remote party is sure
+of some of those, and the rest are shared. The relay logs these two numbers as well. If the first is
+0, other parties can take every place, and a teacher who dials before the class gets `ERR busy`
+until the class has called. Then raise the relay's limits on file descriptors (`ulimit -n`) and
+memory, or take unused remote parties out of the plan, and restart it. With four remote parties,
+1,024 descriptors make each sure of 5, and 4,096 let one have the full 256 waiting.
+
 ## The protocol
 A request is a line of words. The reply is `OK …` or `ERR word` (src/rejection.stet explains each
 word), and a listing is `OK n` and then n lines. `ERR down` means that a change may not have been
@@ -113,10 +120,19 @@ tables and how much a socket's write sent, and they take the calendar's word for
 - Each command, call and answer is made in the name of whoever signed in. Checking the token is only
   tested.
 
+**Connections**
+- An answer is left waiting only if there's a place for it. It's never refused while its party has
+  one of its own free, or if a call was found for it, and nobody is dropped to make room. Counting
+  the answers that are waiting, and finding the call, are only tested.
+- The schools' places, with both ends of a session in each, and the places for waiting answers add
+  up to at most seven eighths of the connections. Each remote party has a place of its own if there
+  are eight connections for each party. That a school keeps to its places, and that everyone can
+  then sign in, are only tested.
+
 ## What's only tested
 The calendar (local time, school days and when an hour ends), reading the plan, dividing the cap in
-proportion to the weights, sign-in, parsing and the wording of replies, the limits on calls,
-connections and commands, that a call and an answer that are due to be paired are, and in which
+proportion to the weights, sign-in, parsing and the wording of replies, the limits on calls
+and commands, that a call and an answer that are due to be paired are, and in which
 order, that a school gets its overdraft before it's paused, and the finishing times. So is what the
 sockets, the timers and the disk really do: that a session sleeps only as long as it planned to,
 that one that's cut short is reset, and that charges survive crashes.

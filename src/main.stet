@@ -13,6 +13,7 @@ import server/rules
 import server/saved_state
 import ./account { Account }
 import ./commands
+import ./lobby { Lobby }
 import ./meter
 import ./pace { Pacer }
 import ./plan { Plan }
@@ -59,7 +60,7 @@ data Options is cli.Cli {
 // other failure.
 fn main() {
   // **The cap.** Nobody is served until the saved accounts have this plan's shares.
-  claim before run_listener(_, served, _) {
+  claim before run_listener(_, served, _, _) {
     any adopt_shares(adopted) returned _ { identical(adopted, served) }
   }
 
@@ -68,11 +69,12 @@ fn main() {
   terms = plan.load(options.plan.path())
   tokens = load_tokens(terms)
   data: Path = options.data?.path() else "data"
+  (room, lobby) = divide_connections(terms)
   with saved_state.Store = database.open_in(data, saved_state.Options {}),
-      Switchboard = switchboard.new(),
+      Switchboard = switchboard.new(lobby),
       Pacer = pace.new() {
     adopt_shares(terms)
-    database.upkeep().run(() => run_listener(options.listen, terms, tokens))
+    database.upkeep().run(() => run_listener(options.listen, terms, tokens, room))
   }
 }
 
@@ -104,9 +106,18 @@ fn adopt_shares(terms: Plan) {
   }
 }
 
-fn run_listener(address: net.Address, terms: Plan, tokens: config.Tokens) {
-  room = Room(talk.options.effective_max_connections(), terms.shares.size)
+fn divide_connections(terms: Plan) -> (Room, Lobby) {
+  max_connections = talk.options.effective_max_connections()
+  room = Room(max_connections, terms.shares.size)
+  lobby = Lobby(max_connections, terms.remotes.size)
   Log.line("each school has {room.own} connections of each kind, and all share {room.common} more")
+  Log.line(
+    "each remote party is sure of {lobby.own} waiting answers, and all share {lobby.common} more"
+  )
+  (room, lobby)
+}
+
+fn run_listener(address: net.Address, terms: Plan, tokens: config.Tokens, room: Room) {
   has_listened = listener.serve(
     address.host,
     address.port,

@@ -120,3 +120,12 @@ test "the relay doesn't start if a token's owner isn't in the plan" {
     expect since.was_logged("isn't in the plan")
   })
 }
+
+test "the relay logs how many waiting answers each remote party is sure of" {
+  with_relay(() => {
+    send_sigterm()
+    since = checkpoint()
+    start([])
+    expect since.was_logged("each remote party is sure of 256 waiting answers")
+  })
+}

@@ -13,7 +13,7 @@ pub fn Room.new(max_connections: Size, schools: Size) -> Room {
   require schools > 0
 
   // With every place taken by a session, which has two ends, a quarter of the connections are still
-  // left for those that are signing in, and for remote parties that are waiting.
+  // left for those that are signing in, and for the answers that wait in the Lobby.
   spec places = result.own * uses_per_school * schools + result.common
   claim places * 2 <= max_connections * 3 / 4 < (places + 1) * 2
   claim result.own > 0 or max_connections < 22 * schools

@@ -106,10 +106,10 @@ test "calls and answers that arrive together are paired one to one" {
 
 test "a school that makes too many calls shuts out neither its own lessons nor another school" {
   with_relay(() => {
-    for i in 0..=switchboard.max_ends {
+    for i in 0..=switchboard.max_calls {
       _ = hello("tab-{i}", "iqaluit")
       reply = write_bytes("tab-{i}", "CALL browsing library\n", 10ms)
-      expect reply.bytes() == if i < switchboard.max_ends { "" } else { "ERR busy\n" }
+      expect reply.bytes() == if i < switchboard.max_calls { "" } else { "ERR busy\n" }
     }
 
     expect ask("iqaluit", "BOOK math teacher 2027-03-01T09:00:00-05:00 60 500") == "OK"

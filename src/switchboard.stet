@@ -5,10 +5,11 @@ import shared_state { SharedState, Table, Tx, Visitor }
 import tasks
 import ./account { Traffic }
 import ./amounts { ByteCount, Name }
+import ./lobby { Lobby }
 import ./rejection { Rejection }
 
-// For each school and kind of traffic, and for each remote party's waiting connections.
-pub const max_ends = 256
+// For each school and kind of traffic.
+pub const max_calls = 256
 
 const end_changed = tasks.Notify.new()
 
@@ -33,7 +34,7 @@ data End {
   carried: Int = 0,  // in both directions, and only counted at the caller's end
 }
 
-pub type Board { ends: Table<Int, End> = Table(), last_id: Int = 0 }
+pub type Board { lobby: Lobby, ends: Table<Int, End> = Table(), last_id: Int = 0 }
   // An id is never given out twice, so a link can't come to mean someone else.
   claim every id: Int {
     if @ends.get(id) is some(end) { id <= @last_id and (end.link?.partner else id) <= @last_id }
@@ -69,7 +70,9 @@ spec fn are_parties_to(call: Call, a: Role, b: Role) -> Bool {
 
 fn Board.visit_tables(edit self, edit visitor: Visitor) { @ends.visit(edit visitor) }
 
-pub fn new() -> SharedState<Board> { shared_state.new(Board {}, Board.visit_tables) }
+pub fn new(lobby: Lobby) -> SharedState<Board> {
+  shared_state.new(Board { lobby }, Board.visit_tables)
+}
 
 // Wakes an end's task when it's paired, and when its partner finishes or leaves.
 pub fn news_for(id: Int) -> tasks.Notify { end_changed.derive(id) }
@@ -89,12 +92,18 @@ fn call_between(a: Role, b: Role) -> Call? {
 }
 
 // Each kind of traffic has its own quota, so that browsing can't keep a lesson out.
-fn End.is_in_quota_of(self, role: Role) -> Bool {
-  match (@role, role) {
-    (:caller(a), :caller(b)) => a.school == b.school and a.traffic.kind() == b.traffic.kind()
-    (:answerer(a), :answerer(b)) => a == b and @link is none
-    else => false
-  }
+fn End.is_in_quota_of(self, call: Call) -> Bool {
+  @role is :caller(own) and own.school == call.school and own.traffic.kind() == call.traffic.kind()
+}
+
+// Returns how many answers each remote party has waiting.
+fn Board.waiting_answers(self) -> Map<Name, Int> {
+  var counts = Map<Name, Int>()
+  @ends.each((_, end) => {
+    if end.role is :answerer(remote) and end.link is none { counts.increment(remote) }
+  })
+
+  counts
 }
 
 // Adds an end, pairs it if its partner is waiting, and returns its id.
@@ -106,10 +115,29 @@ pub fn Board.join(edit self, edit tx: Tx, role: Role, socket: net.ConnId) -> Int
       and end.socket == socket
   }
 
-  if @ends.count((_, end) => end.is_in_quota_of(role)) >= max_ends { fail Rejection.busy }
+  // An answer is left waiting only if the lobby admits it. It's refused only if the lobby doesn't,
+  // and no call was found for it.
+  claim if role is :answerer(remote) {
+    is_admitted = (old @lobby).admits((old self).waiting_answers(), remote)
+    if succeeds {
+      is_admitted or @ends.get(result)?.link is not none
+    } else {
+      not is_admitted and (old self).find_partner(role) is none
+    }
+  }
+
+  // Nobody is dropped to make room.
+  claim every id: Int { not (old @ends).has(id) or @ends.has(id) }
+
+  found = @find_partner(role)
+  has_room = match role {
+    :caller(call) => @ends.count((_, end) => end.is_in_quota_of(call)) < max_calls
+    :answerer(remote) => found is not none or @lobby.admits(@waiting_answers(), remote)
+  }
+
+  if not has_room { fail Rejection.busy }
   @last_id += 1
   id = @last_id
-  found = @find_partner(role)
   @ends.put(id, End { role, socket })
   (partner, call) = found else return id
 

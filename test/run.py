@@ -244,7 +244,7 @@ def whatever_the_others_hold_everyone_can_use_all_their_own_at_once():
         return take_all(lambda: pair(party, "browsing teacher", "teacher"))
 
     mixes = [SERVERS[:1], SERVERS, SCHOOLS + SERVERS, SERVERS + SCHOOLS, ["videos", "iqaluit"]]
-    for (max_files, own), greedy in itertools.product([(400, 5), (1024, 16)], mixes):
+    for (max_files, own, answers), greedy in itertools.product([(400, 5, 1), (1024, 16, 5)], mixes):
         with relay(f"{max_files}-{'-'.join(greedy)}", max_files=max_files):
             for school in SCHOOLS:
                 book_now(school)
@@ -265,7 +265,8 @@ def whatever_the_others_hold_everyone_can_use_all_their_own_at_once():
             assert offices[-1].ask("LEFT").startswith("OK")
 
             for remote in REMOTES:
-                assert held[remote] and all(answer.is_waiting() for answer in held[remote])
+                assert len(held[remote]) >= answers
+                assert all(answer.is_waiting() for answer in held[remote])
 
 
 def a_school_that_keeps_asking_leaves_the_processor_to_the_others():
