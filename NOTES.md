@@ -1,35 +1,16 @@
 # Notes
 
 ## Open questions
-SPEC.md is a brief, so these are my readings. Each is the owner's to overrule.
-
-- **Whose pool pays for a lesson?** The school's own. The cap is divided among the schools by
-  weight, a booking comes out of the booker's share, and what it doesn't use goes back there. With
-  one common pool, a school could shrink the others' days just by booking. The price is that a share
-  that one school leaves unused is not lent to another.
-- **What is overuse?** Going past the day's allowance. That school is slowed, and borrows from its
-  own later days. No school can go past its share of the month.
-- **When is a byte carried?** When the relay hands it to the connection at the other end. Both
-  directions count, and the relay's own commands and replies don't. The system's buffers lie beyond
-  that point, so a few hundred KB of a session, or more on a fast link, can cross the satellite
-  after the rate has changed, or be charged and then lost in a reset. And a paused session's sender
-  can put about 160 KB into the relay by day. Charging on acknowledgment would be closer, but a
-  crash could then leave bytes carried and not charged.
-- **Which way should a crash err?** The disk and the network can't be written in one step. The
-  charge is saved first, so a crash can leave up to 64 KiB in each direction of a session charged
-  but not carried. It never leaves a byte carried but not charged.
-- **Should a teacher choose which call to answer?** `ANSWER` takes the next call, whatever its kind.
-  So a teacher who dials in for a 9:00 lesson can get a class that called early for 10:00, or a
-  transfer, and has to dial again. `ANSWER school lesson` would settle that. Just putting lessons
-  first would let a school jump the line with a one-byte booking.
-- **What if the clock is set back into an earlier month?** The relay goes on with that month's
-  accounts. If the plan has been edited since, some schools have their old shares there and some
-  their new ones, which together can pass the cap, until the relay is restarted. The other choice is
-  to stop all traffic, lessons too, until then.
-- **How far must the schools' sessions be kept apart on the disk?** Every piece waits for its charge
-  to be saved, in one log. Beside a school with 500 bookings and 250 sessions that never stop
-  sending single bytes, another's lesson ran at 2 MB/s, with delays of 10 ms and at worst 150.
-  Paying for several pieces at once would help, but a crash would overcharge more.
+- **When does a machine have room for 256 waiting answers?** I take it to be when they fit beside
+  all the schools' places, used or not. That takes about 4,000 file descriptors, and with 1,024 and
+  four remote parties one can have 73 waiting. Lending answers the schools' shared places would
+  allow more, but an answer is never dropped, so it could then keep out the lesson of a school whose
+  own places are all in use, or that has none.
+- **Should connections that are only passing through be limited too?** Those that haven't sent
+  `ANSWER` yet, or were refused and go on sending, aren't counted as waiting. Enough of them, opened
+  at once, fill the machine until the relay may close them, which is after 5 seconds for the first
+  kind and 8 for the second. A limit for each party would mean refusing a good `HELLO`, perhaps one
+  whose call is waiting.
 
 ## Rules that always hold
 1. Bytes reserved for our lesson are spent by that lesson alone, and while it's on and has them,
@@ -42,8 +23,27 @@ SPEC.md is a brief, so these are my readings. Each is the owner's to overrule.
 7. Our session is paired only with the party we called, and its bytes arrive whole and in order, or
    else the connection is reset.
 8. Connections that other parties keep waiting never keep our booked lesson from connecting.
+9. When I name the class that I'm answering, I get that class's call to me, or none.
 
 ## Other rules
+The owner has settled these:
+- Shares are fixed by weight, and one that's unused isn't lent. A lesson comes from its own school's
+  share, and what it doesn't use goes back there.
+- Overuse is going past the day's allowance. That school is slowed, and borrows from its own later
+  days.
+- A byte is carried when it's handed to the other end's connection, though the system's buffers lie
+  beyond that. Both directions count, and the relay's own commands and replies don't.
+- A crash may overcharge by the piece under way, which is up to 64 KiB in each direction of a
+  session. It never undercharges.
+- The schools share the disk, so one's busy sessions can delay the saving of another's charges.
+- Calls and reconnections aren't paced.
+- Session numbers come from one counter, for all schools.
+- An end that reads only about 1 KB a second may be reset as if it read nothing, since TCP reports
+  reading in large steps.
+- Traffic goes on when the clock is set back into an earlier month, with that month's accounts,
+  since stopping lessons is worse.
+
+The rest:
 - A day's allowance runs from one school morning, when the night ends, to the next, so Friday's also
   covers the weekend. The time before a month's first school morning counts as one more day.
 - Nothing carries over from one month to the next.
@@ -66,8 +66,14 @@ SPEC.md is a brief, so these are my readings. Each is the owner's to overrule.
   them.
 - A call or an answer waits until it's paired or hangs up. Closing the sending side before the `OK`
   counts as hanging up.
-- A remote party gets the call of the school that has the fewest sessions with it, and then the
-  oldest.
+- A plain `ANSWER` gets the call of the school that has the fewest sessions with that remote party,
+  and then the oldest.
+- `ANSWER school lesson` gets the oldest of that school's calls to this party for a lesson of that
+  name. With none it waits, and counts toward the same limits as a plain one.
+- That lesson must be booked with this party and not have ended, or the reply is `ERR missing`. It's
+  checked only when the answer is sent, so an answer goes on waiting if its lesson ends or is
+  canceled, and can get a later lesson of that name.
+- A new call goes to the oldest waiting answer that names it, or else to the oldest plain one.
 - A transfer's size counts both directions. It's only for the forecast, and isn't enforced.
 - A school's transfers share its bulk speed evenly, and never go past the day's allowance.
 - A slowed or bulk session that hangs up frees its turn for whoever asks next. Those that are
@@ -77,9 +83,7 @@ SPEC.md is a brief, so these are my readings. Each is the owner's to overrule.
   that does, such as a cancellation.
 - If nights cost 0 percent, they carry traffic even for a school that has nothing left.
 - A session is reset if an end reads nothing for a minute while bytes wait for it, if the disk stays
-  full for a minute or two, or if the relay stops. TCP reports reading in large steps, so an end
-  that reads only about 1 KB a second counts as reading nothing. A session may be silent for as long
-  as it likes.
+  full for a minute or two, or if the relay stops. A session may be silent for as long as it likes.
 - Outside a session, a connection is closed after a minute of silence, a line that isn't a command,
   or a refused `HELLO`, `CALL` or `ANSWER`.
 - `LEFT` rounds `spent` up to a whole byte and the others down. The accounts aren't rounded.

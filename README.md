@@ -23,6 +23,11 @@ In the plan, `cap_bytes` is for a calendar month at the daytime price, and a byt
 `percent` of one. School days are Monday to Friday, apart from `holidays`. Both speeds are for each
 school. To change the plan or the tokens, restart the relay.
 
+Restart it too if the clock is set back into an earlier month. Traffic goes on, with that month's
+accounts. But if the plan has been edited since, some schools have their old shares there and some
+their new ones, and together they can pass the cap. A restart gives them all the plan's shares, or
+refuses the plan if a school has already used more than its new one.
+
 The machine's memory and file descriptors decide how many connections fit. Each school has some of
 its own for commands and for each kind of session, and the rest are shared. The relay logs both
 numbers as it starts. If the first is 0, a busy school can shut out the others, so raise the relay's
