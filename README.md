@@ -58,10 +58,18 @@ A transfer's `finish` is a time, or `unanswered`, `distant` (over 90 days off) o
 reached its size). It supposes that the school does no more browsing, that lessons use all that
 they've reserved, and that only the transfers that are answered and under their size go on.
 
-A remote party sends `ANSWER`, and is given one call. A content server should always keep a spare
-connection waiting. Once two ends are paired, both get `OK session school remote kind [lesson]`, and
-all that follows is passed through untouched. To finish, shut down your sending side and read to the
-end before you close. A session that's cut short is reset, so a part can't be taken for the whole.
+| A remote party sends | And gets |
+|-|-|
+| `ANSWER` | a session with any one call that's made to it |
+| `ANSWER school lesson` | a session with that school's `CALL lesson` of that name, and no other |
+
+A lesson that's named must be booked with that party and not have ended, or the reply is
+`ERR missing`. An answer waits for its call, or gets `ERR busy` if there's no room for it to wait.
+A content server should always keep a spare connection waiting.
+
+Once two ends are paired, both get `OK session school remote kind [lesson]`, and all that follows is
+passed through untouched. To finish, shut down your sending side and read to the end before you
+close. A session that's cut short is reset, so a part can't be taken for the whole.
 
 With the relay above running, in bash:
 
@@ -122,6 +130,8 @@ tables and how much a socket's write sent, and they take the calendar's word for
 **Pairing**
 - An end has one partner at most, and keeps it until it leaves. One of the two made the call, the
   other is the party that was called, and each is given the other's socket.
+- An answer that names a class is paired only with that school's call, to that party, for a lesson
+  of that name. Reading the names from the line, and checking the booking, are only tested.
 - Each command, call and answer is made in the name of whoever signed in. Checking the token is only
   tested.
 

@@ -1,4 +1,5 @@
 // Carries out a school's commands, and words the replies. A change is on disk before its reply.
+// It also checks each call and answer against the plan and the bookings.
 import shared_state
 import server/rules
 import ./account { Booking }
@@ -8,7 +9,7 @@ import ./plan { Plan }
 import ./protocol { Command, Destination }
 import ./rejection { Rejection }
 import ./state { State, database, is_held_in }
-import ./switchboard { Call, Switchboard, Transfer }
+import ./switchboard { Answer, Call, Class, Switchboard, Transfer }
 
 const max_days_ahead = 366
 
@@ -126,6 +127,21 @@ pub fn call_to(plan: Plan, school: Name, destination: Destination) -> Call {
 
   if not plan.remotes.has(call.remote) { fail Rejection.missing }
   call
+}
+
+// A party may name only a lesson that's booked with it. Every refusal is the same, so that it
+// learns nothing of other parties' lessons.
+pub fn answer_to(plan: Plan, remote: Name, class: Class?) -> Answer {
+  claim if succeeds { result == Answer { remote, class } }
+
+  if class is some(named) {
+    lesson = database.state().lesson(plan, named.school, named.lesson, Clock.now())
+    if not plan.shares.has(named.school) or lesson?.booking.teacher != remote {
+      fail Rejection.missing
+    }
+  }
+
+  Answer { remote, class }
 }
 
 fn report_left(plan: Plan, school: Name) -> Text {

@@ -3,6 +3,7 @@ import time
 import ./account { Booking }
 import ./amounts { ByteCount, Name }
 import ./rejection { Rejection }
+import ./switchboard { Class }
 
 const max_lesson_minutes = 24 * 60
 
@@ -15,7 +16,14 @@ pub fn parse_hello(line: [u8]) -> Text {
   token
 }
 
-pub fn is_answer(line: [u8]) -> Bool { words_of(line) is ["ANSWER"] }
+// Parses a remote party's line, and returns the class that it names, if any.
+pub fn parse_answer(line: [u8]) -> Class? {
+  match words_of(line) {
+    ["ANSWER"] => none
+    ["ANSWER", school, lesson] => Class { school: parse_name(school), lesson: parse_name(lesson) }
+    else => fail Rejection.unknown
+  }
+}
 
 // Returns none if the line isn't a CALL.
 pub fn parse_call(line: [u8]) -> Destination? {

@@ -4,7 +4,7 @@ pub type Rejection =
   | token    // The token is wrong.
   | busy     // There are too many of something at the moment.
   | bad      // An argument is malformed or out of range.
-  | missing  // There's no such remote party, or no such lesson that hasn't ended.
+  | missing  // There's no such remote party, or this party has no such lesson that hasn't ended.
   | exists   // The school already has a lesson of that name.
   | past     // The lesson would be over already.
   | far      // The lesson is more than 366 days away.

@@ -13,7 +13,7 @@ pub const plan_json = """
     "bulk_bytes_per_second": 1000,
     "slow_bytes_per_second": 100,
     "schools": \{ "iqaluit": 10, "arviat": 1 },
-    "remotes": ["teacher", "library"]
+    "remotes": ["teacher", "library", "videos"]
   }
   """
 

@@ -9,7 +9,8 @@ fn token_of(party: Str) -> Text { "{party}-0123456789abcdef" }
 pub fn with_relay(scene: fn()) { with_plan(samples.plan_json, scene) }
 
 pub fn with_plan(plan_json: Str, scene: fn()) {
-  tokens = ["iqaluit", "arviat", "teacher", "library"].map(party => "{party}:{token_of(party)}")
+  tokens =
+    ["iqaluit", "arviat", "teacher", "library", "videos"].map(party => "{party}:{token_of(party)}")
   scenarios.run(
     main.main,
     settings: ["--listen", "127.0.0.1:8090", "--plan", "plan.json", "TOKENS={tokens.join(",")}"],

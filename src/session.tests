@@ -40,6 +40,7 @@ test "a request that a party can't make closes its connection" {
       ("iqaluit", "CALL browsing arviat", "missing"),
       ("iqaluit", "CALL bulk library 0", "bad"),
       ("iqaluit", "ANSWER", "unknown"),
+      ("arviat", "ANSWER arviat math", "unknown"),
       ("teacher", "CALL browsing library", "unknown"),
       ("teacher", "LEFT", "unknown"),
     ] {

@@ -18,7 +18,12 @@ pub shared port Switchboard = SharedState<Board>
 // `size` is what a bulk transfer expects to carry.
 pub data Call { school: Name, remote: Name, traffic: Traffic, size: ByteCount? = none }
 
-pub type Role = caller(Call) | answerer(remote: Name)
+pub data Class { school: Name, lesson: Name }
+
+// An answer that names no class takes any call to its party.
+pub data Answer { remote: Name, class: Class? = none }
+
+pub type Role = caller(Call) | answerer(Answer)
 
 // A session goes by the id of its caller's end.
 pub data Session { id: Int, call: Call }
@@ -62,10 +67,22 @@ pub type Board { lobby: Lobby, ends: Table<Int, End> = Table(), last_id: Int = 0
     }
   }
 
-// Whether one of the two made the call, and the other is the party that was called.
+// Whether one of the two made the call, and the other may answer it.
 spec fn are_parties_to(call: Call, a: Role, b: Role) -> Bool {
-  (a == :caller(call) and b == :answerer(call.remote))
-    or (b == :caller(call) and a == :answerer(call.remote))
+  (a == :caller(call) and may_answer(b, call)) or (b == :caller(call) and may_answer(a, call))
+}
+
+// Whether it's the party that was called, and any class that it named is the one that's calling.
+spec fn may_answer(role: Role, call: Call) -> Bool {
+  :answerer(answer) = role else return false
+  answer.remote == call.remote
+    and if answer.class is some(class) {
+      call.school == class.school
+        and call.traffic is :lesson(booking)
+        and booking.name == class.lesson
+    } else {
+      true
+    }
 }
 
 fn Board.visit_tables(edit self, edit visitor: Visitor) { @ends.visit(edit visitor) }
@@ -77,15 +94,20 @@ pub fn new(lobby: Lobby) -> SharedState<Board> {
 // Wakes an end's task when it's paired, and when its partner finishes or leaves.
 pub fn news_for(id: Int) -> tasks.Notify { end_changed.derive(id) }
 
+fn Call.class(self) -> Class? {
+  if @traffic is :lesson(booking) { Class { school: @school, lesson: booking.name } } else { none }
+}
+
 // Returns the call, if these two may be paired.
 fn call_between(a: Role, b: Role) -> Call? {
-  // A call goes only to the party that was called.
+  // A call goes only to the party that was called, and never to its answer for another class.
   claim if result is some(call) { are_parties_to(call, a, b) }
   claim every call: Call { not are_parties_to(call, a, b) or result == call }
 
   match (a, b) {
-    (:caller(call), :answerer(remote)) | (:answerer(remote), :caller(call)) => {
-      if call.remote == remote { call } else { none }
+    (:caller(call), :answerer(answer)) | (:answerer(answer), :caller(call)) => {
+      if call.remote != answer.remote { return none }
+      if answer.class is none or answer.class == call.class() { call } else { none }
     }
     else => none
   }
@@ -100,7 +122,7 @@ fn End.is_in_quota_of(self, call: Call) -> Bool {
 fn Board.waiting_answers(self) -> Map<Name, Int> {
   var counts = Map<Name, Int>()
   @ends.each((_, end) => {
-    if end.role is :answerer(remote) and end.link is none { counts.increment(remote) }
+    if end.role is :answerer(answer) and end.link is none { counts.increment(answer.remote) }
   })
 
   counts
@@ -117,8 +139,8 @@ pub fn Board.join(edit self, edit tx: Tx, role: Role, socket: net.ConnId) -> Int
 
   // An answer is left waiting only if the lobby admits it. It's refused only if the lobby doesn't,
   // and no call was found for it.
-  claim if role is :answerer(remote) {
-    is_admitted = (old @lobby).admits((old self).waiting_answers(), remote)
+  claim if role is :answerer(answer) {
+    is_admitted = (old @lobby).admits((old self).waiting_answers(), answer.remote)
     if succeeds {
       is_admitted or @ends.get(result)?.link is not none
     } else {
@@ -132,7 +154,7 @@ pub fn Board.join(edit self, edit tx: Tx, role: Role, socket: net.ConnId) -> Int
   found = @find_partner(role)
   has_room = match role {
     :caller(call) => @ends.count((_, end) => end.is_in_quota_of(call)) < max_calls
-    :answerer(remote) => found is not none or @lobby.admits(@waiting_answers(), remote)
+    :answerer(answer) => found is not none or @lobby.admits(@waiting_answers(), answer.remote)
   }
 
   if not has_room { fail Rejection.busy }
@@ -152,8 +174,9 @@ spec fn Board.is_waiting_for(self, id: Int, role: Role, call: Call) -> Bool {
   @ends.get(id) is some(end) and end.link is none and are_parties_to(call, role, end.role)
 }
 
-// The school with the fewest sessions with that remote party goes first, so that one school's many
-// calls can't hold up another's. After that, it's whoever has waited longest.
+// Among answers, one that names the class goes first. Among calls, it's the school with the fewest
+// sessions with that remote party, so that one school's many calls can't hold up another's. After
+// that, it's whoever has waited longest.
 fn Board.find_partner(self, role: Role) -> (Int, Call)? {
   claim if result is some((partner, call)) { @is_waiting_for(partner, role, call) }
 
@@ -168,7 +191,10 @@ fn Board.find_partner(self, role: Role) -> (Int, Call)? {
     if end.link is none { waiting.push((id, call)) } else { sessions.increment(call.school) }
   }
 
-  waiting.min_by(((id, call)) => (sessions.get(call.school) else 0, id))
+  waiting.min_by(((id, call)) => {
+    is_plain_answer = @ends.at(id).role is :answerer(answer) and answer.class is none
+    (is_plain_answer, sessions.get(call.school) else 0, id)
+  })
 }
 
 pub fn Board.link_of(self, id: Int) -> Link? {

@@ -1,25 +1,42 @@
 // Compares the board with a plain list of who is connected, over generated joins and departures.
 // The claims say that no pairing is wrong. This says that each one that's due is made, in its turn.
 import fake_net
+import ./account { Booking }
 
 const roomy = Lobby { own: 8, common: 1_000 }
 
 type School = arviat | iqaluit
 type Remote = teacher | library
+type Subject = math | art
 type Places = Int where 0 <= it <= 2
-type Step = call(School, Remote) | answer(Remote) | leave(u8)
 
-// `school` is none for a remote party's end.
-data Guest { id: Int, school: School?, remote: Remote, partner: Int? = none }
+// A call that has no subject is for browsing.
+type Wish = call(School, Subject?) | any_call | class(School, Subject)
+type Step = connect(Wish, Remote) | leave(u8)
+
+data Guest { id: Int, wish: Wish, remote: Remote, partner: Int? = none }
+
+fn Wish.caller(self) -> School? {
+  if self is :call(school, _) { school } else { none }
+}
+
+fn Wish.takes(self, other: Wish) -> Bool {
+  match self {
+    :call(_, _) => false
+    :any_call => other is :call(_, _)
+    :class(school, subject) => other == :call(school, subject)
+  }
+}
 
 // Returns the position of the guest that a newcomer is due to be paired with.
-fn due_partner(guests: [Guest], school: School?, remote: Remote) -> Size? {
+fn due_partner(guests: [Guest], wish: Wish, remote: Remote) -> Size? {
   var best: Size? = none, fewest = 0
   for at, guest in guests {
     if guest.remote != remote or guest.partner is not none { continue }
-    if (guest.school is none) == (school is none) { continue }
+    if not wish.takes(guest.wish) and not guest.wish.takes(wish) { continue }
+    if wish is :class(_, _) or guest.wish is :class(_, _) { return at }
     sessions = guests.count(it => {
-      it.school == guest.school and it.remote == remote and it.partner is not none
+      it.wish.caller() == guest.wish.caller() and it.remote == remote and it.partner is not none
     })
 
     if best is none or sessions < fewest { (best, fewest) = (at, sessions) }
@@ -28,15 +45,20 @@ fn due_partner(guests: [Guest], school: School?, remote: Remote) -> Size? {
   best
 }
 
-fn is_refused(lobby: Lobby, guests: [Guest], school: School?, remote: Remote) -> Bool {
-  if school is not none { return guests.count(it => it.school == school) == 256 }
-  if due_partner(guests, school, remote) is not none { return false }
+fn is_refused(lobby: Lobby, guests: [Guest], wish: Wish, remote: Remote) -> Bool {
+  if wish is :call(school, subject) {
+    return 256 == guests.count(it => {
+      it.wish is :call(other, taught) and other == school and (taught is none) == (subject is none)
+    })
+  }
+
+  if due_partner(guests, wish, remote) is not none { return false }
 
   // With the newcomer in, each party's own places are kept for it, whether or not it uses them.
   var needed = 0
   for party in Remote.all {
     var waiting =
-      guests.count(it => it.school is none and it.remote == party and it.partner is none)
+      guests.count(it => it.wish.caller() is none and it.remote == party and it.partner is none)
     if party == remote { waiting += 1 }
     if waiting > 256 { return true }
     needed += max(waiting, lobby.own)
@@ -45,22 +67,34 @@ fn is_refused(lobby: Lobby, guests: [Guest], school: School?, remote: Remote) ->
   needed > lobby.own * Remote.all.size + lobby.common
 }
 
-fn connect(edit board: Board, edit guests: List<Guest>, school: School?, remote: Remote) {
-  role: Role = match school {
-    some(it) =>
-      :caller(Call { school: Name(it.name), remote: Name(remote.name), traffic: :browsing })
-    none => :answerer(Name(remote.name))
+fn role_for(wish: Wish, party: Remote) -> Role {
+  remote = Name(party.name)
+  match wish {
+    :call(school, none) => :caller(Call { school: Name(school.name), remote, traffic: :browsing })
+    :call(school, some(subject)) => {
+      starts = Moment.from_ms(0)
+      booking = Booking { name: Name(subject.name), teacher: remote, starts, ends: starts + 1h }
+      :caller(Call { school: Name(school.name), remote, traffic: :lesson(booking) })
+    }
+    :any_call => :answerer(Answer { remote })
+    :class(school, subject) => {
+      class = Class { school: Name(school.name), lesson: Name(subject.name) }
+      :answerer(Answer { remote, class })
+    }
   }
+}
 
+fn connect(edit board: Board, edit guests: List<Guest>, wish: Wish, remote: Remote) {
+  role = role_for(wish, remote)
   var tx = Tx.for_test(), network = fake_net.new_fake_network(fake_net.Faults {})
   (socket, _) = network.open_pair()
-  if is_refused(board.lobby, guests, school, remote) {
+  if is_refused(board.lobby, guests, wish, remote) {
     expect board.join(edit tx, role, socket) fails :busy
     return
   }
 
-  var guest = Guest { id: board.join(edit tx, role, socket), school, remote }
-  if due_partner(guests, school, remote) is some(at) {
+  var guest = Guest { id: board.join(edit tx, role, socket), wish, remote }
+  if due_partner(guests, wish, remote) is some(at) {
     guest.partner = guests[at].id
     guests[at].partner = guest.id
   }
@@ -73,8 +107,7 @@ test "the board pairs whom a plain list says to" (steps: List<Step>, own: Places
   var board = Board { lobby }, guests = List<Guest>(), tx = Tx.for_test()
   for step in steps {
     match step {
-      :call(school, remote) => connect(edit board, edit guests, school, remote)
-      :answer(remote) => connect(edit board, edit guests, none, remote)
+      :connect(wish, remote) => connect(edit board, edit guests, wish, remote)
       :leave(pick) => if not guests.is_empty() {
         board.leave(edit tx, guests.remove(pick % guests.size).id)
       }
@@ -87,21 +120,21 @@ test "the board pairs whom a plain list says to" (steps: List<Step>, own: Places
 
 test "a remote party can have only so many connections waiting, and a call makes room" {
   var board = Board { lobby: roomy }, guests = List<Guest>()
-  for _ in 0..257 { connect(edit board, edit guests, none, :library) }
+  for _ in 0..257 { connect(edit board, edit guests, :any_call, :library) }
   expect guests.size == 256
 
-  connect(edit board, edit guests, :arviat, :library)
-  connect(edit board, edit guests, none, :library)
+  connect(edit board, edit guests, :call(:arviat, none), :library)
+  connect(edit board, edit guests, :any_call, :library)
   expect guests.size == 258
 }
 
 test "an answer whose call is waiting needs no place in the lobby" {
   var board = Board { lobby: Lobby { own: 0, common: 1 } }, guests = List<Guest>()
-  connect(edit board, edit guests, none, :library)
-  connect(edit board, edit guests, none, :teacher)
+  connect(edit board, edit guests, :any_call, :library)
+  connect(edit board, edit guests, :any_call, :teacher)
   expect guests.size == 1
 
-  connect(edit board, edit guests, :arviat, :teacher)
-  connect(edit board, edit guests, none, :teacher)
+  connect(edit board, edit guests, :call(:arviat, none), :teacher)
+  connect(edit board, edit guests, :any_call, :teacher)
   expect guests.map(guest => guest.partner) == [none, 3, 2]
 }

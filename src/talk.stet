@@ -50,7 +50,14 @@ fn serve(edit connection: listener.Connection, plan: Plan, tokens: config.Tokens
   claim before session.run(_, _, role) {
     match role {
       :caller(call) => any sign_in returned :school(own) { own == call.school }
-      :answerer(remote) => any sign_in returned :remote(own) { own == remote }
+      :answerer(answer) => any sign_in returned :remote(own) { own == answer.remote }
+    }
+  }
+
+  // An answer is for the class that its line named.
+  claim before session.run(_, _, role) {
+    if role is :answerer(answer) {
+      any protocol.parse_answer returned named { named == answer.class }
     }
   }
 
@@ -65,8 +72,8 @@ fn serve(edit connection: listener.Connection, plan: Plan, tokens: config.Tokens
     }
     :remote(name) => {
       connection.send("OK remote {name}\n")
-      if not protocol.is_answer(next_line(edit connection)) { fail Rejection.unknown }
-      session.run(edit connection, plan, :answerer(name))
+      class = protocol.parse_answer(next_line(edit connection))
+      session.run(edit connection, plan, :answerer(commands.answer_to(plan, name, class)))
     }
   }
 }

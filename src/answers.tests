@@ -1,0 +1,106 @@
+// Answers that name their class.
+import server/scenarios { move_clock, write_bytes }
+import ./samples
+import ./scenes { ask, filler, hello, left, receive, say, send, set_clock, with_plan }
+
+with scenarios
+
+// Arviat's math is on, and Iqaluit's starts in an hour.
+fn with_two_classes(scene: fn()) {
+  with_plan(samples.plan_json.replace("2530000", "2530000000"), () => {
+    set_clock("2027-03-01T09:00:00-05:00")
+    expect ask("arviat", "BOOK math teacher 2027-03-01T09:00:00-05:00 60 1000000") == "OK"
+    expect ask("iqaluit", "BOOK math teacher 2027-03-01T10:00:00-05:00 60 1000000") == "OK"
+    scene()
+  })
+}
+
+// Signs in on a new connection, sends the line, and returns any reply.
+fn dial(connection: Str, party: Str, line: Str) -> Text {
+  expect hello(connection, party).starts_with("OK")
+  say(connection, line)
+}
+
+fn expect_refusal(party: Str, line: Str, error: Str) {
+  _ = hello("refused", party)
+  reply = write_bytes("refused", "{line}\n", 1s)
+  expect reply.bytes() == "ERR {error}\n" and reply.is_closed()
+  scenarios.close("refused")
+}
+
+test "a teacher gets the class that was named, though other calls have waited longer" {
+  with_two_classes(() => {
+    expect dial("early", "iqaluit", "CALL lesson math") == ""
+    expect dial("tab", "arviat", "CALL browsing teacher") == ""
+    expect dial("class", "arviat", "CALL lesson math") == ""
+    expect dial("studio", "teacher", "ANSWER arviat math") == "OK 3 arviat teacher lesson math"
+    expect receive("class") == "OK 3 arviat teacher lesson math\n"
+
+    send("studio", filler(1_000))
+    expect receive("class") == filler(1_000)
+    expect ask("arviat", "LESSONS") == "OK 1\nmath teacher 2027-03-01T09:00:00-05:00 60 999000"
+    expect left("iqaluit", "spent") == 0
+    expect dial("next", "teacher", "ANSWER") == "OK 1 iqaluit teacher lesson math"
+  })
+}
+
+test "a call goes to the answer that names it, then to a plain one, and never to another class's" {
+  with_two_classes(() => {
+    for i, line in ["ANSWER", "ANSWER iqaluit math", "ANSWER arviat math"] {
+      expect dial("studio-{i}", "teacher", line) == ""
+    }
+
+    expect dial("first", "arviat", "CALL lesson math") == "OK 4 arviat teacher lesson math"
+    expect receive("studio-2") == "OK 4 arviat teacher lesson math\n"
+    expect dial("second", "arviat", "CALL lesson math") == "OK 5 arviat teacher lesson math"
+    expect receive("studio-0") == "OK 5 arviat teacher lesson math\n"
+    expect dial("third", "arviat", "CALL lesson math") == ""
+    expect dial("early", "iqaluit", "CALL lesson math") == "OK 7 iqaluit teacher lesson math"
+    expect receive("studio-1") == "OK 7 iqaluit teacher lesson math\n"
+
+    send("studio-1", filler(1_000))
+    expect receive("early") == filler(1_000)
+    expect (left("iqaluit", "spent"), left("iqaluit", "reserved")) == (1_000, 1_000_000)
+  })
+}
+
+test "an answer that's refused is closed, and leaves the call waiting" {
+  with_two_classes(() => {
+    expect dial("class", "arviat", "CALL lesson math") == ""
+    expect_refusal("library", "ANSWER arviat math", "missing")
+    expect_refusal("teacher", "ANSWER arviat art", "missing")
+    expect_refusal("teacher", "ANSWER nowhere math", "missing")
+    expect_refusal("teacher", "ANSWER arviat Math", "bad")
+    expect_refusal("teacher", "ANSWER Arviat math", "bad")
+    expect_refusal("teacher", "ANSWER arviat", "unknown")
+    expect_refusal("teacher", "ANSWER arviat Math now", "unknown")
+    expect receive("class") == ""
+    expect dial("studio", "teacher", "ANSWER arviat math") == "OK 1 arviat teacher lesson math"
+  })
+}
+
+test "a call that was made to one teacher doesn't go to the one that its lesson is rebooked with" {
+  with_two_classes(() => {
+    expect dial("before", "arviat", "CALL lesson math") == ""
+    expect ask("arviat", "CANCEL math") == "OK"
+    expect ask("arviat", "BOOK math videos 2027-03-01T09:00:00-05:00 60 1000000") == "OK"
+    expect_refusal("teacher", "ANSWER arviat math", "missing")
+    expect dial("server", "videos", "ANSWER arviat math") == ""
+    expect dial("after", "arviat", "CALL lesson math") == "OK 3 arviat videos lesson math"
+    expect receive("server") == "OK 3 arviat videos lesson math\n"
+    expect receive("before") == ""
+  })
+}
+
+test "the booking is checked only when the answer is sent" {
+  with_two_classes(() => {
+    expect dial("studio", "teacher", "ANSWER arviat math") == ""
+    move_clock(1h)
+    expect_refusal("teacher", "ANSWER arviat math", "missing")
+
+    expect ask("arviat", "BOOK math teacher 2027-05-04T09:00:00-04:00 60 1000") == "OK"
+    expect dial("later", "teacher", "ANSWER arviat math") == ""
+    expect dial("class", "arviat", "CALL lesson math") == "OK 3 arviat teacher lesson math"
+    expect receive("studio") == "OK 3 arviat teacher lesson math\n"
+  })
+}
