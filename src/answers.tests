@@ -1,4 +1,5 @@
 // Answers that name their class.
+import tasks
 import server/scenarios { move_clock, write_bytes }
 import ./samples
 import ./scenes { ask, filler, hello, left, receive, say, send, set_clock, with_plan }
@@ -102,5 +103,38 @@ test "the booking is checked only when the answer is sent" {
     expect dial("later", "teacher", "ANSWER arviat math") == ""
     expect dial("class", "arviat", "CALL lesson math") == "OK 3 arviat teacher lesson math"
     expect receive("studio") == "OK 3 arviat teacher lesson math\n"
+  })
+}
+
+test "named answers count toward the 256, which doesn't refuse one whose call is waiting" {
+  with_two_classes(() => {
+    for i in 0..256 {
+      expect dial("spare-{i}", "teacher", "ANSWER iqaluit math") == ""
+    }
+
+    expect_refusal("teacher", "ANSWER iqaluit math", "busy")
+    expect_refusal("teacher", "ANSWER", "busy")
+
+    for line in ["ANSWER arviat math", "ANSWER"] {
+      expect dial("class for {line}", "arviat", "CALL lesson math") == ""
+      greeting = dial(line, "teacher", line)
+      expect greeting.ends_with(" arviat teacher lesson math")
+      expect receive("class for {line}") == "{greeting}\n"
+    }
+  })
+}
+
+test "when classes and teachers dial together, each teacher gets the class that was named" {
+  with_two_classes(() => {
+    ends = [
+      ("arviat", "CALL lesson math"),
+      ("iqaluit", "CALL lesson math"),
+      ("teacher", "ANSWER iqaluit math"),
+      ("teacher", "ANSWER arviat math"),
+    ]
+    for i, (party, _) in ends { _ = hello("end-{i}", party) }
+    greetings = simulate(only: [], () => tasks.map_index(4, i => say("end-{i}", ends[i].1)))
+    expect greetings[0].contains("arviat") and greetings[3] == greetings[0]
+    expect greetings[1].contains("iqaluit") and greetings[2] == greetings[1]
   })
 }

@@ -232,9 +232,32 @@ def waiting_content_servers_shut_out_no_lesson():
             classroom = Client("arviat")
             assert classroom.ask("LEFT").startswith("OK")
             classroom.say("CALL lesson math")
-            greeting = Client("teacher").ask("ANSWER")
+            studio = Client("teacher")
+            greeting = studio.ask("ANSWER")
             assert re.fullmatch(r"OK \d+ arviat teacher lesson math", greeting)
             assert classroom.line() == greeting
+
+
+def a_teacher_can_dial_first_on_a_crowded_machine():
+    with relay("crowded", max_files=1024):
+        book_now("arviat")
+        sessions = take_all(lambda: pair("iqaluit", "browsing library", "library"))
+        held = [keep_waiting(name, "ANSWER", 256) for name in SERVERS]
+        assert [len(answers) for answers in held] == [73, 5, 5]
+
+        [studio] = keep_waiting("teacher", "ANSWER arviat math", 1)
+        caller = Client("arviat")
+        greeting = caller.ask("CALL lesson math")
+        assert re.fullmatch(r"OK \d+ arviat teacher lesson math", greeting)
+        assert studio.line() == greeting
+        for classroom, server in sessions:
+            server.say("a page")
+            assert classroom.line() == "a page"
+
+
+def a_modest_machine_has_room_for_256_answers_from_one_party():
+    with relay("modest", max_files=4096):
+        assert len(keep_waiting("library", "ANSWER", 257)) == 256
 
 
 def whatever_the_others_hold_everyone_can_use_all_their_own_at_once():
@@ -331,6 +354,8 @@ for test in [
     a_school_can_use_all_its_sessions_with_all_its_bookings,
     a_school_that_fills_a_small_machine_shuts_out_no_other,
     waiting_content_servers_shut_out_no_lesson,
+    a_teacher_can_dial_first_on_a_crowded_machine,
+    a_modest_machine_has_room_for_256_answers_from_one_party,
     whatever_the_others_hold_everyone_can_use_all_their_own_at_once,
     a_school_that_keeps_asking_leaves_the_processor_to_the_others,
     bulk_is_paced_and_cheaper_at_night,
