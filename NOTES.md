@@ -11,6 +11,10 @@
   at once, fill the machine until the relay may close them, which is after 5 seconds for the first
   kind and 8 for the second. A limit for each party would mean refusing a good `HELLO`, perhaps one
   whose call is waiting.
+- **Should the relay refuse to start if the schools have no connections of their own?** It starts,
+  and logs the 0. Waiting answers can't keep a lesson out even then, but another school's waiting
+  calls can take all the shared places. So against calls, rule 8 holds only for as many lessons at
+  once as a school has places of its own.
 
 ## Rules that always hold
 1. Bytes reserved for our lesson are spent by that lesson alone, and while it's on and has them,

@@ -141,8 +141,8 @@ tables and how much a socket's write sent, and they take the calendar's word for
   the answers that are waiting, and finding the call, are only tested.
 - The schools' places, with both ends of a session in each, and the places for waiting answers add
   up to at most seven eighths of the connections. Each remote party has a place of its own if there
-  are eight connections for each party. That a school keeps to its places, and that everyone can
-  then sign in, are only tested.
+  are eight connections for each party. That it's the machine's real number that is divided, that a
+  school keeps to its places, and that everyone can then sign in, are only tested.
 
 ## What's only tested
 The calendar (local time, school days and when an hour ends), reading the plan, dividing the cap in

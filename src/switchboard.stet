@@ -56,6 +56,8 @@ pub type Board { lobby: Lobby, ends: Table<Int, End> = Table(), last_id: Int = 0
         and are_parties_to(link.session.call, end.role, other.role)
     }
   }
+  // The places for waiting answers stay as they were divided at the start.
+  claim every method { @lobby == old @lobby }
   // An end keeps its role, its socket and its partner until it leaves.
   claim every method {
     every id: Int {
