@@ -1,20 +1,13 @@
 # Notes
 
 ## Open questions
-- **When does a machine have room for 256 waiting answers?** I take it to be when they fit beside
-  all the schools' places, used or not. That takes about 4,000 file descriptors, and with 1,024 and
-  four remote parties one can have 73 waiting. Lending answers the schools' shared places would
-  allow more, but an answer is never dropped, so it could then keep out the lesson of a school whose
-  own places are all in use, or that has none.
-- **Should connections that are only passing through be limited too?** Those that haven't sent
-  `ANSWER` yet, or were refused and go on sending, aren't counted as waiting. Enough of them, opened
-  at once, fill the machine until the relay may close them, which is after 5 seconds for the first
-  kind and 8 for the second. A limit for each party would mean refusing a good `HELLO`, perhaps one
-  whose call is waiting.
-- **Should the relay refuse to start if the schools have no connections of their own?** It starts,
-  and logs the 0. Waiting answers can't keep a lesson out even then, but another school's waiting
-  calls can take all the shared places. So against calls, rule 8 holds only for as many lessons at
-  once as a school has places of its own.
+- **When two of a course's meetings are on and the earlier is empty, may the later one pay?** The
+  ticket says that the session then counts as browsing, and it does while the day's allowance lasts.
+  Past that it would be slowed or paused during a lesson that has bytes, against rule 1, so then the
+  later meeting pays. It takes meetings of over 23 hours and a clock change on a weekday.
+- **Is a booking that's canceled and made again, for the same times, a different booking?** For a
+  course I take it to be, so a session that's still open has to call again to use it. A single
+  lesson with the same name, teacher, start and length is still taken for the same one.
 
 ## Rules that always hold
 1. Bytes reserved for our lesson are spent by that lesson alone, and while it's on and has them,
@@ -28,6 +21,10 @@
    else the connection is reset.
 8. Connections that other parties keep waiting never keep our booked lesson from connecting.
 9. When I name the class that I'm answering, I get that class's call to me, or none.
+10. Our course is booked whole or not at all, even across months or in a crash, and the same goes
+    for canceling it.
+11. A meeting's bytes are spent only by our course's sessions, during that meeting.
+12. A teacher sees no lesson that's booked with someone else.
 
 ## Other rules
 The owner has settled these:
@@ -46,6 +43,12 @@ The owner has settled these:
   reading in large steps.
 - Traffic goes on when the clock is set back into an earlier month, with that month's accounts,
   since stopping lessons is worse.
+- A machine has room for one party's 256 waiting answers when they fit beside all the schools'
+  places, used or not.
+- Connections that are only passing through, because they haven't sent their request yet or have had
+  their last reply, aren't limited. Enough of them can fill the machine for a few seconds.
+- The relay starts even if the schools have no connections of their own. Against other schools'
+  calls, rule 8 holds only for as many lessons at once as a school has places of its own.
 
 The rest:
 - A day's allowance runs from one school morning, when the night ends, to the next, so Friday's also
@@ -56,11 +59,22 @@ The rest:
   once its reservation is empty. It isn't cut off.
 - A lesson lasts up to 24 hours, lies within one month, and starts on a whole second at most 366
   days ahead. It may have begun already. Its name is free again once it ends.
+- Each of a course's meetings is a lesson. The course's name is taken, and can be called and
+  answered, until the last of them ends or is canceled.
+- A course's session is paid for by whichever of its meetings is on, or the earlier of two, and
+  otherwise counts as browsing. It never uses a later booking that takes the name.
+- A time that the clock skips is `ERR bad` however far ahead it is, but not on a holiday, or if the
+  meeting would have ended even had the clock not changed.
+- A course is refused for the earliest month that lacks either places or bytes. If that month lacks
+  both, the reply is `ERR many`.
+- Meetings keep the moments that they were booked for when the plan is edited. `CANCEL lesson date`
+  goes by the date that `LESSONS` shows, and takes the earlier if a new zone puts two on one date.
 - A name is 1 to 32 lower-case letters, digits and hyphens.
 - A school can hold 500 bookings in a month, and 256 calls of each kind at once. It also gets
   `ERR busy` once its own connections of that kind and the shared ones are all in use.
 - Three quarters of the machine's connections are for the schools and both ends of their sessions,
-  an eighth for answers that are waiting, and an eighth for signing in.
+  an eighth for answers that are waiting, and an eighth for signing in. Timetables that are being
+  prepared or sent can take a quarter of that last eighth.
 - About a quarter of the places for waiting answers are divided evenly among the plan's remote
   parties, with at least one each if there are enough to go round. The rest are shared.
 - An answer that would have to wait gets `ERR busy` if its party has 256 waiting, or if that party's
@@ -68,6 +82,9 @@ The rest:
   for either reason, and one that's waiting is never dropped to make room.
 - A school's commands are answered one at a time, and at most 40 a second. Its calls don't wait for
   them.
+- Timetables are prepared one at a time, and at most 40 a second. A remote party's `LESSONS` gets
+  `ERR busy` while its last one is still being prepared or sent, or if the timetables' connections
+  are all in use.
 - A call or an answer waits until it's paired or hangs up. Closing the sending side before the `OK`
   counts as hanging up.
 - A plain `ANSWER` gets the call of the school that has the fewest sessions with that remote party,
@@ -89,7 +106,7 @@ The rest:
 - A session is reset if an end reads nothing for a minute while bytes wait for it, if the disk stays
   full for a minute or two, or if the relay stops. A session may be silent for as long as it likes.
 - Outside a session, a connection is closed after a minute of silence, a line that isn't a command,
-  or a refused `HELLO`, `CALL` or `ANSWER`.
+  a refused `HELLO`, `CALL` or `ANSWER`, or any reply to a remote party's `LESSONS`.
 - `LEFT` rounds `spent` up to a whole byte and the others down. The accounts aren't rounded.
 - An edited plan's shares apply at once, to this month and later ones. The relay refuses to start
   if a school has already spent or reserved more than its new share, so a school that has used the
