@@ -26,3 +26,5 @@ pub fn plan() -> Plan {
 }
 
 pub fn moment(text: Str) -> Moment { time.parse(text) else panic("a test mistyped a time") }
+
+pub fn date(text: Str) -> time.Date { time.Date.parse(text) else panic("a test mistyped a date") }
