@@ -7,8 +7,18 @@ import ./rejection { Rejection }
 
 pub const max_bookings = 500
 
-// A lesson's session holds all of this, so it can't be mistaken for a later lesson of that name.
-pub data Booking { name: Name, teacher: Name, starts: Moment, ends: Moment }
+// No two courses have the same one, even if they're booked in the same words.
+pub type CourseId = Int
+
+// A single lesson, or one of a course's meetings. A lesson's session holds all of this, so it can't
+// be mistaken for a later lesson of that name.
+pub data Booking {
+  name: Name,
+  teacher: Name,
+  starts: Moment,
+  ends: Moment,
+  course: CourseId? = none,
+}
 
 pub type Traffic = lesson(Booking) | browsing | bulk
 
@@ -72,6 +82,12 @@ pub fn Account.book(edit self, booking: Booking, bytes: ByteCount) {
   if @reserved.size >= max_bookings { fail Rejection.many }
   if bytes * full_rate > @free() { fail Rejection.funds }
   @reserved[booking] = bytes * full_rate
+}
+
+// If it fails, it may have booked some of them, so the caller mustn't save the account.
+pub fn Account.book_all(edit self, bookings: [Booking], bytes: ByteCount) {
+  if @reserved.size + bookings.size > max_bookings { fail Rejection.many }
+  for booking in bookings { @book(booking, bytes) }
 }
 
 pub fn Account.cancel(edit self, booking: Booking) {

@@ -4,6 +4,7 @@ import shared_state
 import server/rules
 import ./account { Booking }
 import ./amounts { ByteCount, Name, Units, full_rate }
+import ./course { Course }
 import ./forecast { Forecast }
 import ./plan { Plan }
 import ./protocol { Command, Destination }
@@ -37,6 +38,13 @@ pub fn run(plan: Plan, school: Name, command: Command) -> Text {
       })
 
       "OK"
+    }
+    :course(course, bytes) => {
+      count = database.change(rules.no_caller(), (state, _) => {
+        book_course(edit state, plan, school, course, bytes, Clock.now())
+      })
+
+      "OK {count}"
     }
     :cancel(name) => {
       database.change(rules.no_caller(), (state, _) => {
@@ -77,6 +85,34 @@ fn book(
   month = plan.calendar.month_holding(booking.starts, booking.ends) else fail Rejection.split
   if state.lesson(plan, school, booking.name, now) is not none { fail Rejection.exists }
   state.edit_account(plan, (month, school), now, account => account.book(booking, bytes))
+}
+
+// Returns how many meetings it booked.
+fn book_course(
+  edit state: State,
+  plan: Plan,
+  school: Name,
+  course: Course,
+  bytes: ByteCount,
+  now: Moment,
+) -> Size {
+  Course { name, teacher, length, .. } = course
+  latest = now + max_days_ahead * 24h
+  times = course.start_times(plan.calendar, now, latest)
+  if not plan.remotes.has(teacher) { fail Rejection.missing }
+  if times.is_empty() { fail Rejection.empty }
+  if times.any(starts => starts > latest) { fail Rejection.far }
+
+  id = state.new_course_id()
+  meetings = times.map(starts => {
+    ends = starts + length
+    month = plan.calendar.month_holding(starts, ends) else fail Rejection.split
+    (month, Booking { name, teacher, starts, ends, course: id })
+  })
+
+  if state.lesson(plan, school, name, now) is not none { fail Rejection.exists }
+  state.book_meetings(plan, school, meetings, bytes, now)
+  meetings.size
 }
 
 fn cancel(edit state: State, plan: Plan, school: Name, name: Name, now: Moment) {
@@ -162,7 +198,7 @@ fn report_left(plan: Plan, school: Name) -> Text {
 
 fn list_lessons(plan: Plan, school: Name) -> Text {
   listing(database.state().lessons(plan, school, Clock.now()).map(lesson => {
-    Booking { name, teacher, starts, ends } = lesson.booking
+    Booking { name, teacher, starts, ends, .. } = lesson.booking
     minutes = (ends - starts) / 1m
     "{name} {teacher} {local_time(plan, starts)} {minutes} {in_bytes(lesson.reserved)}"
   }))

@@ -25,6 +25,7 @@ import ./talk
 // The claims on these functions are the whole story only if nothing goes around them.
 claim never uses State.edit_account except [
   State.adopt_shares,
+  State.book_meetings,
   State.charge,
   State.refund,
   commands.book,
@@ -34,6 +35,7 @@ claim never uses State.edit_account except [
 claim never uses State.new except [saved_state.Database.open_in]
 claim never uses Account.set_share except [State.adopt_shares]
 claim never uses State.adopt_shares except [adopt_shares]
+claim never uses State.book_meetings except [commands.book_course]
 claim never uses State.charge except [meter.pay]
 claim never uses State.refund except [meter.refund]
 claim never uses meter.pay except [meter.carry_some]

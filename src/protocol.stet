@@ -2,12 +2,20 @@
 import time
 import ./account { Booking }
 import ./amounts { ByteCount, Name }
+import ./course { Course, Weekday }
 import ./rejection { Rejection }
 import ./switchboard { Class }
 
 const max_lesson_minutes = 24 * 60
 
-pub type Command = left | lessons | transfers | book(Booking, ByteCount) | cancel(lesson: Name)
+pub type Command =
+  | left
+  | lessons
+  | transfers
+  | book(Booking, ByteCount)
+  | course(Course, ByteCount)
+  | cancel(lesson: Name)
+
 pub type Destination = lesson(Name) | browsing(remote: Name) | bulk(remote: Name, size: ByteCount)
 
 // Returns the token in a client's first line.
@@ -47,6 +55,20 @@ pub fn parse_command(line: [u8]) -> Command {
       booking = Booking { name: parse_name(lesson), teacher: parse_name(teacher), starts, ends }
       :book(booking, parse_bytes(bytes))
     }
+    ["COURSE", lesson, teacher, first, last, days, start, minutes, bytes] => {
+      course = Course {
+        name: parse_name(lesson),
+        teacher: parse_name(teacher),
+        first: parse_date(first),
+        last: parse_date(last),
+        days: parse_days(days),
+        time_of_day: parse_time_of_day(start),
+        length: parse_minutes(minutes),
+      }
+
+      if course.last < course.first { fail Rejection.bad }
+      :course(course, parse_bytes(bytes))
+    }
     ["CANCEL", lesson] => :cancel(parse_name(lesson))
     else => fail Rejection.unknown
   }
@@ -68,6 +90,23 @@ fn parse_moment(word: Str) -> Moment {
   moment = time.parse(word) else fail Rejection.bad
   if moment != moment.round_down(1s) { fail Rejection.bad }
   moment
+}
+
+fn parse_date(word: Str) -> time.Date { time.Date.parse(word) else fail Rejection.bad }
+
+fn parse_days(word: Str) -> Set<Weekday> {
+  var days = Set<Weekday>()
+  for name in word.split(',') {
+    day = Weekday.from_name(name) else fail Rejection.bad
+    if not days.add(day) { fail Rejection.bad }
+  }
+
+  days
+}
+
+fn parse_time_of_day(word: Str) -> time.TimeOfDay {
+  if word.size != "HH:MM".size { fail Rejection.bad }  // The library would take seconds too.
+  time.TimeOfDay.parse(word) else fail Rejection.bad
 }
 
 fn words_of(line: [u8]) -> List<Str> {

@@ -17,6 +17,24 @@ pub const plan_json = """
   }
   """
 
+// The example plan, with the third remote party that the scenes have a token for. Arviat's share is
+// 125,000,000,000 bytes.
+pub const example_json = """
+  \{
+    "cap_bytes": 500000000000,
+    "time_zone": "America/Iqaluit",
+    "night": \{ "from_hour": 22, "until_hour": 6, "percent": 25 },
+    "holidays": ["2027-03-26", "2027-03-29"],
+    "bulk_bytes_per_second": 1000000,
+    "slow_bytes_per_second": 32000,
+    "schools": \{ "iqaluit": 3, "arviat": 1 },
+    "remotes": ["teacher", "library", "videos"]
+  }
+  """
+
+// It has ten meetings in the example plan, and seven of them are in March.
+pub const math_course = "COURSE math teacher 2027-03-01 2027-04-09 mon,fri 09:00 50 1000000000"
+
 pub fn plan_file() -> PlanFile {
   json.try_decode<PlanFile>(plan_json) else panic("it's valid")
 }

@@ -8,6 +8,14 @@ fn token_of(party: Str) -> Text { "{party}-0123456789abcdef" }
 // The scene begins on Monday 2027-03-01, just after 04:00 in Iqaluit.
 pub fn with_relay(scene: fn()) { with_plan(samples.plan_json, scene) }
 
+// The scene begins at 08:00 on that Monday, with the example plan.
+pub fn with_example(scene: fn()) {
+  with_plan(samples.example_json, () => {
+    set_clock("2027-03-01T08:00:00-05:00")
+    scene()
+  })
+}
+
 pub fn with_plan(plan_json: Str, scene: fn()) {
   tokens =
     ["iqaluit", "arviat", "teacher", "library", "videos"].map(party => "{party}:{token_of(party)}")
@@ -40,6 +48,13 @@ pub fn left(school: Str, field: Str) -> Int {
   reply = ask(school, "LEFT")
   values = reply.words().filter_map(word => word.strip_prefix("{field}=")?.to_int())
   values.first() else panic("{reply} has no {field}")
+}
+
+// Returns the rows of the school's LESSONS.
+pub fn lessons(school: Str) -> List<Text> {
+  lines = ask(school, "LESSONS").lines().map(line => Text(line))
+  expect lines[0] == "OK {lines.size - 1}"
+  copy lines[1..]
 }
 
 // Returns how long it is until then by the relay's clock.

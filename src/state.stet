@@ -2,15 +2,19 @@
 import time
 import server/saved_state
 import server/store
-import ./account { Account, Booking, Charge, Source, Traffic }
+import ./account { Account, Booking, Charge, CourseId, Source, Traffic }
 import ./amounts { ByteCount, Name, Units }
 import ./calendar { DayIndex }
 import ./plan { Plan, shares_fit }
+import ./rejection { FullMonth, Rejection }
 
 // A month goes by its first day.
 pub type AccountKey = (time.Date, Name)
 
-pub type State { accounts: store.Table<AccountKey, Account> = store.Table() }
+pub type State {
+  accounts: store.Table<AccountKey, Account> = store.Table(),
+  last_course: CourseId = 0,
+}
 
 pub State is store.Tables
 
@@ -356,6 +360,36 @@ pub fn State.lesson(self, plan: Plan, school: Name, name: Name, now: Moment) -> 
   claim if result is some(found) { found.key.1 == school and found.booking.name == name }
 
   @lessons(plan, school, now).first_where(lesson => lesson.booking.name == name)
+}
+
+// ## Courses
+
+pub fn State.new_course_id(edit self) -> CourseId {
+  @last_course += 1
+  @last_course
+}
+
+// Reserves `bytes` for each meeting, in the month that it's paired with, earliest first. If a month
+// can't hold its meetings this fails, and then the store saves none of the change.
+pub fn State.book_meetings(
+  edit self,
+  plan: Plan,
+  school: Name,
+  meetings: [(time.Date, Booking)],
+  bytes: ByteCount,
+  now: Moment,
+) {
+  for month, group in meetings.group_by(meeting => meeting.0) {
+    bookings = group.map(meeting => meeting.1)
+    @edit_account(
+      plan,
+      (month, school),
+      now,
+      account => account.book_all(bookings, bytes),
+    ) catch Rejection(reason) {
+      fail FullMonth { reason, month: month.year_month() }
+    }
+  }
 }
 
 // **Isolation.** Whether a school's traffic goes, and in which lane, depends on no other account.

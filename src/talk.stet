@@ -10,7 +10,7 @@ import ./amounts { Name }
 import ./commands
 import ./plan { Party, Plan }
 import ./protocol
-import ./rejection { Rejection }
+import ./rejection { FullMonth, Rejection }
 import ./room { Room }
 import ./session
 import ./switchboard { Call }
@@ -115,6 +115,7 @@ fn reply_to(plan: Plan, school: Name, line: [u8]) -> Text {
     match e {
       Rejection(:unknown) => fail Rejection.unknown
       Rejection(reason) => "ERR {reason.name}"
+      FullMonth(full) => "ERR {full.reason.name} {full.month}"
       error.Error(failure) => {
         Log.line("can't save a change for {school}: {failure}")
         "ERR down"

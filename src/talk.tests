@@ -48,6 +48,7 @@ test "however a school's commands arrive, it gets 40 a second, and no other scho
       "TRANSFERS",
       "CANCEL math",
       "BOOK math teacher 2027-03-02T09:00:00-05:00 60 999999999",
+      "COURSE math teacher 2027-03-01 2027-03-31 mon 09:00 60 999999999",
     )
     offices = each(1, 8)
     for i in 0..offices { _ = hello("office-{i}", "iqaluit") }
