@@ -10,8 +10,7 @@ pub const max_bookings = 500
 // No two courses have the same one, even if they're booked in the same words.
 pub type CourseId = Int
 
-// A single lesson, or one of a course's meetings. A lesson's session holds all of this, so it can't
-// be mistaken for a later lesson of that name.
+// A single lesson, or one of a course's meetings.
 pub data Booking {
   name: Name,
   teacher: Name,
@@ -20,7 +19,15 @@ pub data Booking {
   course: CourseId? = none,
 }
 
+// A lesson's session holds all of the booking that was next when it called, so that can't be
+// mistaken for a later lesson or course of that name.
 pub type Traffic = lesson(Booking) | browsing | bulk
+
+// Whether it's the session of that very lesson, or of the course that it's a meeting of.
+fn Traffic.attends(self, booking: Booking) -> Bool {
+  :lesson(own) = self else return false
+  own == booking or (own.course is not none and own.course == booking.course)
+}
 
 pub table Traffic.kind(self) -> Str {
   :lesson(_) => "lesson"
@@ -148,7 +155,7 @@ fn Account.left_with_overdraft(self, hour: Hour) -> Units {
 pub type Source = reservation(Booking) | allowance | overdraft
 
 // Returns none if the traffic has to wait. A lesson that can't use its reservation, because that's
-// empty or the lesson isn't on, counts as browsing.
+// empty or the lesson isn't on, counts as browsing. A course goes by the meeting that's on.
 pub fn Account.source_for(self, traffic: Traffic, hour: Hour, now: Moment) -> Source? {
   // **Reservations.** One pays only for its own lesson while that's on, and then always does.
   claim if result is some(:reservation(booking)) {
@@ -170,13 +177,44 @@ pub fn Account.source_for(self, traffic: Traffic, hour: Hour, now: Moment) -> So
   }
 
   if traffic is :bulk and not hour.is_night { return none }
-  if traffic is :lesson(booking) and booking.starts <= now < booking.ends {
-    if @reserved.get(booking) is some(units) and units >= hour.rate { return :reservation(booking) }
+  if @first_lesson_on(traffic, now, at_least: 0) is some(booking) {
+    if @left_in(:reservation(booking), hour) >= hour.rate { return :reservation(booking) }
   }
 
   if @left_today(hour) >= hour.rate { return :allowance }
+
+  // If two meetings are on and only the later has bytes, it pays rather than be slowed or paused.
+  if @first_lesson_on(traffic, now, at_least: hour.rate) is some(booking) {
+    return :reservation(booking)
+  }
+
   if traffic is not :bulk and @left_with_overdraft(hour) >= hour.rate { return :overdraft }
   none
+}
+
+// Returns the earliest of the traffic's lessons that's on, and has that much left.
+fn Account.first_lesson_on(self, traffic: Traffic, now: Moment, at_least: Units) -> Booking? {
+  var first: Booking? = none
+  for booking, units in @reserved {
+    if first is some(earlier) and earlier.starts <= booking.starts { continue }
+    if booking.starts <= now < booking.ends and traffic.attends(booking) and units >= at_least {
+      first = booking
+    }
+  }
+
+  first
+}
+
+// Returns when the next meeting of the traffic's course starts, or `limit` if that's sooner.
+pub fn Account.next_meeting(self, traffic: Traffic, now: Moment, limit: Moment) -> Moment {
+  var next = limit
+  for booking, _ in @reserved {
+    if booking.course is not none and now < booking.starts and traffic.attends(booking) {
+      next = min(next, booking.starts)
+    }
+  }
+
+  next
 }
 
 fn Account.left_in(self, source: Source, hour: Hour) -> Units {

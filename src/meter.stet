@@ -116,8 +116,8 @@ fn check_account(plan: Plan, call: Call) -> Standing {
   }
 }
 
-// The checks are at round times by the clock, so that one falls just as a night or a school morning
-// begins. A lesson can begin at any second, so it has one then too.
+// The checks are at round times by the clock, so that one falls just as a night, a school morning
+// or a course's meeting begins. A single lesson can begin at any second, so it has one then too.
 fn time_to_next_check(traffic: Traffic, now: Moment) -> Duration {
   claim result <= 5s and now + result <= now.round_down(5s) + 5s
   claim result > 0s or now + 5s == now  // A Moment stops at the year 20237.

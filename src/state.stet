@@ -300,14 +300,16 @@ pub fn State.charge(
 
   hour = plan.calendar.hour_at(now)
   key: AccountKey = (hour.month, school)
-  paid = try @edit_account(plan, key, now, account => account.charge(traffic, wanted, hour, now))
-  expires = if paid.source is :reservation(booking) {
-    min(booking.ends, hour.ends)
-  } else {
-    hour.ends
-  }
+  @edit_account(plan, key, now, account => {
+    paid = account.charge(traffic, wanted, hour, now) else return none
+    expires = if paid.source is :reservation(booking) {
+      min(booking.ends, hour.ends)
+    } else {
+      account.next_meeting(traffic, now, limit: hour.ends)
+    }
 
-  Receipt { key, paid, expires }
+    Receipt { key, paid, expires }
+  })
 }
 
 pub fn State.refund(edit self, plan: Plan, receipt: Receipt, bytes: ByteCount, now: Moment) {
