@@ -110,6 +110,10 @@ pub fn Account.cancel(edit self, booking: Booking) {
   _ = @reserved.swap_remove(booking)
 }
 
+pub fn Account.cancel_course(edit self, course: CourseId) {
+  @reserved.retain((booking, _) => booking.course != course)
+}
+
 pub fn Account.release_ended(edit self, now: Moment) {
   // **Returns.** Just the lessons that have ended lose their reservations, and nothing else
   // changes, so `free` grows by what they didn't use.

@@ -1,6 +1,7 @@
 // Carries out a school's commands, and words the replies. A change is on disk before its reply.
 // It also checks each call and answer against the plan and the bookings.
 import shared_state
+import time
 import server/rules
 import ./account { Booking }
 import ./amounts { ByteCount, Name, Units, full_rate }
@@ -17,15 +18,15 @@ const max_days_ahead = 366
 pub fn run(plan: Plan, school: Name, command: Command) -> Text {
   // A school books and cancels only for itself.
   claim before book(_, terms, booker, _, _, _) { identical(terms, plan) and booker == school }
-  claim before cancel(_, terms, owner, _, _) { identical(terms, plan) and owner == school }
+  claim before cancel(_, terms, owner, _, _, _) { identical(terms, plan) and owner == school }
 
   // It's told OK only if that very booking or cancellation was made.
   claim if succeeds and command is :book(asked, size) {
     any book(_, _, _, booked, bytes, _) returned _ { booked == asked and bytes == size }
   }
 
-  claim if succeeds and command is :cancel(asked) {
-    any cancel(_, _, _, name, _) returned _ { name == asked }
+  claim if succeeds and command is :cancel(asked, day) {
+    any cancel(_, _, _, name, date, _) returned _ { name == asked and date == day }
   }
 
   match command {
@@ -46,9 +47,9 @@ pub fn run(plan: Plan, school: Name, command: Command) -> Text {
 
       "OK {count}"
     }
-    :cancel(name) => {
+    :cancel(name, date) => {
       database.change(rules.no_caller(), (state, _) => {
-        cancel(edit state, plan, school, name, Clock.now())
+        cancel(edit state, plan, school, name, date, Clock.now())
       })
 
       "OK"
@@ -115,7 +116,8 @@ fn book_course(
   meetings.size
 }
 
-fn cancel(edit state: State, plan: Plan, school: Name, name: Name, now: Moment) {
+// With a date it cancels just the lesson that starts then, and otherwise all of a course.
+fn cancel(edit state: State, plan: Plan, school: Name, name: Name, date: time.Date?, now: Moment) {
   // **Isolation.** It removes just this school's lesson of that name, and changes nothing else.
   claim if (old state).lesson(plan, school, name, now) is some(found) {
     succeeds
@@ -135,8 +137,12 @@ fn cancel(edit state: State, plan: Plan, school: Name, name: Name, now: Moment) 
     fails and identical(state, old state)
   }
 
-  lesson = state.lesson(plan, school, name, now) else fail Rejection.missing
-  state.edit_account(plan, lesson.key, now, account => account.cancel(lesson.booking))
+  lesson = state.lesson(plan, school, name, now, on: date) else fail Rejection.missing
+  if date is none and lesson.booking.course is some(course) {
+    state.cancel_course(plan, school, course, now)
+  } else {
+    state.edit_account(plan, lesson.key, now, account => account.cancel(lesson.booking))
+  }
 }
 
 // A lesson's call goes to the teacher that it was booked with.

@@ -180,3 +180,67 @@ test "whatever fails, a course is booked whole or not at all" {
     expect count == 10 or (count == 0 and reply != "OK 10")
   })
 }
+
+test "canceling a course frees every month, and leaves other courses and other schools alone" {
+  with_example(() => {
+    expect ask("iqaluit", math_course) == "OK 10"
+    expect ask("arviat", math_course.replace("math", "art")) == "OK 10"
+    others = (lessons("iqaluit"), lessons("arviat"))
+    expect ask("arviat", math_course) == "OK 10"
+    expect ask("arviat", "CANCEL math") == "OK"
+    expect ask("arviat", "CANCEL math") == "ERR missing"
+    expect (lessons("iqaluit"), lessons("arviat")) == others
+
+    set_clock("2027-04-01T00:00:00-04:00")
+    expect left("arviat", "reserved") == 3_000_000_000
+  })
+}
+
+test "a date cancels just the lesson that starts then by the local clock, if it hasn't ended" {
+  with_example(() => {
+    expect ask("arviat", "COURSE late teacher 2027-03-01 2027-04-06 tue 23:30 50 1") == "OK 6"
+    expect ask("arviat", "BOOK exam teacher 2027-03-10T02:00:00Z 50 1") == "OK"
+    set_clock("2027-03-03T00:20:00-05:00")
+    _ = hello("office", "arviat")
+    for (arguments, reply) in [
+      ("late 2027-03-02", "ERR missing"),
+      ("late 2027-03-10", "ERR missing"),
+      ("exam 2027-03-10", "ERR missing"),
+      ("late 2027-02-30", "ERR bad"),
+      ("none tomorrow", "ERR bad"),
+      ("exam 2027-03-09", "OK"),
+      ("late 2027-03-16", "OK"),
+      ("late 2027-04-06", "OK"),
+    ] {
+      expect say("office", "CANCEL {arguments}") == reply
+    }
+
+    expect lessons("arviat")
+      == ["09T23:30:00-05:00", "23T23:30:00-04:00", "30T23:30:00-04:00"].map(start => {
+        "late teacher 2027-03-{start} 50 1"
+      })
+  })
+}
+
+test "a course's name is free once its last meeting is canceled" {
+  with_example(() => {
+    course = "COURSE math teacher 2027-03-01 2027-03-02 mon,tue 09:00 50 1"
+    expect ask("arviat", course) == "OK 2"
+    expect ask("arviat", "CANCEL math 2027-03-02") == "OK"
+    expect ask("arviat", course) == "ERR exists"
+    expect ask("arviat", "CANCEL math 2027-03-01") == "OK"
+    expect ask("arviat", course) == "OK 2"
+  })
+}
+
+test "whatever fails, a course is canceled whole or not at all" {
+  with_example(() => {
+    expect ask("arviat", math_course) == "OK 10"
+    _ = hello("office", "arviat")
+    reply = simulate(() => say("office", "CANCEL math"))
+    power_loss()
+    start([])
+    count = lessons("arviat").size
+    expect count == 0 or (count == 10 and reply != "OK")
+  })
+}

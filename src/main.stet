@@ -26,6 +26,7 @@ import ./talk
 claim never uses State.edit_account except [
   State.adopt_shares,
   State.book_meetings,
+  State.cancel_course,
   State.charge,
   State.refund,
   commands.book,
@@ -36,6 +37,7 @@ claim never uses State.new except [saved_state.Database.open_in]
 claim never uses Account.set_share except [State.adopt_shares]
 claim never uses State.adopt_shares except [adopt_shares]
 claim never uses State.book_meetings except [commands.book_course]
+claim never uses State.cancel_course except [commands.cancel]
 claim never uses State.charge except [meter.pay]
 claim never uses State.refund except [meter.refund]
 claim never uses meter.pay except [meter.carry_some]

@@ -86,6 +86,50 @@ test "a session doesn't draw on another course, or on one that takes the name af
   })
 }
 
+test "a session goes on when its meeting or its course is canceled, as browsing" {
+  with_example(() => {
+    expect ask("arviat", math_course) == "OK 10"
+    pair("class", "arviat", "lesson math", "studio", "teacher")
+    expect ask("arviat", "CANCEL math 2027-03-01") == "OK"
+    expect ask("arviat", "CANCEL math 2027-03-01") == "ERR missing"
+    expect ask("arviat", "CANCEL math 2027-03-26") == "ERR missing"
+    carry_at("2027-03-01T09:10:00-05:00", 1_000)
+    expect lessons("arviat").size == 9
+    expect (left("arviat", "spent"), left("arviat", "reserved")) == (1_000, 6_000_000_000)
+
+    expect ask("arviat", "CANCEL math") == "OK"
+    expect ask("arviat", "LESSONS") == "OK 0"
+    expect ask("arviat", math_course.replace("09:00", "10:00")) == "OK 10"
+    carry_at("2027-03-01T10:10:00-05:00", 1_000)
+    expect (left("arviat", "spent"), left("arviat", "reserved")) == (2_000, 7_000_000_000)
+  })
+}
+
+test "a session keeps the rest of its course when the meeting that it called for is canceled" {
+  with_example(() => {
+    expect ask("arviat", math_course) == "OK 10"
+    pair("class", "arviat", "lesson math", "studio", "teacher")
+    expect ask("arviat", "CANCEL math 2027-03-01") == "OK"
+    carry_at("2027-03-05T09:10:00-05:00", 1_000)
+    expect bytes_left("arviat")[0] == 999_999_000
+  })
+}
+
+test "a session doesn't draw on a new booking of its name, even one for the very same time" {
+  with_example(() => {
+    single = "BOOK math teacher 2027-03-01T09:00:00-05:00 50 1000000000"
+    (first, second) = each((math_course, math_course), (math_course, single), (single, math_course))
+    expect ask("arviat", first).starts_with("OK")
+    power_loss()
+    start([])
+    pair("class", "arviat", "lesson math", "studio", "teacher")
+    expect ask("arviat", "CANCEL math") == "OK"
+    expect ask("arviat", second).starts_with("OK")
+    carry_at("2027-03-01T09:10:00-05:00", 1_000)
+    expect bytes_left("arviat")[0] == 1_000_000_000
+  })
+}
+
 test "a paused session goes as soon as the next meeting starts" {
   with_relay(() => {
     expect ask("arviat", "COURSE math teacher 2027-03-01 2027-03-02 mon,tue 09:07 50 115000")

@@ -14,7 +14,7 @@ pub type Command =
   | transfers
   | book(Booking, ByteCount)
   | course(Course, ByteCount)
-  | cancel(lesson: Name)
+  | cancel(lesson: Name, date: time.Date?)
 
 pub type Destination = lesson(Name) | browsing(remote: Name) | bulk(remote: Name, size: ByteCount)
 
@@ -69,7 +69,8 @@ pub fn parse_command(line: [u8]) -> Command {
       if course.last < course.first { fail Rejection.bad }
       :course(course, parse_bytes(bytes))
     }
-    ["CANCEL", lesson] => :cancel(parse_name(lesson))
+    ["CANCEL", lesson] => :cancel(parse_name(lesson), none)
+    ["CANCEL", lesson, date] => :cancel(parse_name(lesson), parse_date(date))
     else => fail Rejection.unknown
   }
 }

@@ -358,10 +358,21 @@ pub fn State.lessons(self, plan: Plan, school: Name, now: Moment) -> List<Lesson
   found.sorted_by(lesson => (lesson.booking.starts, lesson.booking.name[..]))
 }
 
-pub fn State.lesson(self, plan: Plan, school: Name, name: Name, now: Moment) -> Lesson? {
+// For a course, it returns the next meeting, or the one that starts on the local date `on`.
+pub fn State.lesson(
+  self,
+  plan: Plan,
+  school: Name,
+  name: Name,
+  now: Moment,
+  on: time.Date? = none,
+) -> Lesson? {
   claim if result is some(found) { found.key.1 == school and found.booking.name == name }
 
-  @lessons(plan, school, now).first_where(lesson => lesson.booking.name == name)
+  @lessons(plan, school, now).first_where(lesson => {
+    lesson.booking.name == name
+      and (on is none or on == plan.calendar.zone.to_local(lesson.booking.starts).date)
+  })
 }
 
 // ## Courses
@@ -390,6 +401,15 @@ pub fn State.book_meetings(
       account => account.book_all(bookings, bytes),
     ) catch Rejection(reason) {
       fail FullMonth { reason, month: month.year_month() }
+    }
+  }
+}
+
+pub fn State.cancel_course(edit self, plan: Plan, school: Name, course: CourseId, now: Moment) {
+  for key in @accounts.keys_in(:all) {
+    if key.1 != school { continue }
+    if @account(plan, key, now).reserved.any((booking, _) => booking.course == course) {
+      @edit_account(plan, key, now, account => account.cancel_course(course))
     }
   }
 }
