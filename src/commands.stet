@@ -1,5 +1,7 @@
 // Carries out a school's commands, and words the replies. A change is on disk before its reply.
-// It also checks each call and answer against the plan and the bookings.
+// It also checks each call and answer against the plan and the bookings, and lists a remote party's
+// timetable.
+import cores
 import shared_state
 import time
 import server/rules
@@ -208,6 +210,16 @@ fn list_lessons(plan: Plan, school: Name) -> Text {
     minutes = (ends - starts) / 1m
     "{name} {teacher} {local_time(plan, starts)} {minutes} {in_bytes(lesson.reserved)}"
   }))
+}
+
+// One party can have every school's lessons, so sessions go on while this is worked out. It returns
+// none if it's canceled.
+pub fn list_timetable(plan: Plan, remote: Name) -> Text? {
+  (saved, now) = (database.state(), Clock.now())
+  cores.compute(() => listing(saved.timetable(plan, remote, now).map(lesson => {
+    Booking { name, starts, ends, .. } = lesson.booking
+    "{lesson.key.1} {name} {local_time(plan, starts)} {(ends - starts) / 1m}"
+  })))
 }
 
 fn list_transfers(plan: Plan, school: Name) -> Text {

@@ -24,7 +24,9 @@ pub fn parse_hello(line: [u8]) -> Text {
   token
 }
 
-// Parses a remote party's line, and returns the class that it names, if any.
+pub fn asks_for_timetable(line: [u8]) -> Bool { words_of(line) is ["LESSONS"] }
+
+// Parses any other line from a remote party, and returns the class that it names, if any.
 pub fn parse_answer(line: [u8]) -> Class? {
   match words_of(line) {
     ["ANSWER"] => none

@@ -7,7 +7,7 @@ import ./rejection { Rejection }
 // Commands, and the three kinds of traffic.
 const uses_per_school = 4
 
-pub data Room { own: Size, common: Size }
+pub data Room { own: Size, common: Size, timetables: Size }
 
 pub fn Room.new(max_connections: Size, schools: Size) -> Room {
   require schools > 0
@@ -20,7 +20,11 @@ pub fn Room.new(max_connections: Size, schools: Size) -> Room {
 
   total = max_connections * 3 / 8
   own = total / 2 / (uses_per_school * schools)
-  Room { own, common: total - own * uses_per_school * schools }
+  Room {
+    own,
+    common: total - own * uses_per_school * schools,
+    timetables: max_connections.ceil_div(32),  // a quarter of the eighth that's for signing in
+  }
 }
 
 // Runs `f` in one of the school's own places for that use, or else in a common one.
@@ -29,4 +33,13 @@ pub fn Room.occupy<T, E>(self, school: Name, use: Str, f: fn() -> T fails E) -> 
   slots.try_run(slots.Limit { name: "own", max_per_key: @own }, "{school} {use}", f)
     else slots.try_run(slots.Limit { name: "common", max_per_key: @common }, "", f)
     else fail Rejection.busy
+}
+
+// Runs `f` in one of the places for timetables. A remote party can hold only one at a time.
+pub fn Room.occupy_for_timetable<T, E>(self, remote: Name, f: fn() -> T fails E) -> T
+    fails E | Rejection {
+  slots.try_run(slots.Limit { name: "timetable", max_per_key: 1 }, remote, () => {
+    slots.try_run(slots.Limit { name: "timetables", max_per_key: @timetables }, "", f)
+      else fail Rejection.busy
+  }) else fail Rejection.busy
 }

@@ -375,6 +375,16 @@ pub fn State.lesson(
   })
 }
 
+// Returns the lessons that are booked with that party and haven't ended, earliest first.
+pub fn State.timetable(self, plan: Plan, remote: Name, now: Moment) -> List<Lesson> {
+  var found = List<Lesson>()
+  for school, _ in plan.shares {
+    found += @lessons(plan, school, now).filter(lesson => lesson.booking.teacher == remote)
+  }
+
+  found.sorted_by(lesson => (lesson.booking.starts, lesson.key.1[..], lesson.booking.name[..]))
+}
+
 // ## Courses
 
 pub fn State.new_course_id(edit self) -> CourseId {

@@ -17,7 +17,7 @@ import ./switchboard { Call }
 
 const max_line_size = 1_024
 
-// The longest commands take about a fifth of this.
+// The longest commands take about half of this.
 const rest_before_command = 25ms
 
 pub const options: listener.Options = listener.Options {
@@ -72,8 +72,13 @@ fn serve(edit connection: listener.Connection, plan: Plan, tokens: config.Tokens
     }
     :remote(name) => {
       connection.send("OK remote {name}\n")
-      class = protocol.parse_answer(next_line(edit connection))
-      session.run(edit connection, plan, :answerer(commands.answer_to(plan, name, class)))
+      line = next_line(edit connection)
+      if protocol.asks_for_timetable(line) {
+        room.occupy_for_timetable(name, () => send_timetable(edit connection, plan, name))
+      } else {
+        class = protocol.parse_answer(line)
+        session.run(edit connection, plan, :answerer(commands.answer_to(plan, name, class)))
+      }
     }
   }
 }
@@ -96,15 +101,26 @@ fn answer_until_call(edit connection: listener.Connection, plan: Plan, school: N
     }
 
     connection.flush()  // Earlier replies don't wait for this command's turn.
-    reply = in_turn(school, () => reply_to(plan, school, line))
+    reply = in_turn("commands of {school}", () => reply_to(plan, school, line))
     connection.send("{reply}\n")
   }
 }
 
-// A school's commands run one at a time, with a rest before each. So however many it sends, the
-// processor and the disk have time for the other schools' sessions.
-fn in_turn(school: Name, run_command: fn() -> Text fails Rejection) -> Text {
-  slots.run_when_free("commands of {school}", () => 1, forever, () => {
+// It returns only once the listing has been written, so a party that doesn't read keeps its place.
+fn send_timetable(edit connection: listener.Connection, plan: Plan, remote: Name) {
+  connection.flush()
+  reply = in_turn("timetables", () => {
+    commands.list_timetable(plan, remote) else fail listener.EndReason.aborted
+  })
+
+  connection.send("{reply}\n")
+  connection.flush()
+}
+
+// A school's commands run one at a time, with a rest before each, and so do all the timetables. So
+// however many are asked for, the processor and the disk have time for the schools' sessions.
+fn in_turn(queue: Str, run_command: fn() -> Text fails Rejection | listener.EndReason) -> Text {
+  slots.run_when_free(queue, () => 1, forever, () => {
     if tasks.sleep(rest_before_command) is not :woke { fail listener.EndReason.aborted }
     run_command()
   }) else fail listener.EndReason.aborted
