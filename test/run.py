@@ -9,6 +9,7 @@ import re
 import resource
 import select
 import socket
+import statistics
 import subprocess
 import time
 from concurrent.futures import ThreadPoolExecutor
@@ -154,6 +155,24 @@ def expect_to_hold_lesson(school):
     classroom, studio = pair(school, "lesson math", "teacher")
     studio.say("good morning")
     assert classroom.line() == "good morning"
+
+
+def book_a_year(school):
+    """Books as many daily courses as fit in every month, and returns how many meetings they have."""
+    office = Client(school)
+    first = (datetime.now(timezone.utc) + timedelta(days=2)).date()
+    when = f"{first} {first + timedelta(days=362)} mon,tue,wed,thu,fri 09:00 50"
+    replies = [office.ask(f"COURSE {i:032} teacher {when} 1000") for i in range(22)]
+    assert replies.pop().startswith("ERR many ")
+    return sum(int(reply.removeprefix("OK ")) for reply in replies)
+
+
+def timetable_of(remote):
+    client = Client(remote)
+    rows = [client.line() for _ in range(int(client.ask("LESSONS").removeprefix("OK ")))]
+    assert client.input.read() == b""
+    client.close()
+    return [row.split() for row in rows]
 
 
 def expect_reset(client):
@@ -309,6 +328,62 @@ def a_school_that_keeps_asking_leaves_the_processor_to_the_others():
         assert offices[0].line() == "OK 0"
 
 
+def a_year_of_courses_outlasts_a_crash_and_is_all_in_the_timetable():
+    with relay("year"):
+        counts = [book_a_year(school) for school in SCHOOLS]
+        assert min(counts) >= 21 * 259
+        forever = "0000-01-01 9999-12-31 mon,tue,wed,thu,fri 09:00 50"
+        assert Client("arviat").ask(f"COURSE forever teacher {forever} 1") == "ERR far"
+
+    with relay("year"):
+        rows = timetable_of("teacher")
+        assert len(rows) == sum(counts) and timetable_of("library") == []
+        assert rows == sorted(rows, key=lambda row: (row[2], row[0], row[1]))
+
+        office = Client("iqaluit")
+        assert [office.ask(f"CANCEL {i:032}") for i in range(21)] == ["OK"] * 21
+        assert timetable_of("teacher") == [row for row in rows if row[0] == "arviat"]
+
+
+def parties_that_keep_asking_for_timetables_hold_up_no_lesson():
+    def ask_until(deadline, remote):
+        answered = 0
+        while time.monotonic() < deadline:
+            client = Client(remote)
+            client.say("LESSONS")
+            answered += client.input.read() != b"ERR busy\n"
+            client.close()
+        return answered
+
+    with relay("timetables", max_files=1024), ThreadPoolExecutor(8) as pool:
+        book_a_year("iqaluit")
+        book_now("arviat")
+        deadline = time.monotonic() + 2
+        askers = [pool.submit(ask_until, deadline, remote) for remote in REMOTES * 2]
+        classroom, studio = pair("arviat", "lesson math", "teacher")
+        delays = []
+        while time.monotonic() < deadline:
+            began = time.monotonic()
+            studio.say("good morning")
+            assert classroom.line() == "good morning"
+            delays.append(time.monotonic() - began)
+        assert statistics.median(delays) < 0.1
+        assert 0 < sum(asker.result() for asker in askers) <= 2 * 40 + len(askers)
+
+
+def timetables_that_are_never_read_shut_out_no_lesson():
+    with relay("unread", max_files=400):
+        book_a_year("iqaluit")
+        book_now("arviat")
+        held = take_all(lambda: pair("iqaluit", "browsing library", "library"))
+        held += [keep_waiting(name, "ANSWER", 50) for name in SERVERS]
+        for _ in range(400):
+            held.append(Client("teacher"))
+            held[-1].say("LESSONS")
+            time.sleep(0.005)
+        expect_to_hold_lesson("arviat")
+
+
 def bulk_is_paced_and_cheaper_at_night():
     with relay("night", is_night=True), ThreadPoolExecutor() as pool:
         classroom, server = pair("arviat", f"bulk library {2 * MEGABYTE}", "library")
@@ -358,6 +433,9 @@ for test in [
     a_modest_machine_has_room_for_256_answers_from_one_party,
     whatever_the_others_hold_everyone_can_use_all_their_own_at_once,
     a_school_that_keeps_asking_leaves_the_processor_to_the_others,
+    a_year_of_courses_outlasts_a_crash_and_is_all_in_the_timetable,
+    parties_that_keep_asking_for_timetables_hold_up_no_lesson,
+    timetables_that_are_never_read_shut_out_no_lesson,
     bulk_is_paced_and_cheaper_at_night,
     a_session_that_is_cut_short_is_reset,
 ]:
