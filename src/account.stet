@@ -29,6 +29,21 @@ fn Traffic.attends(self, booking: Booking) -> Bool {
   own == booking or (own.course is not none and own.course == booking.course)
 }
 
+// A meeting belongs to its course's sessions, and a single lesson to those that called for it.
+pub spec fn belongs_to(booking: Booking, traffic: Traffic) -> Bool {
+  traffic is :lesson(called)
+    and if booking.course is some(course) { called.course == course } else { called == booking }
+}
+
+// Whether it's one of the traffic's lessons, and is on.
+pub spec fn is_on_for(booking: Booking, traffic: Traffic, now: Moment) -> Bool {
+  belongs_to(booking, traffic) and booking.starts <= now < booking.ends
+}
+
+pub spec fn is_meeting_to_come(booking: Booking, traffic: Traffic, now: Moment) -> Bool {
+  belongs_to(booking, traffic) and booking.course is not none and now < booking.starts
+}
+
 pub table Traffic.kind(self) -> Str {
   :lesson(_) => "lesson"
   :browsing  => "browsing"
@@ -93,6 +108,16 @@ pub fn Account.book(edit self, booking: Booking, bytes: ByteCount) {
 
 // If it fails, it may have booked some of them, so the caller mustn't save the account.
 pub fn Account.book_all(edit self, bookings: [Booking], bytes: ByteCount) {
+  claim if succeeds {
+    every booking in bookings { @reserved.get(booking) == bytes * 100 }
+  }
+
+  claim every other: Booking {
+    bookings.has(other) or @reserved.get(other) == (old @reserved).get(other)
+  }
+
+  claim identical(self, Account { ..old self, reserved: @reserved })
+
   if @reserved.size + bookings.size > max_bookings { fail Rejection.many }
   for booking in bookings { @book(booking, bytes) }
 }
@@ -111,6 +136,13 @@ pub fn Account.cancel(edit self, booking: Booking) {
 }
 
 pub fn Account.cancel_course(edit self, course: CourseId) {
+  claim every booking: Booking {
+    @reserved.get(booking)
+      == if booking.course == course { none } else { (old @reserved).get(booking) }
+  }
+
+  claim identical(self, Account { ..old self, reserved: @reserved })
+
   @reserved.retain((booking, _) => booking.course != course)
 }
 
@@ -158,16 +190,30 @@ fn Account.left_with_overdraft(self, hour: Hour) -> Units {
 // Where the payment for some traffic comes from.
 pub type Source = reservation(Booking) | allowance | overdraft
 
+// Whether it's on for that traffic, and began before any other that is. A single lesson has no
+// other.
+pub spec fn Account.is_due(self, booking: Booking, traffic: Traffic, now: Moment) -> Bool {
+  is_on_for(booking, traffic, now) and every other, _ in @reserved {
+    other == booking or not is_on_for(other, traffic, now) or booking.starts < other.starts
+  }
+}
+
 // Returns none if the traffic has to wait. A lesson that can't use its reservation, because that's
 // empty or the lesson isn't on, counts as browsing. A course goes by the meeting that's on.
 pub fn Account.source_for(self, traffic: Traffic, hour: Hour, now: Moment) -> Source? {
   // **Reservations.** One pays only for its own lesson while that's on, and then always does.
-  claim if result is some(:reservation(booking)) {
-    traffic is :lesson(own) and own == booking and booking.starts <= now < booking.ends
+  claim if result is some(:reservation(booking)) { is_on_for(booking, traffic, now) }
+  claim every booking, units in @reserved {
+    if @is_due(booking, traffic, now) and units >= hour.rate {
+      result is some(:reservation(payer)) and payer == booking
+    }
   }
 
-  claim if traffic is :lesson(own) and own.starts <= now < own.ends {
-    if @reserved.get(own) is some(units) and units >= hour.rate { result is some(:reservation(_)) }
+  // Even if another was on first, a lesson that's on and has bytes is never slowed or paused.
+  claim every booking, units in @reserved {
+    if is_on_for(booking, traffic, now) and units >= hour.rate {
+      result is some(:allowance) | some(:reservation(_))
+    }
   }
 
   // **Bulk** waits for the night, and never borrows.
@@ -198,6 +244,16 @@ pub fn Account.source_for(self, traffic: Traffic, hour: Hour, now: Moment) -> So
 
 // Returns the earliest of the traffic's lessons that's on, and has that much left.
 fn Account.first_lesson_on(self, traffic: Traffic, now: Moment, at_least: Units) -> Booking? {
+  claim if result is some(found) {
+    is_on_for(found, traffic, now) and @reserved.get(found) is some(units) and units >= at_least
+  }
+
+  claim every booking, units in @reserved {
+    if is_on_for(booking, traffic, now) and units >= at_least {
+      result is some(found) and found.starts <= booking.starts
+    }
+  }
+
   var first: Booking? = none
   for booking, units in @reserved {
     if first is some(earlier) and earlier.starts <= booking.starts { continue }
@@ -211,6 +267,15 @@ fn Account.first_lesson_on(self, traffic: Traffic, now: Moment, at_least: Units)
 
 // Returns when the next meeting of the traffic's course starts, or `limit` if that's sooner.
 pub fn Account.next_meeting(self, traffic: Traffic, now: Moment, limit: Moment) -> Moment {
+  claim result <= limit
+  claim every booking, _ in @reserved {
+    if is_meeting_to_come(booking, traffic, now) { result <= booking.starts }
+  }
+
+  claim result == limit or any booking, _ in @reserved {
+    is_meeting_to_come(booking, traffic, now) and result == booking.starts
+  }
+
   var next = limit
   for booking, _ in @reserved {
     if booking.course is not none and now < booking.starts and traffic.attends(booking) {
@@ -263,7 +328,7 @@ pub fn Account.charge(
   // **Reservations.** Other traffic never spends a lesson's bytes, and what a reservation pays for
   // costs the school nothing more.
   claim every booking, units in old @reserved {
-    @reserved.get(booking) == units or (traffic is :lesson(own) and own == booking)
+    @reserved.get(booking) == units or is_on_for(booking, traffic, now)
   }
 
   claim every booking, _ in @reserved { (old @reserved).has(booking) }

@@ -5,6 +5,7 @@ import cores
 import shared_state
 import time
 import server/rules
+import server/saved_state
 import ./account { Booking }
 import ./amounts { ByteCount, Name, Units, full_rate }
 import ./course { Course }
@@ -12,7 +13,7 @@ import ./forecast { Forecast }
 import ./plan { Plan }
 import ./protocol { Command, Destination }
 import ./rejection { Rejection }
-import ./state { State, database, is_held_in }
+import ./state { AccountKey, State, database, is_held_in }
 import ./switchboard { Answer, Call, Class, Switchboard, Transfer }
 
 const max_days_ahead = 366
@@ -20,6 +21,10 @@ const max_days_ahead = 366
 pub fn run(plan: Plan, school: Name, command: Command) -> Text {
   // A school books and cancels only for itself.
   claim before book(_, terms, booker, _, _, _) { identical(terms, plan) and booker == school }
+  claim before book_course(_, terms, booker, _, _, _) {
+    identical(terms, plan) and booker == school
+  }
+
   claim before cancel(_, terms, owner, _, _, _) { identical(terms, plan) and owner == school }
 
   // It's told OK only if that very booking or cancellation was made.
@@ -27,9 +32,18 @@ pub fn run(plan: Plan, school: Name, command: Command) -> Text {
     any book(_, _, _, booked, bytes, _) returned _ { booked == asked and bytes == size }
   }
 
+  claim if succeeds and command is :course(asked, size) {
+    any book_course(_, _, _, booked, bytes, _) returned _ {
+      identical(booked, asked) and bytes == size
+    }
+  }
+
   claim if succeeds and command is :cancel(asked, day) {
     any cancel(_, _, _, name, date, _) returned _ { name == asked and date == day }
   }
+
+  // **Whole or not at all.** A command is one change, which the store saves whole or drops.
+  claim saved_state.Database.change.calls.size <= 1
 
   match command {
     :left => report_left(plan, school)
@@ -99,6 +113,35 @@ fn book_course(
   bytes: ByteCount,
   now: Moment,
 ) -> Size {
+  // **Isolation.** It changes only this school's reservations, and only for a new course.
+  claim state.rebooked_only(old state, plan, school)
+  claim every key: AccountKey {
+    every other: Booking {
+      (other.course is some(id) and id > old state.last_course)
+        or state.reservation(key, other, now) == (old state).reservation(key, other, now)
+    }
+  }
+
+  claim if succeeds { state.last_course > old state.last_course }
+
+  // **Whole.** Each meeting has all its bytes set aside, in the month that it lies in.
+  claim if succeeds {
+    due = course.start_times(plan.calendar, now, now + 366 * 24h)
+    result == due.size and every starts in due {
+      meeting = Booking {
+        name: course.name,
+        teacher: course.teacher,
+        starts,
+        ends: starts + course.length,
+        course: state.last_course,
+      }
+
+      month = plan.calendar.hour_at(starts).month
+      is_held_in(plan, meeting, month)
+        and state.reservation((month, school), meeting, now) == bytes * 100
+    }
+  }
+
   Course { name, teacher, length, .. } = course
   latest = now + max_days_ahead * 24h
   times = course.start_times(plan.calendar, now, latest)
@@ -120,23 +163,31 @@ fn book_course(
 
 // With a date it cancels just the lesson that starts then, and otherwise all of a course.
 fn cancel(edit state: State, plan: Plan, school: Name, name: Name, date: time.Date?, now: Moment) {
-  // **Isolation.** It removes just this school's lesson of that name, and changes nothing else.
-  claim if (old state).lesson(plan, school, name, now) is some(found) {
-    succeeds
-      and found.key.1 == school
-      and found.booking.name == name
-      and state.changed_only(old state, plan, found.key)
-      and state.spent(found.key) == (old state).spent(found.key)
-      and every booking: Booking {
-        left = state.reservation(found.key, booking, now)
-        if booking == found.booking {
-          left is none
-        } else {
-          left == (old state).reservation(found.key, booking, now)
-        }
-      }
+  // **Isolation.** It removes just this school's lesson or course of that name, and changes nothing
+  // else.
+  spec named = (old state).lesson(plan, school, name, now, on: date)
+  claim if named is some(found) {
+    succeeds and found.key.1 == school and found.booking.name == name
   } else {
     fails and identical(state, old state)
+  }
+
+  claim if named is some(found) {
+    if date is none and found.booking.course is some(course) {
+      state.rebooked_only(old state, plan, school)
+        and state.lacks_only(old state, school, course, now)
+    } else {
+      state.changed_only(old state, plan, found.key)
+        and state.spent(found.key) == (old state).spent(found.key)
+        and every booking: Booking {
+          left = state.reservation(found.key, booking, now)
+          if booking == found.booking {
+            left is none
+          } else {
+            left == (old state).reservation(found.key, booking, now)
+          }
+        }
+    }
   }
 
   lesson = state.lesson(plan, school, name, now, on: date) else fail Rejection.missing
@@ -215,6 +266,9 @@ fn list_lessons(plan: Plan, school: Name) -> Text {
 // One party can have every school's lessons, so sessions go on while this is worked out. It returns
 // none if it's canceled.
 pub fn list_timetable(plan: Plan, remote: Name) -> Text? {
+  claim before State.timetable(_, _, party, _) { party == remote }
+  claim never uses State.lessons except [State.timetable]
+
   (saved, now) = (database.state(), Clock.now())
   cores.compute(() => listing(saved.timetable(plan, remote, now).map(lesson => {
     Booking { name, starts, ends, .. } = lesson.booking

@@ -22,6 +22,10 @@ pub data Course {
 // thousands of years, so the list stops with the first start that's after `latest`. It fails if the
 // clock skips the time of any meeting, even a later one.
 pub fn Course.start_times(self, calendar: Calendar, now: Moment, latest: Moment) -> List<Moment> {
+  claim if succeeds {
+    every starts in result { now < starts + @length }
+  }
+
   var found = List<Moment>()
 
   // The extra day is for a clock that's put back across midnight.

@@ -7,7 +7,7 @@ import tasks
 import server/listener { EndReason }
 import server/rules
 import server/saved_state
-import ./account { Source, Traffic }
+import ./account { Source, Traffic, belongs_to }
 import ./amounts { ByteCount }
 import ./pace { LaneKey, Pacer }
 import ./plan { Plan }
@@ -122,6 +122,7 @@ fn time_to_next_check(traffic: Traffic, now: Moment) -> Duration {
   claim result <= 5s and now + result <= now.round_down(5s) + 5s
   claim result > 0s or now + 5s == now  // A Moment stops at the year 20237.
   claim if traffic is :lesson(booking) and now < booking.starts { now + result <= booking.starts }
+  claim now + result <= now.round_down(1m) + 1m  // A course's meetings start on the minute.
 
   step = now.round_down(check_step) + check_step - now
   if traffic is :lesson(booking) and now < booking.starts {
@@ -239,9 +240,9 @@ fn pay(plan: Plan, call: Call, source: Source, wanted: ByteCount) -> Receipt? {
     receipt.key.1 == call.school and receipt.paid.source == source and receipt.paid.bytes <= wanted
   }
 
-  // **Reservations.** One pays only for the call's own lesson, and only until that ends.
+  // **Reservations.** One pays only for the call's own lesson or course, and only until that ends.
   claim if succeeds and result is some(receipt) and receipt.paid.source is :reservation(booking) {
-    call.traffic is :lesson(own) and own == booking and receipt.expires <= booking.ends
+    belongs_to(booking, call.traffic) and receipt.expires <= booking.ends
   }
 
   save((state, now) => {

@@ -3,6 +3,7 @@ import time
 import server/saved_state
 import server/store
 import ./account { Account, Booking, Charge, CourseId, Source, Traffic }
+import ./account { is_meeting_to_come, is_on_for }
 import ./amounts { ByteCount, Name, Units }
 import ./calendar { DayIndex }
 import ./plan { Plan, shares_fit }
@@ -13,7 +14,7 @@ pub type AccountKey = (time.Date, Name)
 
 pub type State {
   accounts: store.Table<AccountKey, Account> = store.Table(),
-  last_course: CourseId = 0,
+  pub readonly last_course: CourseId = 0,
 }
 
 pub State is store.Tables
@@ -46,6 +47,15 @@ pub spec fn State.changed_only(self, before: State, plan: Plan, key: AccountKey)
   @accounts.differs_only_at(before.accounts, key) and @share(plan, key) == before.share(plan, key)
 }
 
+// Whether no other school's account has changed since `before`, and no share or spending has.
+pub spec fn State.rebooked_only(self, before: State, plan: Plan, school: Name) -> Bool {
+  every key: AccountKey {
+    (key.1 == school or identical(@accounts.row(key), before.accounts.row(key)))
+      and @share(plan, key) == before.share(plan, key)
+      and @spent(key) == before.spent(key)
+  }
+}
+
 pub spec fn State.spent(self, key: AccountKey) -> Int { @accounts.row(key)?.spent else 0 }
 
 pub spec fn State.spent_on(self, key: AccountKey, day: DayIndex) -> Int {
@@ -59,6 +69,17 @@ pub spec fn State.reservation(self, key: AccountKey, booking: Booking, now: Mome
   } else {
     none
   }
+}
+
+// Whether that meeting of the traffic's course is booked, and has yet to start.
+spec fn State.awaits(
+  self,
+  key: AccountKey,
+  meeting: Booking,
+  traffic: Traffic,
+  now: Moment,
+) -> Bool {
+  @reservation(key, meeting, now) is not none and is_meeting_to_come(meeting, traffic, now)
 }
 
 // Traffic is charged to the month that it's carried in, so that's where a lesson looks for its
@@ -209,7 +230,8 @@ pub proof fn shares_stay(
   adopted: time.Date,
   key: AccountKey,
 ) {
-  require before.follows(plan, adopted), after.changed_only(before, plan, key)
+  require before.follows(plan, adopted),
+    after.changed_only(before, plan, key) or after.rebooked_only(before, plan, key.1)
 
   claim after.follows(plan, adopted)
 }
@@ -223,9 +245,16 @@ pub data Receipt { key: AccountKey, paid: Charge, expires: Moment }
 pub fn State.source_for(self, plan: Plan, school: Name, traffic: Traffic, now: Moment) -> Source? {
   // **Reservations.** A lesson that's on is paid for by its reservation, if that covers a byte.
   spec terms = plan.calendar.hour_at(now)
-  claim if traffic is :lesson(own) and own.starts <= now {
-    if @reservation((terms.month, school), own, now) is some(units) and units >= terms.rate {
-      result is some(:reservation(booking)) and booking == own
+
+  // If two meetings are on, that's the earlier, but neither is held back.
+  claim every booking: Booking {
+    left = @reservation((terms.month, school), booking, now)
+    if is_on_for(booking, traffic, now) and left is some(units) and units >= terms.rate {
+      if @account(plan, (terms.month, school), now).is_due(booking, traffic, now) {
+        result is some(:reservation(payer)) and payer == booking
+      } else {
+        result is some(:allowance) | some(:reservation(_))
+      }
     }
   }
 
@@ -270,15 +299,21 @@ pub fn State.charge(
   claim result?.paid.source == (old self).source_for(plan, school, traffic, now)
 
   // **Reservations.** One pays only for its own lesson, once that has begun, and then the receipt
-  // ends with the lesson. No other reservation changes.
+  // ends with the lesson. Any other receipt ends with the hour, or as the course's next meeting
+  // starts. No other reservation changes.
   claim if result is some(receipt) {
     if receipt.paid.source is :reservation(booking) {
-      traffic is :lesson(own)
-        and own == booking
-        and booking.starts <= now < booking.ends
-        and receipt.expires == min(booking.ends, terms.ends)
+      is_on_for(booking, traffic, now) and receipt.expires == min(booking.ends, terms.ends)
     } else {
-      receipt.expires == terms.ends
+      receipt.expires == terms.ends or any meeting: Booking {
+        @awaits(receipt.key, meeting, traffic, now) and receipt.expires == meeting.starts
+      }
+    }
+  }
+
+  claim if result is some(receipt) and receipt.paid.source is not :reservation(_) {
+    every meeting: Booking {
+      if @awaits(receipt.key, meeting, traffic, now) { receipt.expires <= meeting.starts }
     }
   }
 
@@ -377,6 +412,9 @@ pub fn State.lesson(
 
 // Returns the lessons that are booked with that party and haven't ended, earliest first.
 pub fn State.timetable(self, plan: Plan, remote: Name, now: Moment) -> List<Lesson> {
+  // **Privacy.** A party sees no lesson that's booked with someone else.
+  claim every lesson in result { lesson.booking.teacher == remote }
+
   var found = List<Lesson>()
   for school, _ in plan.shares {
     found += @lessons(plan, school, now).filter(lesson => lesson.booking.teacher == remote)
@@ -388,6 +426,9 @@ pub fn State.timetable(self, plan: Plan, remote: Name, now: Moment) -> List<Less
 // ## Courses
 
 pub fn State.new_course_id(edit self) -> CourseId {
+  claim result == @last_course > old @last_course
+  claim identical(@accounts, old @accounts)
+
   @last_course += 1
   @last_course
 }
@@ -402,8 +443,29 @@ pub fn State.book_meetings(
   bytes: ByteCount,
   now: Moment,
 ) {
-  for month, group in meetings.group_by(meeting => meeting.0) {
-    bookings = group.map(meeting => meeting.1)
+  claim @rebooked_only(old self, plan, school) and @last_course == old @last_course
+  claim if succeeds {
+    every (month, booking) in meetings {
+      now >= booking.ends or @reservation((month, school), booking, now) == bytes * 100
+    }
+  }
+
+  claim every key: AccountKey {
+    every other: Booking {
+      meetings.has((key.0, other))
+        or @reservation(key, other, now) == (old self).reservation(key, other, now)
+    }
+  }
+
+  months = Set.of(meetings.map(meeting => meeting.0)).keys()
+  for done, month in months {
+    invariant every (booked, booking) in meetings {
+      if months[..done].has(booked) and now < booking.ends {
+        @reservation((booked, school), booking, now) == bytes * 100
+      }
+    }
+
+    bookings = meetings.filter(meeting => meeting.0 == month).map(meeting => meeting.1)
     @edit_account(
       plan,
       (month, school),
@@ -415,8 +477,38 @@ pub fn State.book_meetings(
   }
 }
 
+// Whether the school has none of that course's meetings left, in any month, and every other
+// reservation is as it was.
+pub spec fn State.lacks_only(
+  self,
+  before: State,
+  school: Name,
+  course: CourseId,
+  now: Moment,
+) -> Bool {
+  every key: AccountKey {
+    every booking: Booking {
+      is_canceled = key.1 == school and booking.course == course
+      @reservation(key, booking, now)
+        == if is_canceled { none } else { before.reservation(key, booking, now) }
+    }
+  }
+}
+
 pub fn State.cancel_course(edit self, plan: Plan, school: Name, course: CourseId, now: Moment) {
-  for key in @accounts.keys_in(:all) {
+  claim @rebooked_only(old self, plan, school)
+  claim @lacks_only(old self, school, course, now)
+
+  keys = @accounts.keys_in(:all)
+  for done, key in keys {
+    invariant every other: AccountKey {
+      every booking: Booking {
+        is_canceled = keys[..done].has(other) and other.1 == school and booking.course == course
+        @reservation(other, booking, now)
+          == if is_canceled { none } else { (old self).reservation(other, booking, now) }
+      }
+    }
+
     if key.1 != school { continue }
     if @account(plan, key, now).reserved.any((booking, _) => booking.course == course) {
       @edit_account(plan, key, now, account => account.cancel_course(course))

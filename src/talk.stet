@@ -42,9 +42,13 @@ pub fn handle_connection(
 }
 
 fn serve(edit connection: listener.Connection, plan: Plan, tokens: config.Tokens, room: Room) {
-  // Each command, call and answer is made in the name of whoever signed in.
+  // Each command, timetable, call and answer is made in the name of whoever signed in.
   claim before commands.run(_, school, _) {
     any sign_in returned :school(own) { own == school }
+  }
+
+  claim before commands.list_timetable(_, remote) {
+    any sign_in returned :remote(own) { own == remote }
   }
 
   claim before session.run(_, _, role) {
