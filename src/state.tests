@@ -9,7 +9,11 @@ type Slot = first | second
 type Step =
   | pass(Hours)
   | book(Slot, starts_in: Hours, Amount)
+  | book_course(Slot, starts_in: Hours, apart: Hours, Amount)
   | cancel(Slot)
+  | cancel_next(Slot)
+  | wait_for(Slot)
+  | linger(Slot, Amount)
   | teach(Slot, Amount, unsent: u8)
   | browse(Amount, unsent: u8)
   | transfer(Amount, unsent: u8)
@@ -35,6 +39,8 @@ type Run {
   hours: Int = 0,
   costs: List<(time.Date, Int)> = [],
   reservations: List<Reservation> = [],
+  sessions: Map<Slot, Booking> = Map(),      // Each is opened as its lesson or course is booked.
+  old_sessions: Map<Slot, Booking> = Map(),  // Each is for a course whose name was taken again.
   outcomes: List<Charge?> = [],
 }
 
@@ -70,12 +76,65 @@ fn Run.book(edit self, slot: Slot, hour: Int, bytes: Amount) {
 
   expect has_room
   @reservations.push(Reservation { slot, booking, hour, left: bytes * 100 })
+  @open_session(slot, booking)
+}
+
+fn Run.book_course(edit self, slot: Slot, hours: [Int], bytes: Amount) {
+  if @reservations.any(it => it.slot == slot) { return }
+  full = hours.map(month_at).first_where(month => {
+    needed = hours.count(hour => month_at(hour) == month) * bytes * 100
+    @spent_in(month) + @reserved_in(month) + needed > 23_000_000
+  })
+
+  var draft = copy @state  // The store drops a change that fails.
+  course = draft.new_course_id()
+  wanted = hours.map(hour => {
+    starts = moment(start) + hour * 1h
+    booking = Booking {
+      name: Name(slot.name),
+      teacher: "teacher",
+      starts,
+      ends: starts + 1h,
+      course,
+    }
+
+    Reservation { slot, booking, hour, left: bytes * 100 }
+  })
+
+  meetings = wanted.map(it => (month_at(it.hour), it.booking))
+  draft.book_meetings(@plan, "arviat", meetings, bytes, @now()) catch refusal {
+    expect refusal.reason == :funds and refusal.month.first_day() == full
+    return
+  }
+
+  expect full is none
+  @state = draft
+  @reservations.extend(wanted)
+  @open_session(slot, wanted[0].booking)
+}
+
+fn Run.open_session(edit self, slot: Slot, booking: Booking) {
+  if @sessions.get(slot) is some(last) and last.course is not none { @old_sessions[slot] = last }
+  @sessions[slot] = booking
+}
+
+fn Run.cancel_next(edit self, slot: Slot) {
+  at = @reservations.find_where(it => it.slot == slot) else return
+  gone = @reservations.remove(at)
+  @state.edit_account(@plan, (month_at(gone.hour), "arviat"), @now(), it => it.cancel(gone.booking))
+}
+
+fn Run.pass(edit self, hours: Int) {
+  now = min(@hours + hours, last_hour)
+  @hours = now
+  @reservations.retain(it => it.hour >= now)
 }
 
 fn Run.teach(edit self, slot: Slot, wanted: Amount, unsent: u8) {
   at = @reservations.find_where(it => it.slot == slot) else return
-  Reservation { booking, hour, left, .. } = @reservations[at]
-  carried = @carry(:lesson(booking), wanted, unsent)
+  Reservation { hour, left, .. } = @reservations[at]
+  session = @sessions.get(slot) else panic("each booking opens one")
+  carried = @carry(:lesson(session), wanted, unsent)
   covered = if hour == @hours { min(wanted, left / percent_at(@hours)) } else { 0 }
   if covered > 0 {
     expect carried == max(covered - unsent, 0)
@@ -85,21 +144,23 @@ fn Run.teach(edit self, slot: Slot, wanted: Amount, unsent: u8) {
 
 fn Run.take_step(edit self, step: Step) {
   match step {
-    :pass(hours) => {
-      now = min(@hours + hours, last_hour)
-      @hours = now
-      @reservations.retain(it => it.hour >= now)
+    :pass(hours) => @pass(hours)
+    :wait_for(slot) => {
+      next = @reservations.first_where(it => it.slot == slot and it.hour > @hours) else return
+      @pass(next.hour - @hours)
     }
     :book(slot, starts_in, bytes) => @book(slot, @hours + starts_in, bytes)
+    :book_course(slot, starts_in, apart, bytes) =>
+      @book_course(slot, List.filled_by(3, i => @hours + starts_in + i * (apart + 1)), bytes)
     :cancel(slot) => {
-      at = @reservations.find_where(it => it.slot == slot) else return
-      gone = @reservations.remove(at)
-      @state.edit_account(
-        @plan,
-        (month_at(gone.hour), "arviat"),
-        @now(),
-        it => it.cancel(gone.booking),
-      )
+      course = @sessions.get(slot)?.course else return @cancel_next(slot)
+      @state.cancel_course(@plan, "arviat", course, @now())
+      @reservations.retain(it => it.slot != slot)
+    }
+    :cancel_next(slot) => @cancel_next(slot)
+    :linger(slot, wanted) => {
+      session = @old_sessions.get(slot) else return
+      _ = @carry(:lesson(session), wanted, 0)
     }
     :teach(slot, wanted, unsent) => @teach(slot, wanted, unsent)
     :browse(wanted, unsent) => _ = @carry(:browsing, wanted, unsent)
@@ -129,6 +190,10 @@ test "the accounts agree with a plain record, and another school's use changes n
       saved = run.state.account(plan, (month, "arviat"), run.now())
       expect saved.spent == run.spent_in(month)
       expect saved.total_reserved() == run.reserved_in(month)
+      for it in run.reservations.filter(it => month_at(it.hour) == month) {
+        expect saved.reserved.get(it.booking) == it.left
+      }
+
       expect saved.free() == 23_000_000 - run.spent_in(month) - run.reserved_in(month)
     }
   }
