@@ -4,7 +4,8 @@ A TCP relay that paces Arctic schools' sessions against a monthly satellite allo
 and remote parties (distant teachers and content servers) dial in and are paired.
 
 - The month's cap is divided among the schools by weight.
-- A booked **lesson** has its bytes set aside, and gives back what it didn't use when it ends.
+- A booked **lesson** has its bytes set aside, and gives back what it didn't use when it ends. A
+  **course** books a term's lessons at once, under one name.
 - The rest of a school's share is spread evenly over the school days that remain. **Browsing** runs
   at full speed within the day's allowance. Past it, the school is slowed, and at one and a half
   times the allowance it's paused until the next school morning.
@@ -49,10 +50,21 @@ saved. Everyone begins with `HELLO token`.
 |-|-|
 | `LEFT` | `OK month= share= spent= reserved= free= today= later_days=`, in bytes at the daytime price |
 | `BOOK lesson teacher start minutes bytes` | `OK`. It names the lesson, and `start` is like `2027-03-02T09:00:00-05:00` |
-| `CANCEL lesson` | `OK` |
+| `COURSE lesson teacher first last days time minutes bytes` | `OK n`, the number of meetings booked |
+| `CANCEL lesson` | `OK`. For a course, it cancels every meeting that's left |
+| `CANCEL lesson date` | `OK`. It cancels just the one that starts on that local date |
 | `LESSONS` | a listing of `lesson teacher start minutes bytes-left` |
 | `TRANSFERS` | a listing of `session remote carried size finish` |
 | `CALL lesson LESSON`, `CALL browsing REMOTE` or `CALL bulk REMOTE SIZE` | a session |
+
+`COURSE math teacher 2027-03-01 2027-04-09 mon,fri 09:00 50 1000000000` books a meeting on each of
+those weekdays from the first date to the last, at that time by the plan's clock, apart from holidays
+and meetings that have ended. A time that occurs twice means the earlier. Each meeting is a lesson
+under the course's name, with its own `bytes` in its own month. A refusal books nothing, and is the
+first that applies of `bad` (also for a time that the clock skips), `missing`, `empty`, `far`,
+`split` and `exists`, and then `ERR many 2027-04` or `ERR funds 2027-04` for the earliest month that
+can't hold its meetings. A classroom may stay connected all week. Whichever meeting is on pays for
+its session, which otherwise counts as browsing.
 
 A transfer's `finish` is a time, or `unanswered`, `distant` (over 90 days off) or `unknown` (it has
 reached its size). It supposes that the school does no more browsing, that lessons use all that
@@ -62,10 +74,14 @@ they've reserved, and that only the transfers that are answered and under their 
 |-|-|
 | `ANSWER` | a session with any one call that's made to it |
 | `ANSWER school lesson` | a session with that school's `CALL lesson` of that name, and no other |
+| `LESSONS` | a listing of `school lesson start minutes`, and the connection closes |
 
 A lesson that's named must be booked with that party and not have ended, or the reply is
-`ERR missing`. An answer waits for its call, or gets `ERR busy` if there's no room for it to wait.
-A content server should always keep a spare connection waiting.
+`ERR missing`. A course needs a meeting left. An answer waits for its call, or gets `ERR busy` if
+there's no room for it to wait. A content server should always keep a spare connection waiting.
+
+The listing has every meeting and single lesson that's booked with that party and hasn't ended, in
+order of start, school and name. A party is sent one at a time, so ask again after `ERR busy`.
 
 Once two ends are paired, both get `OK session school remote kind [lesson]`, and all that follows is
 passed through untouched. To finish, shut down your sending side and read to the end before you
@@ -93,14 +109,20 @@ tables and how much a socket's write sent, and they take the calendar's word for
   most half a day's worth from them. Bulk is never paid for by day.
 
 **Reservations**
-- A booking sets all its bytes aside. A reservation pays only for its own lesson's session, while
-  the lesson is on, and always does if it covers a byte. No write that it has paid for begins after
+- A booking sets all its bytes aside. A reservation pays only for its own lesson's or course's
+  session, while the lesson is on, and always does if it covers a byte. If two of a course's meetings
+  are on, it's the earlier that always does. No write that a reservation has paid for begins after
   the lesson ends. Stopping one that's under way is only tested.
 - A lesson begins and ends in the month that holds its reservation, when it's booked and each time
   that the relay starts.
 - When the lesson ends or is canceled, the rest is free again.
-- Booking and canceling change only that lesson's reservation, in the school's own account. That a
-  lesson is found by its name, and that a valid booking is accepted, are only tested.
+- Booking and canceling change only that lesson's or course's reservations, in the school's own
+  accounts. That a lesson is found by its name and date, and that a valid booking is accepted, are
+  only tested.
+- A course that's accepted has every meeting's bytes set aside, and one that's canceled has no
+  meeting left in any month. Each is a single change, which the store saves whole or not at all.
+  Working out when the meetings are, and that a later course is never mistaken for an earlier one,
+  are only tested.
 
 **Charges**
 - Each piece that's read from a session is written on in order, and each step starts at the first
@@ -120,7 +142,7 @@ tables and how much a socket's write sent, and they take the calendar's word for
   depends on no other school's account.
 - A lesson or browsing is never paused or slowed while a reservation or the day's allowance covers
   it. A session that's held back asks again within 5 seconds, and never plans to sleep past the
-  start of its lesson.
+  start of its lesson, or past a whole minute. That meetings start on one is only tested.
 - Slowed and bulk traffic gets the first turn that's free in its own school's lane. A turn holds the
   lane for as long as its bytes take at the plan's speed, no two overlap, and the bytes aren't sent
   before it. A session that stops waiting gives up a turn. That it's the right one is only tested.
@@ -134,6 +156,8 @@ tables and how much a socket's write sent, and they take the calendar's word for
   of that name. Reading the names from the line, and checking the booking, are only tested.
 - Each command, call and answer is made in the name of whoever signed in. Checking the token is only
   tested.
+- The lessons that are picked for a timetable are all booked with the party that signed in. That
+  none is left out, and their order and wording, are only tested.
 
 **Connections**
 - An answer is left waiting only if there's a place for it. It's never refused while its party has
@@ -146,8 +170,8 @@ tables and how much a socket's write sent, and they take the calendar's word for
 
 ## What's only tested
 The calendar (local time, school days and when an hour ends), reading the plan, dividing the cap in
-proportion to the weights, sign-in, parsing and the wording of replies, the limits on calls
-and commands, that a call and an answer that are due to be paired are, and in which
+proportion to the weights, sign-in, parsing and the wording of replies, the limits on calls,
+commands and timetables, that a call and an answer that are due to be paired are, and in which
 order, that a school gets its overdraft before it's paused, and the finishing times. So is what the
 sockets, the timers and the disk really do: that a session sleeps only as long as it planned to,
 that one that's cut short is reset, and that charges survive crashes.
