@@ -63,6 +63,8 @@ The rest:
   answered, until the last of them ends or is canceled.
 - A course's session is paid for by whichever of its meetings is on, or the earlier of two, and
   otherwise counts as browsing. It never uses a later booking that takes the name.
+- If a slow reader is still taking a piece when a meeting starts, the meeting pays for the rest. When
+  a single lesson starts, that piece of up to 64 KiB goes on counting as browsing.
 - A time that the clock skips is `ERR bad` however far ahead it is, but not on a holiday, or if the
   meeting would have ended even had the clock not changed.
 - A course is refused for the earliest month that lacks either places or bytes. If that month lacks
