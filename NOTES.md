@@ -1,13 +1,12 @@
 # Notes
 
 ## Open questions
-- **When two of a course's meetings are on and the earlier is empty, may the later one pay?** The
-  ticket says that the session then counts as browsing, and it does while the day's allowance lasts.
-  Past that it would be slowed or paused during a lesson that has bytes, against rule 1, so then the
-  later meeting pays. It takes meetings of over 23 hours and a clock change on a weekday.
-- **Is a booking that's canceled and made again, for the same times, a different booking?** For a
-  course I take it to be, so a session that's still open has to call again to use it. A single
-  lesson with the same name, teacher, start and length is still taken for the same one.
+- **May a lesson be extended into the next month?** The ticket doesn't say. Its bytes are held in one
+  month's account, and nothing carries over, so I refuse that with `ERR split`, as `BOOK` does. It
+  comes after the ticket's four refusals.
+- **Which words book an extended lesson again?** I take them to be those of its `BOOK`. So if a
+  50-minute lesson is extended to 65 and canceled, an open session can use a new booking for 50
+  minutes, but has to call again to use one for 65.
 
 ## Rules that always hold
 1. Bytes reserved for our lesson are spent by that lesson alone, and while it's on and has them,
@@ -25,6 +24,8 @@
     for canceling it.
 11. A meeting's bytes are spent only by our course's sessions, during that meeting.
 12. A teacher sees no lesson that's booked with someone else.
+13. When we extend a lesson, we get both the minutes and the bytes that we asked for, or neither.
+14. Extending one lesson changes no other, not even our course's other meetings.
 
 ## Other rules
 The owner has settled these:
@@ -49,6 +50,11 @@ The owner has settled these:
   their last reply, aren't limited. Enough of them can fill the machine for a few seconds.
 - The relay starts even if the schools have no connections of their own. Against other schools'
   calls, rule 8 holds only for as many lessons at once as a school has places of its own.
+- If two of a course's meetings are on and the earlier is empty, the session counts as browsing
+  while the day's allowance lasts. Then the later meeting pays, because of rule 1.
+- A course that's canceled and booked again is a different one, so a session that's still open has
+  to call again to use it. A single lesson that's booked again with the same name, teacher, start
+  and length is taken for the same one.
 
 The rest:
 - A day's allowance runs from one school morning, when the night ends, to the next, so Friday's also
@@ -59,12 +65,15 @@ The rest:
   once its reservation is empty. It isn't cut off.
 - A lesson lasts up to 24 hours, lies within one month, and starts on a whole second at most 366
   days ahead. It may have begun already. Its name is free again once it ends.
+- An extended lesson is still the same lesson. Its sessions, and calls that are waiting, get the new
+  minutes and bytes without calling again. Booking it anew doesn't bring an extension back.
 - Each of a course's meetings is a lesson. The course's name is taken, and can be called and
   answered, until the last of them ends or is canceled.
 - A course's session is paid for by whichever of its meetings is on, or the earlier of two, and
   otherwise counts as browsing. It never uses a later booking that takes the name.
 - If a slow reader is still taking a piece when a meeting starts, the meeting pays for the rest. When
-  a single lesson starts, that piece of up to 64 KiB goes on counting as browsing.
+  a single lesson starts, or an empty lesson is given more bytes, that piece of up to 64 KiB goes on
+  counting as browsing.
 - A time that the clock skips is `ERR bad` however far ahead it is, but not on a holiday, or if the
   meeting would have ended even had the clock not changed.
 - A course is refused for the earliest month that lacks either places or bytes. If that month lacks
@@ -103,7 +112,7 @@ The rest:
   already waiting keep their times.
 - A paused session is paused in both directions. One that's paused or slowed stops waiting as soon
   as its lesson, the night or a new day's allowance lets it, and within 5 seconds of anything else
-  that does, such as a cancellation.
+  that does, such as a cancellation or an extension.
 - If nights cost 0 percent, they carry traffic even for a school that has nothing left.
 - A session is reset if an end reads nothing for a minute while bytes wait for it, if the disk stays
   full for a minute or two, or if the relay stops. A session may be silent for as long as it likes.
