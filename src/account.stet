@@ -1,7 +1,7 @@
 // One school's allowance for one month, and the rules for spending it. Other modules can't write
 // its fields.
 import server/store
-import ./amounts { ByteCount, Name, Rate, Units, full_rate }
+import ./amounts { ByteCount, ExtraBytes, Name, Rate, Units, full_rate }
 import ./calendar { DayIndex, Hour }
 import ./rejection { Rejection }
 
@@ -17,6 +17,21 @@ pub data Booking {
   starts: Moment,
   ends: Moment,
   course: CourseId? = none,
+  booked_end: Moment? = none,  // what `ends` was at first, if it has been extended
+}
+
+pub fn Booking.extended(self, length: Duration) -> Booking {
+  Booking { ..self, ends: @ends + length, booked_end: @booked_end else @ends }
+}
+
+// Whether they're one lesson, however either has been extended. A session or a receipt may hold a
+// booking from before an extension, so `==` won't do for those.
+fn Booking.is_same_lesson(self, other: Booking) -> Bool {
+  @starts == other.starts
+    and (@booked_end else @ends) == (other.booked_end else other.ends)
+    and @course == other.course
+    and @name == other.name
+    and @teacher == other.teacher
 }
 
 // A lesson's session holds all of the booking that was next when it called, so that can't be
@@ -26,7 +41,7 @@ pub type Traffic = lesson(Booking) | browsing | bulk
 // Whether it's the session of that very lesson, or of the course that it's a meeting of.
 fn Traffic.attends(self, booking: Booking) -> Bool {
   :lesson(own) = self else return false
-  own == booking or (own.course is not none and own.course == booking.course)
+  own.is_same_lesson(booking) or (own.course is not none and own.course == booking.course)
 }
 
 // A meeting belongs to its course's sessions, and a single lesson to those that called for it.
@@ -58,6 +73,12 @@ pub type Account {
 }
   // A school never passes its share, and whatever is reserved is really there.
   claim @spent + @reserved.values().sum() <= @share
+  // No lesson has two reservations. Only one that has been extended could.
+  // allow(slow-guard): there are at most 500 bookings.
+  claim every booking, _ in @reserved {
+    booking.booked_end is none
+      or every other, _ in @reserved { other.is_same_lesson(booking) == (other == booking) }
+  }
   claim every method except [set_share] { @share == old @share }
 
 pub Account is store.Row
@@ -85,6 +106,15 @@ pub fn Account.set_share(edit self, share: Units) -> Bool {
 
 // ## Reservations
 
+// Returns that lesson's booking as it stands now, or none if it's gone.
+fn Account.current(self, lesson: Booking) -> Booking? {
+  for booking, _ in @reserved {
+    if booking.is_same_lesson(lesson) { return booking }
+  }
+
+  none
+}
+
 // Reserves at the price by day, which is enough at any hour.
 pub fn Account.book(edit self, booking: Booking, bytes: ByteCount) {
   claim succeeds
@@ -100,7 +130,7 @@ pub fn Account.book(edit self, booking: Booking, bytes: ByteCount) {
 
   claim identical(self, Account { ..old self, reserved: @reserved })
 
-  if @reserved.has(booking) { fail Rejection.exists }
+  if @current(booking) is not none { fail Rejection.exists }
   if @reserved.size >= max_bookings { fail Rejection.many }
   if bytes * full_rate > @free() { fail Rejection.funds }
   @reserved[booking] = bytes * full_rate
@@ -120,6 +150,14 @@ pub fn Account.book_all(edit self, bookings: [Booking], bytes: ByteCount) {
 
   if @reserved.size + bookings.size > max_bookings { fail Rejection.many }
   for booking in bookings { @book(booking, bytes) }
+}
+
+// Makes a lesson end later, and reserves more for it at the price by day.
+pub fn Account.extend(edit self, booking: Booking, length: Duration, bytes: ExtraBytes) {
+  left = @reserved.get(booking) else fail Rejection.missing
+  if bytes * full_rate > @free() { fail Rejection.funds }
+  _ = @reserved.swap_remove(booking)
+  @reserved[booking.extended(length)] = left + bytes * full_rate
 }
 
 pub fn Account.cancel(edit self, booking: Booking) {
@@ -399,7 +437,7 @@ pub fn Account.refund(edit self, paid: Charge, bytes: ByteCount) {
   cost = bytes * paid.rate
   @spent -= cost
   match paid.source {
-    :reservation(booking) => if edit @reserved.get(booking) is some(units) { units += cost }
+    :reservation(payer) => if @current(payer) is some(booking) { @reserved[booking] += cost }
     :allowance | :overdraft => @spent_by_day[paid.day] = @spent_on(paid.day) - cost
   }
 }

@@ -86,6 +86,38 @@ test "a refund goes back where the charge came from, or is free if the lesson is
   expect (account.total_reserved(), account.free()) == (0, 229_960 * 100)
 }
 
+test "an extended lesson pays for its sessions, whether they called before or after that" {
+  var account = new_account()
+  class = class_at(monday)
+  account.book(class, 1_000)
+  account.extend(class, 10m, 500)
+  account.extend(class.extended(10m), 5m, 0)
+  session = each(class, class.extended(10m), class.extended(15m))
+  expect account.carry(:lesson(session), 400, "2027-03-01T10:14:59-05:00") == 400
+  expect account.carry(:lesson(session), 30, "2027-03-01T10:15:00-05:00") == 30
+  expect account.reserved.get(class.extended(15m)) == 1_100 * 100
+  expect account.reserved.size == 1
+}
+
+test "a refund goes back to a lesson that was extended after it paid" {
+  var account = new_account()
+  class = class_at(monday)
+  account.book(class, 1_000)
+  taught =
+    account.charge(:lesson(class), 100, hour_at(monday), moment(monday)) else panic("there's room")
+  account.extend(class, 10m, 500)
+  account.refund(taught, 30)
+  expect account.reserved.get(class.extended(10m)) == 1_430 * 100
+}
+
+test "an extended lesson can't be booked a second time" {
+  var account = new_account()
+  class = class_at(monday)
+  account.book(class, 1_000)
+  account.extend(class, 10m, 0)
+  expect account.book(class, 1) fails :exists
+}
+
 test "a school that takes all it can, day and night, still has some on every school day" {
   var account = new_account()
   for day in 1..=31 {

@@ -4,6 +4,8 @@ pub const max_bytes = 1_000_000_000_000_000
 
 pub type ByteCount = Int where 1 <= it <= max_bytes
 
+pub type ExtraBytes = Int where 0 <= it <= max_bytes  // what an extension adds to a lesson
+
 pub type Speed = Int where 1 <= it <= 100_000_000_000  // in bytes a second
 
 // What one byte costs, as a percentage of the price by day.
