@@ -7,13 +7,13 @@ import time
 import server/rules
 import server/saved_state
 import ./account { Booking }
-import ./amounts { ByteCount, Name, Units, full_rate }
+import ./amounts { ByteCount, ExtraBytes, Name, Units, full_rate }
 import ./course { Course }
 import ./forecast { Forecast }
 import ./plan { Plan }
-import ./protocol { Command, Destination }
+import ./protocol { Command, Destination, max_lesson_minutes }
 import ./rejection { Rejection }
-import ./state { AccountKey, State, database, is_held_in }
+import ./state { AccountKey, Lesson, State, database, is_held_in }
 import ./switchboard { Answer, Call, Class, Switchboard, Transfer }
 
 const max_days_ahead = 366
@@ -62,6 +62,13 @@ pub fn run(plan: Plan, school: Name, command: Command) -> Text {
       })
 
       "OK {count}"
+    }
+    :extend(name, length, bytes) => {
+      database.change(rules.no_caller(), (state, _) => {
+        extend(edit state, plan, school, name, length, bytes, Clock.now())
+      })
+
+      "OK"
     }
     :cancel(name, date) => {
       database.change(rules.no_caller(), (state, _) => {
@@ -159,6 +166,29 @@ fn book_course(
   if state.lesson(plan, school, name, now) is not none { fail Rejection.exists }
   state.book_meetings(plan, school, meetings, bytes, now)
   meetings.size
+}
+
+// Extends the lesson of that name that's on, or the earlier of two.
+fn extend(
+  edit state: State,
+  plan: Plan,
+  school: Name,
+  name: Name,
+  length: Duration,
+  bytes: ExtraBytes,
+  now: Moment,
+) {
+  Lesson { key, booking, .. } = state.lesson(plan, school, name, now) else fail Rejection.missing
+  if now < booking.starts { fail Rejection.missing }
+
+  ends = booking.ends + length
+  if ends > booking.starts + max_lesson_minutes * 1m { fail Rejection.bad }
+  state.edit_account(plan, key, now, account => {
+    account.extend(booking, length, bytes)
+
+    // This comes last, so that a lack of funds is reported first. A failure drops the edit.
+    if plan.calendar.month_holding(booking.starts, ends) != key.0 { fail Rejection.split }
+  })
 }
 
 // With a date it cancels just the lesson that starts then, and otherwise all of a course.

@@ -31,6 +31,7 @@ claim never uses State.edit_account except [
   State.refund,
   commands.book,
   commands.cancel,
+  commands.extend,
 ]
 
 claim never uses State.new except [saved_state.Database.open_in]

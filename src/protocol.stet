@@ -1,12 +1,12 @@
 // Parses the lines that clients send.
 import time
 import ./account { Booking }
-import ./amounts { ByteCount, Name }
+import ./amounts { ByteCount, ExtraBytes, Name }
 import ./course { Course, Weekday }
 import ./rejection { Rejection }
 import ./switchboard { Class }
 
-const max_lesson_minutes = 24 * 60
+pub const max_lesson_minutes = 24 * 60
 
 pub type Command =
   | left
@@ -14,6 +14,7 @@ pub type Command =
   | transfers
   | book(Booking, ByteCount)
   | course(Course, ByteCount)
+  | extend(lesson: Name, length: Duration, bytes: ExtraBytes)
   | cancel(lesson: Name, date: time.Date?)
 
 pub type Destination = lesson(Name) | browsing(remote: Name) | bulk(remote: Name, size: ByteCount)
@@ -71,6 +72,11 @@ pub fn parse_command(line: [u8]) -> Command {
       if course.last < course.first { fail Rejection.bad }
       :course(course, parse_bytes(bytes))
     }
+    ["EXTEND", lesson, minutes, bytes] => {
+      (length, extra) = (parse_minutes(minutes, at_least: 0), parse_extra_bytes(bytes))
+      if length == 0s and extra == 0 { fail Rejection.bad }
+      :extend(parse_name(lesson), length, extra)
+    }
     ["CANCEL", lesson] => :cancel(parse_name(lesson), none)
     ["CANCEL", lesson, date] => :cancel(parse_name(lesson), parse_date(date))
     else => fail Rejection.unknown
@@ -83,9 +89,13 @@ fn parse_bytes(word: Str) -> ByteCount {
   ByteCount.of(word.parse_digits(10) else fail Rejection.bad) else fail Rejection.bad
 }
 
-fn parse_minutes(word: Str) -> Duration {
+fn parse_extra_bytes(word: Str) -> ExtraBytes {
+  ExtraBytes.of(word.parse_digits(10) else fail Rejection.bad) else fail Rejection.bad
+}
+
+fn parse_minutes(word: Str, at_least: Int = 1) -> Duration {
   minutes = word.to_int() else fail Rejection.bad
-  if not 1 <= minutes <= max_lesson_minutes { fail Rejection.bad }
+  if not at_least <= minutes <= max_lesson_minutes { fail Rejection.bad }
   minutes * 1m
 }
 

@@ -5,8 +5,9 @@ pub type Rejection =
   | unknown  // It isn't a command that this party may send.
   | token    // The token is wrong.
   | busy     // There are too many of something at the moment.
-  | bad      // An argument is malformed or out of range.
+  | bad      // An argument is malformed or out of range, or the lesson would be too long.
   | missing  // There's no such remote party, or this party has no such lesson that hasn't ended.
+             // A lesson that's to be extended must also have begun.
   | exists   // The school already has a lesson of that name.
   | past     // The lesson would be over already.
   | empty    // The course would have no meetings.

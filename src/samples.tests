@@ -32,6 +32,8 @@ pub const example_json = """
   }
   """
 
+pub const math_lesson = "BOOK math teacher 2027-03-01T09:00:00-05:00 50 1000000000"
+
 // It has ten meetings in the example plan, and seven of them are in March.
 pub const math_course = "COURSE math teacher 2027-03-01 2027-04-09 mon,fri 09:00 50 1000000000"
 

@@ -1,0 +1,176 @@
+// Giving a lesson that's on more minutes or bytes, with EXTEND.
+import tasks
+import server/scenarios { power_loss, set_disk_fault, start }
+import ./samples { math_course, math_lesson }
+import ./scenes { ask, filler, hello, left, lessons, receive, say, send, set_clock, with_example }
+
+with scenarios
+
+const math = "math teacher 2027-03-01T09:00:00-05:00"
+
+fn set_time(time: Str) { set_clock("2027-03-01T{time}:00-05:00") }
+
+// The scene begins at 09:45, with five minutes of Arviat's lesson left.
+fn with_lesson_on(scene: fn()) {
+  with_example(() => {
+    expect ask("arviat", math_lesson) == "OK"
+    set_time("09:45")
+    scene()
+  })
+}
+
+test "an extension shows at once, and what's unused comes back at the new end" {
+  with_lesson_on(() => {
+    expect ask("arviat", "EXTEND math 15 500000000") == "OK"
+    expect lessons("arviat") == ["{math} 65 1500000000"]
+    expect ask("teacher", "LESSONS") == "OK 1\narviat math 2027-03-01T09:00:00-05:00 65"
+    expect ask("arviat", "LEFT")
+      .contains(" reserved=1500000000 free=123500000000 today=5880952380 ")
+
+    set_time("10:04")
+    expect lessons("arviat") == ["{math} 65 1500000000"]
+    set_time("10:05")
+    expect ask("arviat", "LESSONS") == "OK 0"
+    expect ask("arviat", "LEFT").contains(" reserved=0 free=125000000000 ")
+  })
+}
+
+test "a class can call its teacher again in the extra minutes" {
+  with_lesson_on(() => {
+    expect ask("arviat", "EXTEND math 15 500000000") == "OK"
+    set_time("09:55")
+    _ = hello("class", "arviat")
+    _ = hello("studio", "teacher")
+    expect say("class", "CALL lesson math") == ""
+    expect say("studio", "ANSWER arviat math") == "OK 1 arviat teacher lesson math"
+    expect receive("class") == "OK 1 arviat teacher lesson math\n"
+
+    send("studio", filler(2_000))
+    expect receive("class") == filler(2_000)
+    expect lessons("arviat") == ["{math} 65 1499998000"]
+    expect ask("arviat", "LEFT").contains(" spent=2000 reserved=1499998000 ")
+  })
+}
+
+test "minutes and bytes can be added apart, more than once, and outlast a power cut" {
+  with_example(() => {
+    expect ask("arviat", math_lesson) == "OK"
+    set_time("09:00")
+    expect ask("arviat", "EXTEND math 10 0") == "OK"
+    expect ask("arviat", "EXTEND math 0 7") == "OK"
+    set_time("09:55")
+    expect ask("arviat", "EXTEND math 5 0") == "OK"
+
+    power_loss()
+    start([])
+    expect lessons("arviat") == ["{math} 65 1000000007"]
+  })
+}
+
+test "only the meeting that's on is extended, and canceling it frees the extension too" {
+  with_example(() => {
+    expect ask("arviat", math_course) == "OK 10"
+    others = copy lessons("arviat")[1..]
+    expect others.size == 9 and others.all(row => row.ends_with(" 50 1000000000"))
+    set_time("09:45")
+    expect ask("arviat", "EXTEND math 15 500000000") == "OK"
+    expect lessons("arviat") == ["{math} 65 1500000000"] + others
+    expect left("arviat", "reserved") == 7_500_000_000
+
+    set_time("10:00")
+    expect ask("arviat", "CANCEL math 2027-03-01") == "OK"
+    expect left("arviat", "reserved") == 6_000_000_000
+    expect ask("arviat", "EXTEND math 5 0") == "ERR missing"
+    expect lessons("arviat") == others
+  })
+}
+
+test "only a school's own lesson can be extended, and only while it's on" {
+  with_example(() => {
+    expect ask("arviat", math_lesson) == "OK"
+    set_time("08:59")
+    expect ask("arviat", "EXTEND math 5 0") == "ERR missing"
+    set_time("09:45")
+    expect ask("iqaluit", "EXTEND math 5 0") == "ERR missing"
+    expect ask("teacher", "EXTEND math 5 0") == "ERR unknown"
+    expect lessons("arviat") == ["{math} 50 1000000000"]
+    set_time("09:50")
+    expect ask("arviat", "EXTEND math 5 0") == "ERR missing"
+  })
+}
+
+test "a refusal gives the first reason that applies, and changes nothing" {
+  with_lesson_on(() => {
+    _ = hello("office", "arviat")
+    for (arguments, reply) in [
+      ("art 5 0", "ERR missing"),
+      ("art 0 0", "ERR bad"),
+      ("math -5 0", "ERR bad"),
+      ("math 5 x", "ERR bad"),
+      ("math 5 -1", "ERR bad"),
+      ("math x 5", "ERR bad"),
+      ("Math 5 0", "ERR bad"),
+      ("art 1441 0", "ERR bad"),
+      ("art 0 1000000000000001", "ERR bad"),
+      ("art 1440 1000000000000000", "ERR missing"),
+      ("math 1391 124000000001", "ERR bad"),
+      ("math 15 124000000001", "ERR funds"),
+      ("math 0 1000000000000000", "ERR funds"),
+    ] {
+      expect say("office", "EXTEND {arguments}") == reply
+      expect lessons("arviat") == ["{math} 50 1000000000"]
+    }
+
+    expect say("office", "EXTEND math 1390 124000000000") == "OK"
+    expect say("office", "EXTEND math 1 0") == "ERR bad"
+    expect lessons("arviat") == ["{math} 1440 125000000000"]
+    expect left("arviat", "free") == 0
+  })
+}
+
+test "a lesson can be extended to the end of its month, at the daytime price, and no further" {
+  with_example(() => {
+    late = "late teacher 2027-03-31T23:00:00-04:00"
+    expect ask("arviat", "BOOK {late} 50 1000") == "OK"
+    set_clock("2027-03-31T23:45:00-04:00")
+    expect ask("arviat", "EXTEND late 11 125000000000") == "ERR funds"
+    expect ask("arviat", "EXTEND late 11 500") == "ERR split"
+    expect lessons("arviat") == ["{late} 50 1000"]
+    expect ask("arviat", "EXTEND late 10 500") == "OK"
+    expect lessons("arviat") == ["{late} 60 1500"]
+    expect left("arviat", "free") == 125_000_000_000 - 1_500
+  })
+}
+
+test "extensions that are asked for at once add up, until the bytes run out" {
+  with_lesson_on(() => {
+    for i in 0..3 { _ = hello("room-{i}", "arviat") }
+    replies = simulate(only: [], () => {
+      tasks.map_index(3, i => say("room-{i}", "EXTEND math 10 60000000000"))
+    })
+
+    expect replies.sorted() == ["ERR funds", "OK", "OK"]
+    expect lessons("arviat") == ["{math} 70 121000000000"]
+  })
+}
+
+test "an extension is confirmed only once it's saved" {
+  with_lesson_on(() => {
+    set_disk_fault(:full)
+    expect ask("arviat", "EXTEND math 15 500000000") == "ERR down"
+    set_disk_fault(:ok)
+    expect lessons("arviat") == ["{math} 50 1000000000"]
+  })
+}
+
+// This runs many times, with a crash, a power cut or a bad disk at each write and sync in turn.
+test "whatever fails, a lesson gets both the minutes and the bytes, or neither" {
+  with_lesson_on(() => {
+    _ = hello("office", "arviat")
+    reply = simulate(() => say("office", "EXTEND math 15 500000000"))
+    power_loss()
+    start([])
+    rows = lessons("arviat")
+    expect rows == ["{math} 65 1500000000"] or (rows == ["{math} 50 1000000000"] and reply != "OK")
+  })
+}
