@@ -1,8 +1,9 @@
 // Giving a lesson that's on more minutes or bytes, with EXTEND.
 import tasks
-import server/scenarios { power_loss, set_disk_fault, start }
+import server/scenarios { power_loss, set_disk_fault, start, wait }
 import ./samples { math_course, math_lesson }
-import ./scenes { ask, filler, hello, left, lessons, receive, say, send, set_clock, with_example }
+import ./scenes { ask, count_received, filler, hello, left, lessons, pair, receive, say, send }
+import ./scenes { set_clock, with_example }
 
 with scenarios
 
@@ -172,5 +173,115 @@ test "whatever fails, a lesson gets both the minutes and the bytes, or neither" 
     start([])
     rows = lessons("arviat")
     expect rows == ["{math} 65 1500000000"] or (rows == ["{math} 50 1000000000"] and reply != "OK")
+  })
+}
+
+// ## Sessions that are already open
+
+fn carry_at(time: Str, size: Size) {
+  set_time(time)
+  send("studio", filler(size))
+  expect receive("class") == filler(size)
+}
+
+test "a session goes on using its lesson through each extension, until the new end" {
+  with_example(() => {
+    expect ask("arviat", each(math_lesson, math_course)).starts_with("OK")
+    pair("class", "arviat", "lesson math", "studio", "teacher")
+    carry_at("09:45", 1_000)
+    expect ask("arviat", "EXTEND math 10 0") == "OK"
+    carry_at("09:46", 2_000)
+    carry_at("09:55", 4_000)
+    expect ask("arviat", "EXTEND math 5 7") == "OK"
+    carry_at("10:04", 8_000)
+    expect lessons("arviat")[0] == "{math} 65 999985007"
+
+    set_time("10:05")
+    today = left("arviat", "today")
+    carry_at("10:05", 500)
+    expect (left("arviat", "spent"), left("arviat", "today")) == (15_500, today - 500)
+  })
+}
+
+test "a call that was waiting before the extension is answered after the old end, and uses it" {
+  with_lesson_on(() => {
+    _ = hello("class", "arviat")
+    expect say("class", "CALL lesson math") == ""
+    expect ask("arviat", "EXTEND math 15 0") == "OK"
+    set_time("09:55")
+    _ = hello("studio", "teacher")
+    expect say("studio", "ANSWER arviat math") == "OK 1 arviat teacher lesson math"
+    expect receive("class") == "OK 1 arviat teacher lesson math\n"
+    carry_at("09:56", 2_000)
+    expect lessons("arviat") == ["{math} 65 999998000"]
+  })
+}
+
+test "a session that has run out and is paused goes on within 5 seconds of getting more bytes" {
+  with_example(() => {
+    expect ask("arviat", "BOOK {math} 50 1000") == "OK"
+    expect ask("arviat", "BOOK rest teacher 2027-03-02T09:00:00-05:00 50 124999999000") == "OK"
+    pair("class", "arviat", "lesson math", "studio", "teacher")
+    set_time("09:45")
+    send("studio", filler(3_000))
+    expect count_received("class", 10s) == 1_000
+
+    // Both are sent together, so that the session has no time to use what's freed as browsing.
+    _ = hello("office", "arviat")
+    expect say("office", "CANCEL rest\nEXTEND math 0 124999999000") == "OK\nOK"
+    expect count_received("class", 5s) == 2_000
+    expect lessons("arviat") == ["{math} 50 124999997000"]
+  })
+}
+
+test "a piece that a slow reader is taking is charged once, to the lesson that was extended" {
+  with_lesson_on(() => {
+    pair("class", "arviat", "lesson math", "studio", "teacher")
+    set_clock("2027-03-01T09:49:40-05:00")
+    for _ in 0..2 {
+      send("studio", filler(50_000))  // The classroom has room for 65,536 until it reads.
+      wait(1s)
+    }
+
+    expect ask("arviat", "EXTEND math 15 0") == "OK"
+    wait(30s)
+    expect count_received("class", 5s) == 100_000
+    expect lessons("arviat") == ["{math} 65 999900000"]
+    expect left("arviat", "spent") == 100_000
+  })
+}
+
+test "bytes that are carried while their lesson is being extended all come out of it" {
+  with_lesson_on(() => {
+    pair("class", "arviat", "lesson math", "studio", "teacher")
+    _ = hello("office", "arviat")
+    simulate(
+      only: [],
+      () => _ = tasks.all(
+        () => for _ in 0..2 { expect say("office", "EXTEND math 5 7") == "OK" },
+        () => for _ in 0..2 {
+          wait(25ms)  // as long as a command rests
+          send("studio", filler(100))
+          expect receive("class") == filler(100)
+        },
+      ),
+    )
+
+    expect lessons("arviat") == ["{math} 60 999999814"]
+  })
+}
+
+test "an extended lesson that's canceled is the same one again only in the words that booked it" {
+  with_lesson_on(() => {
+    calls_first = each(true, false)
+    if calls_first { pair("class", "arviat", "lesson math", "studio", "teacher") }
+    expect ask("arviat", "EXTEND math 15 500") == "OK"
+    if not calls_first { pair("class", "arviat", "lesson math", "studio", "teacher") }
+
+    expect ask("arviat", "CANCEL math") == "OK"
+    (minutes, bytes_left) = each((50, 700), (65, 1_000))
+    expect ask("arviat", "BOOK {math} {minutes} 1000") == "OK"
+    carry_at("09:46", 300)
+    expect lessons("arviat") == ["{math} {minutes} {bytes_left}"]
   })
 }

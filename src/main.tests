@@ -65,6 +65,18 @@ test "a time zone that would take a lesson out of its month is refused, until th
   })
 }
 
+test "a time zone that would take a lesson's extension out of its month is refused" {
+  with_relay(() => {
+    set_clock("2027-03-31T22:30:00-04:00")
+    expect ask("arviat", "BOOK math teacher 2027-03-31T22:00:00-04:00 60 5000") == "OK"
+    expect ask("arviat", "EXTEND math 1 0") == "OK"
+    since = checkpoint()
+    restart_with_edit("Iqaluit", "Halifax")
+    expect since.exit_codes() == [0, 2]
+    expect since.was_logged("into another month")
+  })
+}
+
 test "a time zone that leaves each lesson in its month is adopted" {
   with_relay(() => {
     expect ask("arviat", "BOOK math teacher 2027-03-31T22:00:00-04:00 60 5000") == "OK"

@@ -195,3 +195,27 @@ test "if two meetings are on, the session isn't held back while the later has by
     expect bytes_left("arviat") == [0, 325, 227_900]
   })
 }
+
+test "if two meetings are on, the earlier is the one that's extended" {
+  with_overlap(() => {
+    set_clock("2027-03-26T09:30:00+03:00")
+    expect ask("arviat", "EXTEND math 1 0") == "ERR bad"
+    expect ask("arviat", "EXTEND math 0 500") == "OK"
+    expect bytes_left("arviat") == [1_500, 1_000]
+  })
+}
+
+test "a meeting can be extended over the start of the next, which keeps its times and its bytes" {
+  with_plan(samples.plan_json.replace("America/Iqaluit", "Asia/Jerusalem"), () => {
+    set_clock("2027-03-25T09:45:00+02:00")
+    expect ask("arviat", "COURSE math teacher 2027-03-25 2027-03-26 thu,fri 09:00 50 1000")
+      == "OK 2"
+    pair("class", "arviat", "lesson math", "studio", "teacher")
+    expect ask("arviat", "EXTEND math 1390 0") == "OK"
+    carry_at("2027-03-26T09:30:00+03:00", 600)
+    expect lessons("arviat") == [
+      "math teacher 2027-03-25T09:00:00+02:00 1440 400",
+      "math teacher 2027-03-26T09:00:00+03:00 50 1000",
+    ]
+  })
+}
