@@ -4,12 +4,14 @@ import ./samples { moment }
 
 type Amount = Int where 1 <= it <= 120_000
 type Hours = Int where 0 <= it <= 40
+type ExtraHours = Int where 0 <= it <= 8
 type Slot = first | second
 
 type Step =
   | pass(Hours)
   | book(Slot, starts_in: Hours, Amount)
   | book_course(Slot, starts_in: Hours, apart: Hours, Amount)
+  | extend(Slot, ExtraHours, Amount?)
   | cancel(Slot)
   | cancel_next(Slot)
   | wait_for(Slot)
@@ -31,7 +33,7 @@ fn percent_at(hours: Int) -> Int {
   if 6 <= (8 + hours) % 24 < 22 { 100 } else { 25 }
 }
 
-data Reservation { slot: Slot, booking: Booking, hour: Int, left: Int }
+data Reservation { slot: Slot, booking: Booking, hour: Int, left: Int, length: Int = 1 }
 
 type Run {
   plan: Plan,
@@ -118,16 +120,46 @@ fn Run.open_session(edit self, slot: Slot, booking: Booking) {
   @sessions[slot] = booking
 }
 
+// Returns the booking that the accounts have for it now, which an extension may have changed.
+fn Run.saved_booking(self, wanted: Reservation) -> Booking {
+  found = @state.lessons(@plan, "arviat", @now()).first_where(it => {
+    it.booking.name == wanted.booking.name and it.booking.starts == wanted.booking.starts
+  })
+
+  found?.booking else panic("a lesson was lost")
+}
+
+fn Run.extend(edit self, slot: Slot, hours: ExtraHours, bytes: amounts.ExtraBytes) {
+  at = @reservations.find_where(it => it.slot == slot and it.hour <= @hours) else return
+  Reservation { hour, length, .. } = @reservations[at]
+  month = month_at(hour)
+  if length + hours > 24 or month_at(hour + length + hours - 1) != month { return }
+
+  has_room = @spent_in(month) + @reserved_in(month) + bytes * 100 <= 23_000_000
+  booking = @saved_booking(@reservations[at])
+  @state.edit_account(@plan, (month, "arviat"), @now(), it => {
+    it.extend(booking, hours * 1h, bytes)
+  }) catch _ {
+    expect not has_room
+    return
+  }
+
+  expect has_room
+  @reservations[at].length += hours
+  @reservations[at].left += bytes * 100
+}
+
 fn Run.cancel_next(edit self, slot: Slot) {
   at = @reservations.find_where(it => it.slot == slot) else return
   gone = @reservations.remove(at)
-  @state.edit_account(@plan, (month_at(gone.hour), "arviat"), @now(), it => it.cancel(gone.booking))
+  booking = @saved_booking(gone)
+  @state.edit_account(@plan, (month_at(gone.hour), "arviat"), @now(), it => it.cancel(booking))
 }
 
 fn Run.pass(edit self, hours: Int) {
   now = min(@hours + hours, last_hour)
   @hours = now
-  @reservations.retain(it => it.hour >= now)
+  @reservations.retain(it => it.hour + it.length > now)
 }
 
 fn Run.teach(edit self, slot: Slot, wanted: Amount, unsent: u8) {
@@ -135,10 +167,18 @@ fn Run.teach(edit self, slot: Slot, wanted: Amount, unsent: u8) {
   Reservation { hour, left, .. } = @reservations[at]
   session = @sessions.get(slot) else panic("each booking opens one")
   carried = @carry(:lesson(session), wanted, unsent)
-  covered = if hour == @hours { min(wanted, left / percent_at(@hours)) } else { 0 }
+  covered = if hour <= @hours { min(wanted, left / percent_at(@hours)) } else { 0 }
   if covered > 0 {
     expect carried == max(covered - unsent, 0)
     @reservations[at].left -= carried * percent_at(@hours)
+  } else if @outcomes[@outcomes.size - 1]?.source is some(:reservation(_)) {
+    // An empty meeting has been extended over a later one, which pays once the day can't.
+    later = @reservations.find_where(it => {
+      it.slot == slot and it.hour <= @hours and it.left >= percent_at(@hours)
+    })
+
+    @reservations[later else panic("no meeting that's on has bytes")].left -= carried
+      * percent_at(@hours)
   }
 }
 
@@ -152,6 +192,7 @@ fn Run.take_step(edit self, step: Step) {
     :book(slot, starts_in, bytes) => @book(slot, @hours + starts_in, bytes)
     :book_course(slot, starts_in, apart, bytes) =>
       @book_course(slot, List.filled_by(3, i => @hours + starts_in + i * (apart + 1)), bytes)
+    :extend(slot, hours, bytes) => @extend(slot, hours, bytes else 0)
     :cancel(slot) => {
       course = @sessions.get(slot)?.course else return @cancel_next(slot)
       @state.cancel_course(@plan, "arviat", course, @now())
@@ -191,7 +232,9 @@ test "the accounts agree with a plain record, and another school's use changes n
       expect saved.spent == run.spent_in(month)
       expect saved.total_reserved() == run.reserved_in(month)
       for it in run.reservations.filter(it => month_at(it.hour) == month) {
-        expect saved.reserved.get(it.booking) == it.left
+        booking = run.saved_booking(it)
+        expect booking.ends == moment(start) + (it.hour + it.length) * 1h
+        expect saved.reserved.get(booking) == it.left
       }
 
       expect saved.free() == 23_000_000 - run.spent_in(month) - run.reserved_in(month)
