@@ -24,6 +24,11 @@ pub fn Booking.extended(self, length: Duration) -> Booking {
   Booking { ..self, ends: @ends + length, booked_end: @booked_end else @ends }
 }
 
+// The lesson as it was before any extension.
+pub spec fn as_booked(booking: Booking) -> Booking {
+  Booking { ..booking, ends: booking.booked_end else booking.ends, booked_end: none }
+}
+
 // Whether they're one lesson, however either has been extended. A session or a receipt may hold a
 // booking from before an extension, so `==` won't do for those.
 fn Booking.is_same_lesson(self, other: Booking) -> Bool {
@@ -73,17 +78,24 @@ pub type Account {
 }
   // A school never passes its share, and whatever is reserved is really there.
   claim @spent + @reserved.values().sum() <= @share
-  // No lesson has two reservations. Only one that has been extended could.
-  // allow(slow-guard): there are at most 500 bookings.
-  claim every booking, _ in @reserved {
-    booking.booked_end is none
-      or every other, _ in @reserved { other.is_same_lesson(booking) == (other == booking) }
-  }
   claim every method except [set_share] { @share == old @share }
+  // No lesson ever has two reservations. As a claim about values, this would be tested each time
+  // that an account is read, which is too slow.
+  claim every method { not (old self).has_no_doubles() or @has_no_doubles() }
 
 pub Account is store.Row
 
-pub fn Account.new(share: Units) -> Account { Account { share } }
+pub spec fn Account.has_no_doubles(self) -> Bool {
+  every booking, _ in @reserved {
+    every other, _ in @reserved { other == booking or as_booked(other) != as_booked(booking) }
+  }
+}
+
+pub fn Account.new(share: Units) -> Account {
+  claim result.has_no_doubles()
+
+  Account { share }
+}
 
 pub fn Account.total_reserved(self) -> Units { @reserved.values().sum() }
 
@@ -108,6 +120,7 @@ pub fn Account.set_share(edit self, share: Units) -> Bool {
 
 // Returns that lesson's booking as it stands now, or none if it's gone.
 fn Account.current(self, lesson: Booking) -> Booking? {
+  if @reserved.has(lesson) { return lesson }
   for booking, _ in @reserved {
     if booking.is_same_lesson(lesson) { return booking }
   }
