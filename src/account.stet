@@ -21,6 +21,11 @@ pub data Booking {
 }
 
 pub fn Booking.extended(self, length: Duration) -> Booking {
+  claim result.ends == @ends + length and as_booked(result) == as_booked(self)
+
+  // **Sessions.** None loses its lesson, and no other gains it.
+  claim every traffic: Traffic { belongs_to(result, traffic) == belongs_to(self, traffic) }
+
   Booking { ..self, ends: @ends + length, booked_end: @booked_end else @ends }
 }
 
@@ -32,6 +37,8 @@ pub spec fn as_booked(booking: Booking) -> Booking {
 // Whether they're one lesson, however either has been extended. A session or a receipt may hold a
 // booking from before an extension, so `==` won't do for those.
 fn Booking.is_same_lesson(self, other: Booking) -> Bool {
+  claim result == (as_booked(self) == as_booked(other))
+
   @starts == other.starts
     and (@booked_end else @ends) == (other.booked_end else other.ends)
     and @course == other.course
@@ -52,7 +59,11 @@ fn Traffic.attends(self, booking: Booking) -> Bool {
 // A meeting belongs to its course's sessions, and a single lesson to those that called for it.
 pub spec fn belongs_to(booking: Booking, traffic: Traffic) -> Bool {
   traffic is :lesson(called)
-    and if booking.course is some(course) { called.course == course } else { called == booking }
+    and if booking.course is some(course) {
+      called.course == course
+    } else {
+      as_booked(called) == as_booked(booking)
+    }
 }
 
 // Whether it's one of the traffic's lessons, and is on.
@@ -119,7 +130,14 @@ pub fn Account.set_share(edit self, share: Units) -> Bool {
 // ## Reservations
 
 // Returns that lesson's booking as it stands now, or none if it's gone.
-fn Account.current(self, lesson: Booking) -> Booking? {
+pub fn Account.current(self, lesson: Booking) -> Booking? {
+  claim if @reserved.has(lesson) { result == lesson }
+  claim if result is some(found) {
+    @reserved.has(found) and as_booked(found) == as_booked(lesson)
+  } else {
+    every booking, _ in @reserved { as_booked(booking) != as_booked(lesson) }
+  }
+
   if @reserved.has(lesson) { return lesson }
   for booking, _ in @reserved {
     if booking.is_same_lesson(lesson) { return booking }
@@ -131,7 +149,7 @@ fn Account.current(self, lesson: Booking) -> Booking? {
 // Reserves at the price by day, which is enough at any hour.
 pub fn Account.book(edit self, booking: Booking, bytes: ByteCount) {
   claim succeeds
-    == (not (old @reserved).has(booking)
+    == ((old self).current(booking) is none
       and old @reserved.size < max_bookings
       and bytes * 100 <= old @free())
   claim if succeeds { @reserved.get(booking) == bytes * 100 }
@@ -167,6 +185,24 @@ pub fn Account.book_all(edit self, bookings: [Booking], bytes: ByteCount) {
 
 // Makes a lesson end later, and reserves more for it at the price by day.
 pub fn Account.extend(edit self, booking: Booking, length: Duration, bytes: ExtraBytes) {
+  // **Both or neither.** It gets the minutes and the bytes whenever that much is free.
+  spec longer = booking.extended(length)
+  claim succeeds == ((old @reserved).has(booking) and bytes * 100 <= old @free())
+  claim if succeeds {
+    (old @reserved).get(booking) is some(had) and @reserved.get(longer) == had + bytes * 100
+  } else {
+    identical(self, old self)
+  }
+
+  // It costs the school just those bytes, and no other lesson anything.
+  claim if succeeds and (old self).has_no_doubles() { @free() == old @free() - bytes * 100 }
+  claim if succeeds { longer == booking or not @reserved.has(booking) }
+  claim every other: Booking {
+    other == booking or other == longer or @reserved.get(other) == (old @reserved).get(other)
+  }
+
+  claim identical(self, Account { ..old self, reserved: @reserved })
+
   left = @reserved.get(booking) else fail Rejection.missing
   if bytes * full_rate > @free() { fail Rejection.funds }
   _ = @reserved.swap_remove(booking)
@@ -256,6 +292,14 @@ pub fn Account.source_for(self, traffic: Traffic, hour: Hour, now: Moment) -> So
   claim if result is some(:reservation(booking)) { is_on_for(booking, traffic, now) }
   claim every booking, units in @reserved {
     if @is_due(booking, traffic, now) and units >= hour.rate {
+      result is some(:reservation(payer)) and payer == booking
+    }
+  }
+
+  // A single lesson is always the one that's due, however it has been extended.
+  claim every booking, units in @reserved {
+    is_single = booking.course is none and @has_no_doubles()
+    if is_single and is_on_for(booking, traffic, now) and units >= hour.rate {
       result is some(:reservation(payer)) and payer == booking
     }
   }
@@ -423,13 +467,13 @@ pub fn Account.charge(
 }
 
 // Takes back the charge for bytes that weren't carried after all. It goes back where it came from,
-// or becomes free if that was a lesson that has since ended.
+// even if that lesson has been extended since, or becomes free if it has ended.
 pub fn Account.refund(edit self, paid: Charge, bytes: ByteCount) {
   require bytes <= paid.bytes and bytes * paid.rate <= @spent
 
   claim @spent == old @spent - bytes * paid.rate and @share == old @share
   claim every booking, units in old @reserved {
-    is_source = paid.source is :reservation(own) and own == booking
+    is_source = paid.source is :reservation(own) and (old self).current(own) == booking
     @reserved.get(booking) == units + if is_source { bytes * paid.rate } else { 0 }
   }
 
@@ -474,4 +518,26 @@ pub fn refund_undoes_charge(
     and after.free() == before.free()
     and after.left_today(later) == before.left_today(later)
     and before.reserved.all((booking, units) => after.reserved.get(booking) == units)
+}
+
+// **Extensions.** A lesson loses nothing by being extended while a piece that it paid for is under
+// way. This function is only here to be proved.
+pub fn refund_follows_extension(
+  before: Account,
+  traffic: Traffic,
+  wanted: ByteCount,
+  hour: Hour,
+  now: Moment,
+  length: Duration,
+  bytes: ExtraBytes,
+) -> Bool {
+  claim result or not before.has_no_doubles()
+
+  var after = copy before
+  paid = after.charge(traffic, wanted, hour, now) else return true
+  :reservation(booking) = paid.source else return true
+  after.extend(booking, length, bytes) catch _ { return true }
+  after.refund(paid, paid.bytes)
+  had = before.reserved.get(booking) else return false
+  after.reserved.get(booking.extended(length)) == had + bytes * full_rate
 }

@@ -6,7 +6,7 @@ import shared_state
 import time
 import server/rules
 import server/saved_state
-import ./account { Booking }
+import ./account { Booking, as_booked }
 import ./amounts { ByteCount, ExtraBytes, Name, Units, full_rate }
 import ./course { Course }
 import ./forecast { Forecast }
@@ -19,15 +19,16 @@ import ./switchboard { Answer, Call, Class, Switchboard, Transfer }
 const max_days_ahead = 366
 
 pub fn run(plan: Plan, school: Name, command: Command) -> Text {
-  // A school books and cancels only for itself.
+  // A school books, extends and cancels only for itself.
   claim before book(_, terms, booker, _, _, _) { identical(terms, plan) and booker == school }
   claim before book_course(_, terms, booker, _, _, _) {
     identical(terms, plan) and booker == school
   }
 
+  claim before extend(_, terms, owner, _, _, _, _) { identical(terms, plan) and owner == school }
   claim before cancel(_, terms, owner, _, _, _) { identical(terms, plan) and owner == school }
 
-  // It's told OK only if that very booking or cancellation was made.
+  // It's told OK only if that very booking, extension or cancellation was made.
   claim if succeeds and command is :book(asked, size) {
     any book(_, _, _, booked, bytes, _) returned _ { booked == asked and bytes == size }
   }
@@ -35,6 +36,12 @@ pub fn run(plan: Plan, school: Name, command: Command) -> Text {
   claim if succeeds and command is :course(asked, size) {
     any book_course(_, _, _, booked, bytes, _) returned _ {
       identical(booked, asked) and bytes == size
+    }
+  }
+
+  claim if succeeds and command is :extend(asked, minutes, size) {
+    any extend(_, _, _, name, length, bytes, _) returned _ {
+      name == asked and length == minutes and bytes == size
     }
   }
 
@@ -178,6 +185,38 @@ fn extend(
   bytes: ExtraBytes,
   now: Moment,
 ) {
+  require length >= 0s
+
+  // **Both or neither.** This school's lesson gets the minutes and the bytes, or nothing changes.
+  spec named = (old state).lesson(plan, school, name, now)
+  claim if fails { identical(state, old state) }
+  claim if succeeds {
+    named is some(found)
+      and found.key.1 == school
+      and found.booking.name == name
+      and (old state).reservation(found.key, found.booking, now) is some(had)
+      and state.reservation(found.key, found.booking.extended(length), now) == had + bytes * 100
+  }
+
+  // It had begun, still lasts a day at most, and can reach its reservation to the end.
+  claim if succeeds and named is some(found) {
+    longer = found.booking.extended(length)
+    longer.starts <= now
+      and longer.ends <= longer.starts + 24h
+      and is_held_in(plan, longer, found.key.0)
+  }
+
+  // **Isolation.** No other lesson changes, not even another meeting of the same course.
+  claim if named is some(found) {
+    state.changed_only(old state, plan, found.key)
+      and state.spent(found.key) == (old state).spent(found.key)
+      and every other: Booking {
+        as_booked(other) == as_booked(found.booking)
+          or state.reservation(found.key, other, now)
+            == (old state).reservation(found.key, other, now)
+      }
+  }
+
   Lesson { key, booking, .. } = state.lesson(plan, school, name, now) else fail Rejection.missing
   if now < booking.starts { fail Rejection.missing }
 

@@ -354,7 +354,8 @@ pub fn State.refund(edit self, plan: Plan, receipt: Receipt, bytes: ByteCount, n
   // It goes back to the reservation or the day that paid, and to no other.
   spec cost = bytes * receipt.paid.rate
   claim every booking: Booking {
-    is_source = receipt.paid.source is :reservation(own) and own == booking
+    is_source = receipt.paid.source is :reservation(own)
+      and (old self).account(plan, receipt.key, now).current(own) == booking
     left = @reservation(receipt.key, booking, now)
     if (old self).reservation(receipt.key, booking, now) is some(units) {
       left == units + if is_source { cost } else { 0 }
