@@ -218,6 +218,28 @@ def a_school_can_use_all_its_sessions_with_all_its_bookings():
         assert left("iqaluit", "reserved") == 500 * 1_000_000 - 256 * 100_000
 
 
+def a_lesson_can_be_extended_by_all_that_is_free_while_its_bytes_cross():
+    with relay("extended"), ThreadPoolExecutor() as pool:
+        book_now("arviat")
+        classroom, studio = pair("arviat", "lesson math", "teacher")
+        received = pool.submit(classroom.input.read)
+        office, stream = Client("arviat"), os.urandom(MEGABYTE)
+        for _ in range(10):
+            sender = pool.submit(studio.socket.sendall, stream)
+            assert office.ask("EXTEND math 60 0") == "OK"
+            sender.result()
+
+        share = left("arviat", "share")
+        assert office.ask(f"EXTEND math 0 {10**15}") == "ERR funds"
+        assert office.ask(f"EXTEND math 0 {share - 10**9}") == "OK"
+        studio.send_and_finish(stream)
+        assert received.result() == stream * 11
+
+    with relay("extended"):
+        assert timetable_of("teacher")[0][3] == "660"
+        assert left("arviat", "reserved") == share - 11 * MEGABYTE
+
+
 def a_school_that_fills_a_small_machine_shuts_out_no_other():
     ways = {
         "lesson": lambda: pair("iqaluit", "lesson math", "teacher"),
@@ -427,6 +449,7 @@ def a_session_that_is_cut_short_is_reset():
 for test in [
     large_streams_cross_whole_and_are_charged_exactly,
     a_school_can_use_all_its_sessions_with_all_its_bookings,
+    a_lesson_can_be_extended_by_all_that_is_free_while_its_bytes_cross,
     a_school_that_fills_a_small_machine_shuts_out_no_other,
     waiting_content_servers_shut_out_no_lesson,
     a_teacher_can_dial_first_on_a_crowded_machine,
