@@ -5,7 +5,8 @@ and remote parties (distant teachers and content servers) dial in and are paired
 
 - The month's cap is divided among the schools by weight.
 - A booked **lesson** has its bytes set aside, and gives back what it didn't use when it ends. A
-  **course** books a term's lessons at once, under one name.
+  **course** books a term's lessons at once, under one name. A class that's running over can be
+  **extended**.
 - The rest of a school's share is spread evenly over the school days that remain. **Browsing** runs
   at full speed within the day's allowance. Past it, the school is slowed, and at one and a half
   times the allowance it's paused until the next school morning.
@@ -51,6 +52,7 @@ saved. Everyone begins with `HELLO token`.
 | `LEFT` | `OK month= share= spent= reserved= free= today= later_days=`, in bytes at the daytime price |
 | `BOOK lesson teacher start minutes bytes` | `OK`. It names the lesson, and `start` is like `2027-03-02T09:00:00-05:00` |
 | `COURSE lesson teacher first last days time minutes bytes` | `OK n`, the number of meetings booked |
+| `EXTEND lesson minutes bytes` | `OK`. The lesson that's on ends that much later, and has that many more bytes |
 | `CANCEL lesson` | `OK`. For a course, it cancels every meeting that's left |
 | `CANCEL lesson date` | `OK`. It cancels just the one that starts on that local date |
 | `LESSONS` | a listing of `lesson teacher start minutes bytes-left` |
@@ -65,6 +67,14 @@ first that applies of `bad` (also for a time that the clock skips), `missing`, `
 `split` and `exists`, and then `ERR many 2027-04` or `ERR funds 2027-04` for the earliest month that
 can't hold its meetings. A classroom may stay connected all week. Whichever meeting is on pays for
 its session, which otherwise counts as browsing.
+
+`EXTEND math 15 500000000` applies to the lesson of that name that's on now. For a course that's just
+the meeting that's on, or the earlier of two. The minutes are 0 to 1440, and either number may be 0,
+but not both. The bytes are set aside at the daytime price, and a session that's open goes on without
+calling again. A refusal changes nothing, and is the first that applies of `bad` (an argument),
+`missing` (no such lesson is on), `bad` (it would last over 1440 minutes in all), `funds` and `split`
+(it would run into the next month). Each `EXTEND` adds more, so after `ERR down` or a lost reply,
+look at `LESSONS` before you send it again.
 
 A transfer's `finish` is a time, or `unanswered`, `distant` (over 90 days off) or `unknown` (it has
 reached its size). It supposes that the school does no more browsing, that lessons use all that
@@ -102,9 +112,9 @@ tables and how much a socket's write sent, and they take the calendar's word for
 - The plan's shares add up to no more than the cap, and what a school has spent and reserved never
   passes its share.
 - Nobody is served until every saved account, from the current month on, has the plan's share. That
-  forgets no spending or reservation, and no later charge, refund, booking or cancellation changes a
-  share. So each of those months fits the cap, however the plan was edited. An earlier month isn't
-  covered, should the clock be set back into it.
+  forgets no spending or reservation, and no later charge, refund, booking, extension or
+  cancellation changes a share. So each of those months fits the cap, however the plan was edited.
+  An earlier month isn't covered, should the clock be set back into it.
 - Spending the allowance leaves as much again for every later school day, and going over takes at
   most half a day's worth from them. Bulk is never paid for by day.
 
@@ -113,8 +123,8 @@ tables and how much a socket's write sent, and they take the calendar's word for
   session, while the lesson is on, and always does if it covers a byte. If two of a course's meetings
   are on, it's the earlier that always does. No write that a reservation has paid for begins after
   the lesson ends. Stopping one that's under way is only tested.
-- A lesson begins and ends in the month that holds its reservation, when it's booked and each time
-  that the relay starts.
+- A lesson begins and ends in the month that holds its reservation, when it's booked or extended
+  and each time that the relay starts.
 - When the lesson ends or is canceled, the rest is free again.
 - Booking and canceling change only that lesson's or course's reservations, in the school's own
   accounts. That a lesson is found by its name and date, and that a valid booking is accepted, are
@@ -123,6 +133,12 @@ tables and how much a socket's write sent, and they take the calendar's word for
   meeting left in any month. Each is a single change, which the store saves whole or not at all.
   Working out when the meetings are, and that a later course is never mistaken for an earlier one,
   are only tested.
+- An extension gives one of the school's own lessons both the minutes and the bytes, in a single
+  change, or else changes nothing. No other lesson changes, not even another meeting of its course.
+  The lesson had begun and hadn't ended, and still lasts a day at most.
+- An extended lesson belongs to just the same sessions as before, and never has two reservations.
+  Reading the numbers from the line, that the earlier of two meetings is picked, that a valid
+  extension is accepted, and which refusal is given, are only tested.
 
 **Charges**
 - Each piece that's read from a session is written on in order, and each step starts at the first
@@ -133,7 +149,8 @@ tables and how much a socket's write sent, and they take the calendar's word for
 - A charge adds exactly its bytes times the rate at that moment, by the same clock that sessions go
   by, and no write begins after that hour has ended. Stopping one that's under way is only tested.
 - A refund is asked for just the bytes that weren't sent. It takes off exactly what they cost, and
-  gives it back to the reservation or the day's allowance that paid.
+  gives it back to the reservation or the day's allowance that paid, even if the lesson has been
+  extended since.
 - Outside src/state.stet, no other code edits an account, makes a charge or starts the accounts
   afresh. The compiler checks that.
 

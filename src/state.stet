@@ -222,7 +222,7 @@ spec fn State.promised(self, key: AccountKey) -> Int {
   if @accounts.row(key) is some(saved) { saved.spent + saved.reserved.values().sum() } else { 0 }
 }
 
-// A charge, a refund, a booking or a cancellation leaves the plan's shares in place.
+// A charge, a refund, a booking, an extension or a cancellation leaves the plan's shares in place.
 pub proof fn shares_stay(
   before: State,
   after: State,
