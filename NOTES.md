@@ -1,9 +1,9 @@
 # Notes
 
 ## Open questions
-- **May a lesson be extended into the next month?** The ticket doesn't say. Its bytes are held in one
-  month's account, and nothing carries over, so I refuse that with `ERR split`, as `BOOK` does. It
-  comes after the ticket's four refusals.
+- **May a lesson be extended into the next month?** The ticket doesn't say. Its bytes are held in
+  one month's account, and nothing carries over, so I refuse that with `ERR split`, as `BOOK` does.
+  It comes after the ticket's four refusals.
 - **Which words book an extended lesson again?** I take them to be those of its `BOOK`. So if a
   50-minute lesson is extended to 65 and canceled, an open session can use a new booking for 50
   minutes, but has to call again to use one for 65.

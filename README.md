@@ -68,13 +68,13 @@ first that applies of `bad` (also for a time that the clock skips), `missing`, `
 can't hold its meetings. A classroom may stay connected all week. Whichever meeting is on pays for
 its session, which otherwise counts as browsing.
 
-`EXTEND math 15 500000000` applies to the lesson of that name that's on now. For a course that's just
-the meeting that's on, or the earlier of two. The minutes are 0 to 1440, and either number may be 0,
-but not both. The bytes are set aside at the daytime price, and a session that's open goes on without
-calling again. A refusal changes nothing, and is the first that applies of `bad` (an argument),
-`missing` (no such lesson is on), `bad` (it would last over 1440 minutes in all), `funds` and `split`
-(it would run into the next month). Each `EXTEND` adds more, so after `ERR down` or a lost reply,
-look at `LESSONS` before you send it again.
+`EXTEND math 15 500000000` applies to the lesson of that name that's on now. For a course that's
+just the meeting that's on, or the earlier of two. The minutes are 0 to 1440, and either number may
+be 0, but not both. The bytes are set aside at the daytime price, and a session that's open goes on
+without calling again. A refusal changes nothing, and is the first that applies of `bad` (an
+argument), `missing` (no such lesson is on), `bad` (it would last over 1440 minutes in all), `funds`
+and `split` (it would run into the next month). Each `EXTEND` adds more, so after `ERR down` or a
+lost reply, look at `LESSONS` before you send it again.
 
 A transfer's `finish` is a time, or `unanswered`, `distant` (over 90 days off) or `unknown` (it has
 reached its size). It supposes that the school does no more browsing, that lessons use all that
