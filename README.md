@@ -108,73 +108,76 @@ With the relay above running, in bash:
 The proofs are about calls that return. They take the libraries' word for the store, the shared
 tables and how much a socket's write sent, and they take the calendar's word for the hour.
 
+Three things that many of these rules rest on are only tested:
+- **Saving.** The rules are proved of the accounts as they're edited. That each edit reaches the
+  disk, before the reply or the bytes are sent, is only tested.
+- **Finding the lesson.** A command is proved to act on a lesson of the name that was given. That
+  it finds the right one, and that `CALL lesson` ties the session to that booking, are only tested.
+- **Requests and replies.** Reading a request, accepting every valid one, choosing the refusal, and
+  what `LEFT`, `TRANSFERS` and a school's `LESSONS` show, are only tested.
+
 **The cap**
 - The plan's shares add up to no more than the cap, and what a school has spent and reserved never
   passes its share.
-- Nobody is served until every saved account, from the current month on, has the plan's share. That
-  forgets no spending or reservation, and no later charge, refund, booking, extension or
-  cancellation changes a share. So each of those months fits the cap, however the plan was edited.
-  An earlier month isn't covered, should the clock be set back into it.
-- Spending the allowance leaves as much again for every later school day, and going over takes at
-  most half a day's worth from them. Bulk is never paid for by day.
+- However the plan is edited, this month and later ones fit the cap. The relay gives their accounts
+  the plan's shares before it serves anyone, forgets no spending or reservation in doing so, and
+  changes no share afterward. An earlier month isn't covered, should the clock be set back into it.
+- Spending the day's allowance leaves as much again for every later school day, and going over takes
+  at most half a day's worth from them. Lessons aren't held to that: booking or extending one can
+  take all that the school has free.
+- Bulk is never paid for by day.
 
 **Reservations**
-- A booking sets all its bytes aside. A reservation pays only for its own lesson's or course's
-  session, while the lesson is on, and always does if it covers a byte. If two of a course's meetings
-  are on, it's the earlier that always does. No write that a reservation has paid for begins after
-  the lesson ends. Stopping one that's under way is only tested.
+- A booking sets all its bytes aside, and a course that's accepted does so for every meeting.
+  Working out when the meetings are, and that a refused course books nothing, are only tested.
+- A reservation pays only for its own lesson's or course's session, while the lesson is on, and
+  always does if it covers a byte. If two of a course's meetings are on, it's the earlier that
+  always does. That a later course is never mistaken for an earlier one is only tested.
+- When a lesson ends or is canceled, what it didn't use is free again. A course that's canceled has
+  no meeting left in any month.
+- Booking, extending and canceling change no other lesson or course, and no other school's account.
+- An extension gives one lesson both the minutes and the bytes, or else changes nothing. It leaves a
+  course's other meetings alone. The lesson was on, still lasts a day at most, still pays for the
+  same sessions, and never has two reservations.
 - A lesson begins and ends in the month that holds its reservation, when it's booked or extended
   and each time that the relay starts.
-- When the lesson ends or is canceled, the rest is free again.
-- Booking and canceling change only that lesson's or course's reservations, in the school's own
-  accounts. That a lesson is found by its name and date, and that a valid booking is accepted, are
-  only tested.
-- A course that's accepted has every meeting's bytes set aside, and one that's canceled has no
-  meeting left in any month. Each is a single change, which the store saves whole or not at all.
-  Working out when the meetings are, and that a later course is never mistaken for an earlier one,
-  are only tested.
-- An extension gives one of the school's own lessons both the minutes and the bytes, in a single
-  change, or else changes nothing. No other lesson changes, not even another meeting of its course.
-  The lesson had begun and hadn't ended, and still lasts a day at most.
-- An extended lesson belongs to just the same sessions as before, and never has two reservations.
-  Reading the numbers from the line, that the earlier of two meetings is picked, that a valid
-  extension is accepted, and which refusal is given, are only tested.
 
 **Charges**
-- Each piece that's read from a session is written on in order, and each step starts at the first
-  byte that hasn't been sent. The relay shuts a stream down only once its sender has.
-- Each step makes at most one charge, to the caller's school, and writes just the bytes that it paid
-  for, after the charge is saved. Only the greeting is written without a charge. A save is only
-  tried again if it had no effect.
-- A charge adds exactly its bytes times the rate at that moment, by the same clock that sessions go
-  by, and no write begins after that hour has ended. Stopping one that's under way is only tested.
-- A refund is asked for just the bytes that weren't sent. It takes off exactly what they cost, and
-  gives it back to the reservation or the day's allowance that paid, even if the lesson has been
-  extended since.
-- Outside src/state.stet, no other code edits an account, makes a charge or starts the accounts
-  afresh. The compiler checks that.
+- A session's bytes are sent on in order, with none repeated or skipped. The relay ends a stream
+  cleanly only once its sender has.
+- Apart from the greeting, every byte is charged to the caller's school before it's sent.
+- A charge is exactly its bytes times the rate at that moment. No write begins after the hour that
+  it was priced in, or after the lesson that paid for it has ended. Stopping one that's under way is
+  only tested.
+- If a write is cut short or comes too late, a refund is asked for just the bytes that weren't sent.
+  It gives exactly their cost back to the reservation or the day's allowance that paid, even if the
+  lesson has been extended since.
+- Each attempt to send makes one charge at most, and a save is only tried again if it had no effect.
+  That no charge is left with neither a write nor a refund is only tested.
+- Nothing changes an account but these charges and refunds, the school's own commands, and taking up
+  the plan's shares at the start.
 
 **Waiting**
 - A charge changes no other school's account. Whether a school's traffic goes, waits or is slowed
-  depends on no other school's account.
+  depends on no other school's account. The schools still share the relay's processor and its disk.
 - A lesson or browsing is never paused or slowed while a reservation or the day's allowance covers
-  it. A session that's held back asks again within 5 seconds, and never plans to sleep past the
-  start of its lesson, or past a whole minute. That meetings start on one is only tested.
-- Slowed and bulk traffic gets the first turn that's free in its own school's lane. A turn holds the
-  lane for as long as its bytes take at the plan's speed, no two overlap, and the bytes aren't sent
-  before it. A session that stops waiting gives up a turn. That it's the right one is only tested.
-- This covers the waits that the relay chooses for a session. The schools still share its processor
-  and its disk.
+  it. A session that's held back plans to check again within 5 seconds, or as its lesson or the next
+  minute starts, if that's sooner. That a course's meetings start on the minute is only tested.
+- Slowed traffic and bulk each keep to the plan's speed by taking turns, in a queue that's their
+  school's own. A turn is the first that's free, lasts as long as its bytes take at that speed, and
+  overlaps no other. Its bytes aren't sent before it. It isn't proved that sessions get even shares.
+- A session that stops waiting gives up a turn. That it's the right one is only tested.
 
 **Pairing**
 - An end has one partner at most, and keeps it until it leaves. One of the two made the call, the
   other is the party that was called, and each is given the other's socket.
 - An answer that names a class is paired only with that school's call, to that party, for a lesson
-  of that name. Reading the names from the line, and checking the booking, are only tested.
+  of that name. It may be a call that's still waiting from an earlier lesson of that name. Checking
+  that the class is booked with that party is only tested.
 - Each command, call and answer is made in the name of whoever signed in. Checking the token is only
   tested.
 - The lessons that are picked for a timetable are all booked with the party that signed in. That
-  none is left out, and their order and wording, are only tested.
+  none is left out, and their order, are only tested.
 
 **Connections**
 - An answer is left waiting only if there's a place for it. It's never refused while its party has
@@ -186,12 +189,12 @@ tables and how much a socket's write sent, and they take the calendar's word for
   school keeps to its places, and that everyone can then sign in, are only tested.
 
 ## What's only tested
-The calendar (local time, school days and when an hour ends), reading the plan, dividing the cap in
-proportion to the weights, sign-in, parsing and the wording of replies, the limits on calls,
-commands and timetables, that a call and an answer that are due to be paired are, and in which
-order, that a school gets its overdraft before it's paused, and the finishing times. So is what the
-sockets, the timers and the disk really do: that a session sleeps only as long as it planned to,
-that one that's cut short is reset, and that charges survive crashes.
+Besides what's named above: the calendar (local time, school days and when an hour ends), reading
+the plan, dividing the cap in proportion to the weights, the limits on calls, commands and
+timetables, that a call and an answer that are due to be paired are, and in which order, that a
+school gets its overdraft before it's paused, and the finishing times. So is what the sockets, the
+timers and the disk really do: that a session sleeps only as long as it planned to, that one that's
+cut short is reset, and that a crash loses no charge and leaves no course or extension half made.
 
 ## What's checked at run time
 An account that's read from disk is within its share. A refund is for no more than was charged, and
