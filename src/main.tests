@@ -2,7 +2,8 @@
 import io
 import server/scenarios { checkpoint, send_sigterm, start }
 import ./samples
-import ./scenes { ask, filler, left, pair, receive, send, set_clock, with_relay }
+import ./scenes { ask, filler, left, lessons, pair, receive, send, set_clock }
+import ./scenes { with_example, with_relay }
 
 with scenarios
 
@@ -121,6 +122,36 @@ test "a school that has used the month can only be taken out of the plan in the 
     set_clock("2027-04-01T00:00:00-04:00")
     start(["TOKENS=iqaluit:iqaluit-0123456789abcdef"])
     expect left("iqaluit", "share") == 2_530_000
+  })
+}
+
+// Starts the relay with the example plan, in which the teacher's party has that name.
+fn start_with_teacher(name: Str) {
+  io.save("plan.json", samples.example_json.replace("teacher", name))
+  start(["TOKENS=arviat:arviat-0123456789abcdef,{name}:{name}-0123456789abcdef"])
+}
+
+test "a teacher can't be renamed until their lesson is canceled or has ended" {
+  with_example(() => {
+    expect ask("arviat", samples.math_lesson) == "OK"
+    set_clock("2027-03-01T08:30:00-05:00")
+    send_sigterm()
+    since = checkpoint()
+    start_with_teacher("tutor")
+    expect since.exit_codes() == [2]
+    expect since.was_logged("arviat's lesson math is booked with teacher")
+
+    start_with_teacher("teacher")
+    expect lessons("arviat") == ["math teacher 2027-03-01T09:00:00-05:00 50 1000000000"]
+    if each(true, false) {
+      expect ask("arviat", "CANCEL math") == "OK"
+    } else {
+      set_clock("2027-03-01T09:50:00-05:00")
+    }
+
+    send_sigterm()
+    start_with_teacher("tutor")
+    expect lessons("arviat") == []
   })
 }
 
