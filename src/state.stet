@@ -89,14 +89,19 @@ pub spec fn is_held_in(plan: Plan, booking: Booking, month: time.Date) -> Bool {
     and plan.calendar.hour_at(booking.ends - 1us).month == month
 }
 
-// Whether each lesson that's still to be given can reach its reservation.
+// Whether a class could call the lesson under that plan, and be paid for from that month.
+spec fn can_be_given(plan: Plan, booking: Booking, month: time.Date) -> Bool {
+  plan.remotes.has(booking.teacher) and is_held_in(plan, booking, month)
+}
+
+// Whether each lesson that hasn't ended can still be given.
 spec fn State.lessons_stay(self, plan: Plan, now: Moment) -> Bool {
   every key: AccountKey { @lessons_stay_in(plan, key, now) }
 }
 
 spec fn State.lessons_stay_in(self, plan: Plan, key: AccountKey, now: Moment) -> Bool {
   every booking: Booking {
-    @reservation(key, booking, now) is none or is_held_in(plan, booking, key.0)
+    @reservation(key, booking, now) is none or can_be_given(plan, booking, key.0)
   }
 }
 
