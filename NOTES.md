@@ -124,3 +124,6 @@ The rest:
   month can only be taken out in the next.
 - The relay also refuses to start if a change of time zone would move a booked lesson, or part of
   one, into another month. The school can cancel it under the old zone, or it can be left to end.
+- It refuses too if a lesson that hasn't ended, in any month, is booked with a party that isn't one
+  of the plan's remotes. The message names one such lesson, with its school and party. The school
+  can cancel it under the old plan, or it can be left to end.

@@ -23,9 +23,10 @@ from 16 random bytes. The relay doesn't encrypt, so run it over a private networ
 
 In the plan, `cap_bytes` is for a calendar month at the daytime price, and a byte at night counts as
 `percent` of one. School days are Monday to Friday, apart from `holidays`. Both speeds are for each
-school. To change the plan or the tokens, restart the relay.
+school. To change the plan or the tokens, restart the relay. Before you rename or remove a remote
+party, have the schools cancel their lessons with it, or the relay will refuse to start.
 
-Restart it too if the clock is set back into an earlier month. Traffic goes on, with that month's
+Restart the relay too if the clock is set back into an earlier month. Traffic goes on, with that month's
 accounts. But if the plan has been edited since, some schools have their old shares there and some
 their new ones, and together they can pass the cap. A restart gives them all the plan's shares, or
 refuses the plan if a school has already used more than its new one.
@@ -141,6 +142,7 @@ Three things that many of these rules rest on are only tested:
   same sessions, and never has two reservations.
 - A lesson begins and ends in the month that holds its reservation, when it's booked or extended
   and each time that the relay starts.
+- The relay starts only if every lesson that hasn't ended is booked with a party in the plan.
 
 **Charges**
 - A session's bytes are sent on in order, with none repeated or skipped. The relay ends a stream

@@ -107,6 +107,8 @@ fn adopt_shares(terms: Plan) {
         "{school} has spent or reserved more in {month.year_month()} than its new share"
       :lesson_moved((_, school), booking) =>
         "its time zone would move {school}'s lesson {booking.name} into another month"
+      :party_missing((_, school), booking) =>
+        "it has no remote {booking.teacher}, whom {school} has booked for {booking.name}"
     })
   }
 }

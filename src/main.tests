@@ -139,7 +139,7 @@ test "a teacher can't be renamed until their lesson is canceled or has ended" {
     since = checkpoint()
     start_with_teacher("tutor")
     expect since.exit_codes() == [2]
-    expect since.was_logged("arviat's lesson math is booked with teacher")
+    expect since.was_logged("no remote teacher, whom arviat has booked for math")
 
     start_with_teacher("teacher")
     expect lessons("arviat") == ["math teacher 2027-03-01T09:00:00-05:00 50 1000000000"]

@@ -144,18 +144,23 @@ pub fn State.edit_account<T: Owned, E>(
 }
 
 // Why an edited plan can't be adopted.
-pub type Conflict = share_too_small(AccountKey) | lesson_moved(AccountKey, Booking)
+pub type Conflict =
+  | share_too_small(AccountKey)
+  | lesson_moved(AccountKey, Booking)
+  | party_missing(AccountKey, Booking)
 
 spec fn State.has_conflict(self, plan: Plan, conflict: Conflict, now: Moment) -> Bool {
   match conflict {
     :share_too_small(key) => @promised(key) > plan.share_of(key.1)
     :lesson_moved(key, booking) =>
       @reservation(key, booking, now) is not none and not is_held_in(plan, booking, key.0)
+    :party_missing(key, booking) =>
+      @reservation(key, booking, now) is not none and not plan.remotes.has(booking.teacher)
   }
 }
 
-// Fails if the plan's time zone takes a lesson out of the month that holds its reservation. That
-// may be a month that's over, by the new zone.
+// Fails if the plan lacks a lesson's party, or if its time zone takes a lesson out of the month
+// that holds its reservation. That may be a month that's over, by the new zone.
 fn State.check_lessons_stay(self, plan: Plan, now: Moment) {
   claim if succeeds { @lessons_stay(plan, now) }
   claim if fails Conflict(conflict) { @has_conflict(plan, conflict, now) }
@@ -165,6 +170,7 @@ fn State.check_lessons_stay(self, plan: Plan, now: Moment) {
     invariant every i in 0..done { @lessons_stay_in(plan, keys[i], now) }
 
     for booking, _ in @account(plan, key, now).reserved {
+      if not plan.remotes.has(booking.teacher) { fail Conflict.party_missing(key, booking) }
       if plan.calendar.month_holding(booking.starts, booking.ends) != key.0 {
         fail Conflict.lesson_moved(key, booking)
       }
@@ -174,7 +180,7 @@ fn State.check_lessons_stay(self, plan: Plan, now: Moment) {
 
 // Gives this month's accounts, and later ones, the plan's shares. If one school kept a larger share
 // than the plan's, the others could pass the cap, so it fails unless they all fit. It also fails
-// if the plan would part a lesson from its reservation.
+// if the plan would part a lesson from its reservation or its teacher.
 pub fn State.adopt_shares(edit self, plan: Plan, now: Moment) {
   claim if succeeds { @follows(plan, plan.calendar.hour_at(now).month) }
   claim if fails Conflict(conflict) { @has_conflict(plan, conflict, now) }
