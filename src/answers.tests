@@ -2,7 +2,7 @@
 import tasks
 import server/scenarios { move_clock, write_bytes }
 import ./samples
-import ./scenes { ask, filler, hello, left, receive, say, send, set_clock, with_plan }
+import ./scenes { ask, dial, filler, hello, left, receive, say, send, set_clock, with_plan }
 
 with scenarios
 
@@ -14,12 +14,6 @@ fn with_two_classes(scene: fn()) {
     expect ask("iqaluit", "BOOK math teacher 2027-03-01T10:00:00-05:00 60 1000000") == "OK"
     scene()
   })
-}
-
-// Signs in on a new connection, sends the line, and returns any reply.
-fn dial(connection: Str, party: Str, line: Str) -> Text {
-  expect hello(connection, party).starts_with("OK")
-  say(connection, line)
 }
 
 fn expect_refusal(party: Str, line: Str, error: Str) {

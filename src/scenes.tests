@@ -34,6 +34,12 @@ pub fn say(connection: Str, line: Str) -> Text {
 
 pub fn hello(connection: Str, party: Str) -> Text { say(connection, "HELLO {token_of(party)}") }
 
+// Signs in on a new connection, sends the line, and returns any reply.
+pub fn dial(connection: Str, party: Str, line: Str) -> Text {
+  expect hello(connection, party).starts_with("OK")
+  say(connection, line)
+}
+
 // Sends one command on a connection of its own.
 pub fn ask(school: Str, command: Str) -> Text {
   connection = "office of {school}"

@@ -1,0 +1,83 @@
+// Calls that are still waiting when their lesson ends or is canceled.
+import server/scenarios { write_bytes_until }
+import ./samples { math_course, math_lesson }
+import ./scenes { ask, dial, filler, lessons, receive, send, set_clock, with_example }
+
+with scenarios
+
+fn expect_refusal_within(connection: Str, limit: Duration) {
+  reply = write_bytes_until(connection, "", limit, _ => false)
+  expect reply.bytes() == "ERR missing\n" and reply.is_closed()
+}
+
+test "Monday's call is refused as its lesson ends, and Tuesday's class gets Tuesday's teacher" {
+  with_example(() => {
+    expect ask("arviat", math_lesson) == "OK"
+    set_clock("2027-03-01T09:00:00-05:00")
+    expect dial("monday", "arviat", "CALL lesson math") == ""
+    set_clock("2027-03-01T09:48:00-05:00")
+    expect scenes.count_received("monday", 2m - 200ms) == 0
+    expect_refusal_within("monday", 5s)
+
+    set_clock("2027-03-02T09:00:00-05:00")
+    expect ask("arviat", "BOOK math teacher 2027-03-02T09:00:00-05:00 50 1000000000") == "OK"
+    expect dial("studio", "teacher", "ANSWER arviat math") == ""
+    expect dial("tuesday", "arviat", "CALL lesson math") == "OK 3 arviat teacher lesson math"
+    expect receive("studio") == "OK 3 arviat teacher lesson math\n"
+    send("studio", filler(2_000))
+    expect receive("tuesday") == filler(2_000)
+    expect lessons("arviat") == ["math teacher 2027-03-02T09:00:00-05:00 50 999998000"]
+  })
+}
+
+test "no answer gets a canceled lesson's call, though its name is booked again at once" {
+  with_example(() => {
+    expect ask("arviat", each(math_lesson, math_course)).starts_with("OK")
+    set_clock("2027-03-01T08:30:00-05:00")
+    for (name, party) in [("office", "arviat"), ("named", "teacher"), ("plain", "teacher")] {
+      _ = scenes.hello(name, party)
+    }
+
+    expect dial("class", "arviat", "CALL lesson math") == ""
+    again = "BOOK math teacher 2027-03-01T10:00:00-05:00 50 1000000000"
+    expect scenes.say("office", "CANCEL math\n{again}") == "OK\nOK"
+    send("named", "ANSWER arviat math\n")
+    send("plain", "ANSWER\n")
+    expect_refusal_within("class", 4s)
+    expect receive("named") == "" and receive("plain") == ""
+  })
+}
+
+test "a call goes on waiting through an extension" {
+  with_example(() => {
+    expect ask("arviat", math_lesson) == "OK"
+    set_clock("2027-03-01T09:00:00-05:00")
+    expect dial("class", "arviat", "CALL lesson math") == ""
+    set_clock("2027-03-01T09:45:00-05:00")
+    expect ask("arviat", "EXTEND math 15 0") == "OK"
+    scenarios.wait(15m)
+    expect dial("studio", "teacher", "ANSWER arviat math") == "OK 1 arviat teacher lesson math"
+  })
+}
+
+test "a course's call waits for as long as a meeting is left, in any month" {
+  with_example(() => {
+    expect ask("arviat", math_course) == "OK 10"
+    set_clock("2027-03-01T09:00:00-05:00")
+    for room in ["first", "second"] { expect dial(room, "arviat", "CALL lesson math") == "" }
+    expect ask("arviat", "CANCEL math 2027-03-01") == "OK"
+    set_clock("2027-03-05T09:00:00-05:00")
+    scenarios.wait(10s)
+    expect dial("studio", "teacher", "ANSWER arviat math") == "OK 1 arviat teacher lesson math"
+
+    set_clock("2027-03-31T09:00:00-04:00")
+    expect scenes.count_received("second", 10s) == 0
+    set_clock("2027-04-09T09:50:00-04:00")
+    expect_refusal_within("second", 5s)
+
+    // The session that was paired goes on.
+    expect receive("first") == "OK 1 arviat teacher lesson math\n"
+    send("studio", "goodbye")
+    expect receive("first") == "goodbye"
+  })
+}
