@@ -81,3 +81,76 @@ test "a course's call waits for as long as a meeting is left, in any month" {
     expect receive("first") == "goodbye"
   })
 }
+
+// ## Any history of one name, beside a plain record of which calls still have a lesson
+
+type Hours = Int where 1 <= it <= 12
+type Step = book(Hours) | book_course | extend(Hours) | cancel | pass(Hours) | call | answer(Bool)
+
+type History {
+  hour: Int = 0,      // since 08:00 on Monday
+  ends: Int? = none,  // the hour at which the name's last meeting ends
+  is_course: Bool = false,
+  waiting: List<Text> = [],  // the calls that still have a lesson, oldest first
+  stale: List<Text> = [],    // those that don't
+}
+
+fn at_hour(hour: Int) -> Moment { samples.moment("2027-03-01T08:00:00-05:00") + hour * 1h }
+
+fn History.end_lesson(edit self) {
+  @ends = none
+  @stale += replace(edit @waiting, [])
+}
+
+fn History.take_step(edit self, number: Int, step: Step) {
+  name = "connection-{number}"
+  match step {
+    :book(hours) => if @ends is none {
+      // It began a different number of minutes ago each time, so it's never the same lesson.
+      starts = at_hour(@hour) - number * 1m
+      expect ask("arviat", "BOOK math teacher {starts} {hours * 60 + number} 1") == "OK"
+      (@ends, @is_course) = (@hour + hours, false)
+    }
+    :book_course => if @ends is none and @hour < 26 {
+      course = "COURSE math teacher 2027-03-01 2027-03-02 mon,tue 09:00 60 1"
+      expect ask("arviat", course).starts_with("OK")
+      (@ends, @is_course) = (26, true)
+    }
+    :extend(hours) => if @ends is some(ends) and not @is_course {
+      if ask("arviat", "EXTEND math {hours * 60} 0") == "OK" { @ends = ends + hours }
+    }
+    :cancel => if @ends is not none {
+      expect ask("arviat", "CANCEL math") == "OK"
+      @end_lesson()
+    }
+    :pass(hours) => {
+      @hour += hours
+      set_clock("{at_hour(@hour)}")
+      if @ends is some(ends) and ends <= @hour { @end_lesson() }
+    }
+    :call => if @ends is not none {
+      expect dial(name, "arviat", "CALL lesson math") == ""
+      @waiting.push(name)
+    }
+    :answer(is_named) => {
+      line = if is_named and @ends is not none { "ANSWER arviat math" } else { "ANSWER" }
+      greeting = dial(name, "teacher", line)
+      if @waiting.is_empty() {
+        expect greeting == ""
+        scenarios.close(name)
+      } else {
+        expect receive(@waiting.remove(0)) == "{greeting}\n"
+      }
+    }
+  }
+}
+
+test "a teacher gets just the calls whose lessons aren't over" (steps: [Step; 16]) {
+  with_example(() => {
+    var history = History {}
+    for number, step in steps { history.take_step(number, step) }
+    scenarios.wait(4s)
+    for name in history.stale { expect_refusal_within(name, 1ms) }
+    for name in history.waiting { expect receive(name) == "" }
+  })
+}
