@@ -26,6 +26,7 @@
 12. A teacher sees no lesson that's booked with someone else.
 13. When we extend a lesson, we get both the minutes and the bytes that we asked for, or neither.
 14. Extending one lesson changes no other, not even our course's other meetings.
+15. A teacher never gets a call for a lesson that's over.
 
 ## Other rules
 The owner has settled these:
@@ -98,6 +99,9 @@ The rest:
   are all in use.
 - A call or an answer waits until it's paired or hangs up. Closing the sending side before the `OK`
   counts as hanging up.
+- A call that's still waiting when its lesson ends or is canceled gets `ERR missing` within 5
+  seconds, and is closed. For a course, that's when no meeting is left. No answer gets it in the
+  meantime. If the lesson is booked again at once in the same words, the call may stay.
 - A plain `ANSWER` gets the call of the school that has the fewest sessions with that remote party,
   and then the oldest.
 - `ANSWER school lesson` gets the oldest of that school's calls to this party for a lesson of that

@@ -77,6 +77,9 @@ argument), `missing` (no such lesson is on), `bad` (it would last over 1440 minu
 and `split` (it would run into the next month). Each `EXTEND` adds more, so after `ERR down` or a
 lost reply, look at `LESSONS` before you send it again.
 
+A call waits until it's answered. If its lesson ends or is canceled first, or its course has no
+meeting left, it gets `ERR missing` and is closed.
+
 A transfer's `finish` is a time, or `unanswered`, `distant` (over 90 days off) or `unknown` (it has
 reached its size). It supposes that the school does no more browsing, that lessons use all that
 they've reserved, and that only the transfers that are answered and under their size go on.
@@ -174,8 +177,10 @@ Three things that many of these rules rest on are only tested:
 - An end has one partner at most, and keeps it until it leaves. One of the two made the call, the
   other is the party that was called, and each is given the other's socket.
 - An answer that names a class is paired only with that school's call, to that party, for a lesson
-  of that name. It may be a call that's still waiting from an earlier lesson of that name. Checking
-  that the class is booked with that party is only tested.
+  of that name. Checking that the class is booked with that party is only tested.
+- A lesson's call is paired only if, at that moment, the lesson that it was made for is saved and
+  hasn't ended, or its course has a meeting left. That it's otherwise refused within 5 seconds is
+  only tested.
 - Each command, call and answer is made in the name of whoever signed in. Checking the token is only
   tested.
 - The lessons that are picked for a timetable are all booked with the party that signed in. That

@@ -146,6 +146,14 @@ pub fn Account.current(self, lesson: Booking) -> Booking? {
   none
 }
 
+// Whether the traffic's lesson, or a meeting of its course, is booked here and hasn't ended.
+pub fn Account.has_lesson_for(self, traffic: Traffic, now: Moment) -> Bool {
+  claim result
+    == any booking, _ in @reserved { belongs_to(booking, traffic) and now < booking.ends }
+
+  @reserved.any((booking, _) => now < booking.ends and traffic.attends(booking))
+}
+
 // Reserves at the price by day, which is enough at any hour.
 pub fn Account.book(edit self, booking: Booking, bytes: ByteCount) {
   claim succeeds

@@ -83,7 +83,7 @@ test "a call that was made to one teacher doesn't go to the one that its lesson 
     expect dial("server", "videos", "ANSWER arviat math") == ""
     expect dial("after", "arviat", "CALL lesson math") == "OK 3 arviat videos lesson math"
     expect receive("server") == "OK 3 arviat videos lesson math\n"
-    expect receive("before") == ""
+    expect write_bytes("before", "", 5s).bytes() == "ERR missing\n"
   })
 }
 

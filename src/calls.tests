@@ -48,6 +48,22 @@ test "no answer gets a canceled lesson's call, though its name is booked again a
   })
 }
 
+test "a call that an answer has passed over is refused, though the same lesson is booked again" {
+  with_example(() => {
+    expect ask("arviat", math_lesson) == "OK"
+    for (name, party) in [("office", "arviat"), ("studio", "teacher"), ("class", "arviat")] {
+      _ = scenes.hello(name, party)
+    }
+
+    send("class", "CALL lesson math\n")
+    expect scenes.say("office", "CANCEL math") == "OK"
+    send("studio", "ANSWER\n")
+    expect scenes.say("office", math_lesson) == "OK"
+    expect_refusal_within("class", 4s)
+    expect receive("studio") == ""
+  })
+}
+
 test "a call goes on waiting through an extension" {
   with_example(() => {
     expect ask("arviat", math_lesson) == "OK"

@@ -4,12 +4,18 @@ import net
 import shared_state
 import tasks
 import server/listener { Connection, EndReason }
+import server/saved_state
 import ./meter
 import ./plan { Plan }
-import ./switchboard { Board, Link, Role, Session, Switchboard, news_for }
+import ./rejection { Rejection }
+import ./state { State, database }
+import ./switchboard { Board, Bookings, Call, Link, Role, Session, Switchboard, news_for }
 
 // The most that's read and passed on in one step, and so the most that a crash can overcharge.
 const max_piece_size = 64 << 10
+
+// How often a call that's waiting asks whether its lesson is over.
+const lesson_check_step = 2s
 
 // However the connection ends, even in a panic, its Seat is dropped, and that runs the cleanup.
 unique type Seat { id: Int } cleanup leave(id)
@@ -21,23 +27,20 @@ fn leave(id: Int) {
 // Waits for a partner, and relays until both ends have finished sending.
 pub fn run(edit connection: Connection, plan: Plan, role: Role) {
   // It joins as who it is, and sends on the link that the board gave its own end.
-  claim before Board.join(_, _, joiner, own) { joiner == role and own == old connection.socket }
+  claim before Board.join(_, _, joiner, own, _) { joiner == role and own == old connection.socket }
   claim before send_all(_, terms, given) {
-    identical(terms, plan) and any wait_for_partner(_, own) returned found {
+    identical(terms, plan) and any wait_for_partner(_, _, own) returned found {
       found == given and any Board.join returned id { id == own }
     }
   }
 
   connection.flush()  // The partner's task may write here as soon as we've joined.
-  socket = connection.socket
-  seat = Seat {
-    id: shared_state.change(Switchboard, (board, tx) => board.join(edit tx, role, socket)),
-  }
+  seat = Seat { id: join(role, connection.socket) }
 
   // Either end may be silent for hours. TCP keepalive drops one that has died.
   connection.idle_timeout = forever
   connection.evict_when_full = :never
-  link = wait_for_partner(edit connection, seat.id)
+  link = wait_for_partner(edit connection, role, seat.id)
   tasks.cancel_when(
     () => {
       send_all(edit connection, plan, link)
@@ -51,13 +54,45 @@ pub fn run(edit connection: Connection, plan: Plan, role: Role) {
   }
 }
 
-fn wait_for_partner(edit connection: Connection, id: Int) -> Link {
+fn join(role: Role, socket: net.ConnId) -> Int {
+  // It goes by the lessons as they are just then, with no wait in which one could be canceled.
+  claim before Board.join(_, _, _, _, bookings) {
+    last Clock.now returned now
+      and bookings.now == now
+      and last saved_state.Database<State>.state returned latest
+      and identical(bookings.saved, latest.value)
+  }
+
+  saved = database.state()
+  shared_state.change(Switchboard, (board, tx) => {
+    bookings = Bookings { saved: saved.value, now: Clock.now() }
+    board.pass_over_ended(role, bookings)
+    board.join(edit tx, role, socket, bookings)
+  })
+}
+
+// Refuses a call whose lesson is over. The board has already stopped offering that to answers.
+fn wait_for_partner(edit connection: Connection, role: Role, id: Int) -> Link {
   claim if succeeds {
     any Board.link_of(_, asked) returned found { asked == id and found == result }
   }
 
-  _ = connection.wait_for(news_for(id), forever, () => link_of(id) is not none)
-  link_of(id) else fail EndReason.closed
+  step = if role is :caller(Call { traffic: :lesson(_), .. }) { lesson_check_step } else { forever }
+  while not is_stale(id) {
+    outcome = connection.wait_for(news_for(id), step, () => link_of(id) is not none)
+    if link_of(id) is some(link) { return link }
+    if outcome is not :timed_out { fail EndReason.closed }
+  }
+
+  fail Rejection.missing
+}
+
+fn is_stale(id: Int) -> Bool {
+  saved = database.state()
+  shared_state.read(Switchboard, board => board.is_stale(id, Bookings {
+    saved: saved.value,
+    now: Clock.now(),
+  }))
 }
 
 fn link_of(id: Int) -> Link? { shared_state.read(Switchboard, board => board.link_of(id)) }

@@ -3,7 +3,7 @@ import time
 import server/saved_state
 import server/store
 import ./account { Account, Booking, Charge, CourseId, Source, Traffic }
-import ./account { is_meeting_to_come, is_on_for }
+import ./account { belongs_to, is_meeting_to_come, is_on_for }
 import ./amounts { ByteCount, Name, Units }
 import ./calendar { DayIndex }
 import ./plan { Plan, shares_fit }
@@ -419,6 +419,24 @@ pub fn State.lesson(
   @lessons(plan, school, now).first_where(lesson => {
     lesson.booking.name == name
       and (on is none or on == plan.calendar.zone.to_local(lesson.booking.starts).date)
+  })
+}
+
+// Whether that account holds the traffic's lesson, or a meeting of its course, that hasn't ended.
+pub spec fn State.holds_lesson(self, key: AccountKey, traffic: Traffic, now: Moment) -> Bool {
+  @accounts.row(key) is some(saved)
+    and any booking, _ in saved.reserved { belongs_to(booking, traffic) and now < booking.ends }
+}
+
+// Whether it's for a lesson that has ended or been canceled, or a course with no meeting left.
+// Every waiting call asks this often, so it copies no account.
+pub fn State.is_over(self, school: Name, traffic: Traffic, now: Moment) -> Bool {
+  claim result
+    == (traffic is :lesson(_)
+      and every key: AccountKey { key.1 != school or not @holds_lesson(key, traffic, now) })
+
+  traffic is :lesson(_) and not @accounts.keys_in(:all).any(key => {
+    key.1 == school and @accounts.read(key, saved => saved.has_lesson_for(traffic, now)) == true
   })
 }
 

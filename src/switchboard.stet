@@ -7,6 +7,7 @@ import ./account { Traffic }
 import ./amounts { ByteCount, Name }
 import ./lobby { Lobby }
 import ./rejection { Rejection }
+import ./state { AccountKey, State }
 
 // For each school and kind of traffic.
 pub const max_calls = 256
@@ -31,10 +32,23 @@ pub data Session { id: Int, call: Call }
 // What one end knows of the other.
 pub data Link { session: Session, partner: Int, socket: net.ConnId }
 
+// The saved lessons at one moment, which decide whether a call may still be answered.
+pub data Bookings { saved: read State, now: Moment }
+
+fn Bookings.is_over(self, call: Call) -> Bool { @saved.is_over(call.school, call.traffic, @now) }
+
+// Whether the call is for no lesson, or for one that its school still has.
+spec fn Bookings.allows(self, call: Call) -> Bool {
+  call.traffic is not :lesson(_) or any key: AccountKey {
+    key.1 == call.school and @saved.holds_lesson(key, call.traffic, @now)
+  }
+}
+
 data End {
   role: Role,
   socket: net.ConnId,
   link: Link? = none,
+  was_passed_over: Bool = false,  // by an answer, because its lesson was over
   has_partner_finished: Bool = false,
   carried: Int = 0,  // in both directions, and only counted at the caller's end
 }
@@ -131,7 +145,15 @@ fn Board.waiting_answers(self) -> Map<Name, Int> {
 }
 
 // Adds an end, pairs it if its partner is waiting, and returns its id.
-pub fn Board.join(edit self, edit tx: Tx, role: Role, socket: net.ConnId) -> Int {
+pub fn Board.join(
+  edit self,
+  edit tx: Tx,
+  role: Role,
+  socket: net.ConnId,
+  bookings: Bookings,
+) -> Int {
+  // **No call for a lesson that's over** is paired, whichever end comes second.
+  claim if succeeds and @ends.get(result)?.link is some(link) { bookings.allows(link.session.call) }
   claim if succeeds {
     not (old @ends).has(result)
       and @ends.get(result) is some(end)
@@ -146,14 +168,14 @@ pub fn Board.join(edit self, edit tx: Tx, role: Role, socket: net.ConnId) -> Int
     if succeeds {
       is_admitted or @ends.get(result)?.link is not none
     } else {
-      not is_admitted and (old self).find_partner(role) is none
+      not is_admitted and (old self).find_partner(role, bookings) is none
     }
   }
 
   // Nobody is dropped to make room.
   claim every id: Int { not (old @ends).has(id) or @ends.has(id) }
 
-  found = @find_partner(role)
+  found = @find_partner(role, bookings)
   has_room = match role {
     :caller(call) => @ends.count((_, end) => end.is_in_quota_of(call)) < max_calls
     :answerer(answer) => found is not none or @lobby.admits(@waiting_answers(), answer.remote)
@@ -172,6 +194,20 @@ pub fn Board.join(edit self, edit tx: Tx, role: Role, socket: net.ConnId) -> Int
   id
 }
 
+// Marks the calls that a new answer can't have, because their lessons are over. They're then
+// refused even if the same lessons are booked again, or they and the answer would both go on
+// waiting.
+pub fn Board.pass_over_ended(edit self, role: Role, bookings: Bookings) {
+  ended = @ends.keys_where((_, end) => {
+    end.link is none
+      and call_between(role, end.role) is some(call)
+      and end.role is :caller(_)
+      and bookings.is_over(call)
+  })
+
+  for id in ended { @ends.at_to_edit(id).was_passed_over = true }
+}
+
 spec fn Board.is_waiting_for(self, id: Int, role: Role, call: Call) -> Bool {
   @ends.get(id) is some(end) and end.link is none and are_parties_to(call, role, end.role)
 }
@@ -179,18 +215,26 @@ spec fn Board.is_waiting_for(self, id: Int, role: Role, call: Call) -> Bool {
 // Among answers, one that names the class goes first. Among calls, it's the school with the fewest
 // sessions with that remote party, so that one school's many calls can't hold up another's. After
 // that, it's whoever has waited longest.
-fn Board.find_partner(self, role: Role) -> (Int, Call)? {
-  claim if result is some((partner, call)) { @is_waiting_for(partner, role, call) }
+fn Board.find_partner(self, role: Role, bookings: Bookings) -> (Int, Call)? {
+  claim if result is some((partner, call)) {
+    @is_waiting_for(partner, role, call) and bookings.allows(call)
+  }
 
   var waiting = List<(Int, Call)>(), sessions = Map<Name, Int>()
 
   // Each row is read by its key, since a proof knows nothing of those that `each` visits.
   for id in @ends.keys_where((_, end) => call_between(role, end.role) is not none) {
-    invariant every found in waiting { @is_waiting_for(found.0, role, found.1) }
+    invariant every found in waiting {
+      @is_waiting_for(found.0, role, found.1) and bookings.allows(found.1)
+    }
 
     end = @ends.at(id)
     call = call_between(role, end.role) else continue
-    if end.link is none { waiting.push((id, call)) } else { sessions.increment(call.school) }
+    if end.link is not none {
+      sessions.increment(call.school)
+    } else if not end.was_passed_over and not bookings.is_over(call) {
+      waiting.push((id, call))
+    }
   }
 
   waiting.min_by(((id, call)) => {
@@ -203,6 +247,12 @@ pub fn Board.link_of(self, id: Int) -> Link? {
   claim result == @ends.get(id)?.link
 
   @ends.at(id).link
+}
+
+// Whether that end is a call that's waiting, and can no longer be answered.
+pub fn Board.is_stale(self, id: Int, bookings: Bookings) -> Bool {
+  end = @ends.at(id)
+  end.link is none and end.role is :caller(call) and (end.was_passed_over or bookings.is_over(call))
 }
 
 pub fn Board.has(self, id: Int) -> Bool { @ends.has(id) }

@@ -2,6 +2,8 @@
 // The claims say that no pairing is wrong. This says that each one that's due is made, in its turn.
 import fake_net
 import ./account { Booking }
+import ./plan { Plan }
+import ./samples
 
 const roomy = Lobby { own: 8, common: 1_000 }
 
@@ -67,13 +69,38 @@ fn is_refused(lobby: Lobby, guests: [Guest], wish: Wish, remote: Remote) -> Bool
   needed > lobby.own * Remote.all.size + lobby.common
 }
 
+const starts = Moment.from_ms(0)
+
+fn booking_for(subject: Subject, party: Remote) -> Booking {
+  Booking { name: Name(subject.name), teacher: Name(party.name), starts, ends: starts + 1h }
+}
+
+// Returns a state in which the lesson of every possible call is on.
+fn book_everything(plan: Plan) -> State {
+  var state = State()
+  for school in School.all {
+    key = (plan.calendar.hour_at(starts).month, Name(school.name))
+    for subject in Subject.all {
+      for party in Remote.all {
+        state.edit_account(
+          plan,
+          key,
+          starts,
+          account => account.book(booking_for(subject, party), 1),
+        )
+      }
+    }
+  }
+
+  state
+}
+
 fn role_for(wish: Wish, party: Remote) -> Role {
   remote = Name(party.name)
   match wish {
     :call(school, none) => :caller(Call { school: Name(school.name), remote, traffic: :browsing })
     :call(school, some(subject)) => {
-      starts = Moment.from_ms(0)
-      booking = Booking { name: Name(subject.name), teacher: remote, starts, ends: starts + 1h }
+      booking = booking_for(subject, party)
       :caller(Call { school: Name(school.name), remote, traffic: :lesson(booking) })
     }
     :any_call => :answerer(Answer { remote })
@@ -86,14 +113,16 @@ fn role_for(wish: Wish, party: Remote) -> Role {
 
 fn connect(edit board: Board, edit guests: List<Guest>, wish: Wish, remote: Remote) {
   role = role_for(wish, remote)
+  saved = book_everything(samples.plan())
+  bookings = Bookings { saved, now: starts }
   var tx = Tx.for_test(), network = fake_net.new_fake_network(fake_net.Faults {})
   (socket, _) = network.open_pair()
   if is_refused(board.lobby, guests, wish, remote) {
-    expect board.join(edit tx, role, socket) fails :busy
+    expect board.join(edit tx, role, socket, bookings) fails :busy
     return
   }
 
-  var guest = Guest { id: board.join(edit tx, role, socket), wish, remote }
+  var guest = Guest { id: board.join(edit tx, role, socket, bookings), wish, remote }
   if due_partner(guests, wish, remote) is some(at) {
     guest.partner = guests[at].id
     guests[at].partner = guest.id
