@@ -33,7 +33,7 @@ def relay(data, is_night=False, max_files=None):
             "time_zone": ZONE,
             "night": {"from_hour": hours[0], "until_hour": hours[1], "percent": 25},
             "bulk_bytes_per_second": MEGABYTE,
-            "slow_bytes_per_second": 16_000,
+            "slow_bytes_per_second": 32_000,
             "schools": {"iqaluit": 1, "arviat": 1},
             "remotes": REMOTES,
         }, file)

@@ -1,0 +1,16 @@
+#!/usr/bin/env python3
+"""A lesson beside a school that's slowed and has many bookings. Other scripts run beside this one,
+so it judges the usual delay. slow/lessons.py judges the worst."""
+import statistics
+
+from harness import run
+from load import time_lesson
+
+
+def slowed_chatter_doesnt_spoil_another_schools_lesson():
+    alone, beside, waits = time_lesson("arviat", 495, "chatter", is_slowed=True, seconds=2)
+    assert beside >= min(2e6, alone / 40)
+    assert statistics.median(waits) < 0.1
+
+
+run([slowed_chatter_doesnt_spoil_another_schools_lesson])

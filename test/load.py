@@ -1,0 +1,119 @@
+"""Times a lesson beside one school's 256 busy sessions."""
+import itertools
+import multiprocessing
+import select
+import socket
+import threading
+import time
+from contextlib import contextmanager, suppress
+from datetime import datetime, timedelta, timezone
+
+from harness import MEGABYTE, Client, left, pair, relay
+
+folders = (f"load-{i}" for i in itertools.count())
+
+
+def book(office, name, teacher, start, size):
+    reply = office.ask(f"BOOK {name} {teacher} {start:%Y-%m-%dT%H:%M:%SZ} 60 {size}")
+    assert reply == "OK", reply
+
+
+def book_for_later(count):
+    later = datetime.now(timezone.utc) + timedelta(hours=2)
+    office = Client("iqaluit")
+    office.say("\n".join(f"BOOK {i:032} library {later:%Y-%m-%dT%H:%M:%SZ} 60 1" for i in range(count)))
+    assert [office.line() for _ in range(count)] == ["OK"] * count
+
+
+def use_up_allowance():
+    """Leaves Iqaluit 20 MB a day, and spends today's."""
+    spare = left("iqaluit", "free") - 20 * MEGABYTE * (left("iqaluit", "later_days") + 1)
+    later = datetime.now(timezone.utc) + timedelta(hours=2)
+    office = Client("iqaluit")
+    classroom, server = pair("iqaluit", "browsing library", "library")
+    size = 20 * MEGABYTE
+    threading.Thread(target=server.send_and_finish, args=[bytes(size)]).start()
+    assert len(classroom.input.read()) == size
+    classroom.close()
+    book(office, "spare", "library", later, spare)
+    assert left("iqaluit", "today") == 0
+
+
+def keep_busy(sessions, habit):
+    """Reads everything. Either each end chatters, or the library sends as fast as it can."""
+    poll, sockets = select.epoll(), {}
+    for classroom, server in sessions:
+        for end in [classroom, server]:
+            end.socket.setblocking(False)
+            sockets[end.socket.fileno()] = end.socket
+            floods = habit == "flood" and end is server
+            poll.register(end.socket, select.EPOLLIN | (select.EPOLLOUT if floods else 0))
+
+    due, piece = time.monotonic(), bytes(65_536)
+    while True:
+        if habit == "chatter" and time.monotonic() >= due:
+            due += 0.2
+            for end in sockets.values():
+                end.send(b"0123456789")
+        for number, events in poll.poll(0.01):
+            with suppress(BlockingIOError):
+                if events & select.EPOLLIN:
+                    assert sockets[number].recv(MEGABYTE)
+                if events & select.EPOLLOUT:
+                    sockets[number].send(piece)
+
+
+@contextmanager
+def busy_sessions(call, habit):
+    sessions = [pair("iqaluit", call, "library") for _ in range(256)]
+    process = multiprocessing.get_context("fork").Process(target=keep_busy, args=[sessions, habit])
+    process.start()
+    try:
+        yield
+        assert process.is_alive()
+    finally:
+        process.kill()
+        process.join()
+
+
+def delays(classroom, studio, seconds):
+    found, deadline = [], time.monotonic() + seconds
+    while time.monotonic() < deadline:
+        began = time.monotonic()
+        studio.socket.sendall(bytes(1_200))
+        assert len(classroom.input.read(1_200)) == 1_200
+        found.append(time.monotonic() - began)
+        time.sleep(0.02)
+    return found
+
+
+def speed(classroom, studio, seconds):
+    """Keeps a quarter of a megabyte on its way, and returns how many bytes a second arrive."""
+    piece, count, began = bytes(65_536), 0, time.monotonic()
+    studio.socket.sendall(piece * 3)
+    while time.monotonic() < began + seconds:
+        studio.socket.sendall(piece)
+        count += len(classroom.input.read(len(piece)))
+    result = count / (time.monotonic() - began)
+    assert len(classroom.input.read(3 * len(piece))) == 3 * len(piece)
+    return result
+
+
+def time_lesson(school, bookings, habit, is_slowed, seconds, call="browsing library"):
+    """Returns the lesson's speed alone, and its speed and delays beside Iqaluit's sessions."""
+    with relay(next(folders)):
+        book(Client(school), "math", "teacher", datetime.now(timezone.utc), 10**11)
+        classroom, studio = pair(school, "lesson math", "teacher")
+        studio.socket.setsockopt(socket.IPPROTO_TCP, socket.TCP_NODELAY, 1)
+        alone = speed(classroom, studio, 1)
+        book_for_later(bookings)
+        if is_slowed:
+            use_up_allowance()
+        with busy_sessions(call, habit):
+            waits = delays(classroom, studio, seconds)
+            beside = speed(classroom, studio, seconds)
+
+    print(f"{school}'s lesson, {bookings} bookings, {call}, {habit}, slowed={is_slowed}:",
+          f"{alone / 1e6:.0f} MB/s alone, {beside / 1e6:.1f} beside, {max(waits) * 1e3:.0f} ms at worst",
+          flush=True)
+    return alone, beside, waits
