@@ -4,12 +4,12 @@ so it judges the usual delay. slow/lessons.py judges the worst."""
 import statistics
 
 from harness import run
-from load import time_lesson
+from load import speed_to_keep, time_lesson
 
 
 def slowed_chatter_doesnt_spoil_another_schools_lesson():
-    alone, beside, waits = time_lesson("arviat", 495, "chatter", is_slowed=True, seconds=2)
-    assert beside >= min(2e6, alone / 40)
+    kept, waits = time_lesson("arviat", 495, "chatter", is_slowed=True, seconds=2)
+    assert kept >= speed_to_keep()
     assert statistics.median(waits) < 0.1
 
 

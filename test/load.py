@@ -1,7 +1,9 @@
 """Times a lesson beside one school's 256 busy sessions."""
+import functools
 import itertools
 import multiprocessing
 import select
+import shutil
 import socket
 import threading
 import time
@@ -18,11 +20,15 @@ def book(office, name, teacher, start, size):
     assert reply == "OK", reply
 
 
-def book_for_later(count):
-    later = datetime.now(timezone.utc) + timedelta(hours=2)
-    office = Client("iqaluit")
-    office.say("\n".join(f"BOOK {i:032} library {later:%Y-%m-%dT%H:%M:%SZ} 60 1" for i in range(count)))
-    assert [office.line() for _ in range(count)] == ["OK"] * count
+@functools.cache
+def data_with_bookings(count):
+    """Returns a folder to copy, since a school can book only 40 lessons a second."""
+    folder = next(folders)
+    with relay(folder):
+        office, later = Client("iqaluit"), datetime.now(timezone.utc) + timedelta(hours=2)
+        for i in range(count):
+            book(office, f"{i:032}", "library", later, 1)
+    return folder
 
 
 def use_up_allowance():
@@ -65,7 +71,8 @@ def keep_busy(sessions, habit):
 
 @contextmanager
 def busy_sessions(call, habit):
-    sessions = [pair("iqaluit", call, "library") for _ in range(256)]
+    count = 255 if call.startswith("lesson") else 256  # The lesson that's timed may need a call.
+    sessions = [pair("iqaluit", call, "library") for _ in range(count)]
     process = multiprocessing.get_context("fork").Process(target=keep_busy, args=[sessions, habit])
     process.start()
     try:
@@ -99,21 +106,30 @@ def speed(classroom, studio, seconds):
     return result
 
 
-def time_lesson(school, bookings, habit, is_slowed, seconds, call="browsing library"):
-    """Returns the lesson's speed alone, and its speed and delays beside Iqaluit's sessions."""
+def open_lesson(school):
+    book(Client(school), "math", "teacher", datetime.now(timezone.utc), 10**11)
+    classroom, studio = pair(school, "lesson math", "teacher")
+    studio.socket.setsockopt(socket.IPPROTO_TCP, socket.TCP_NODELAY, 1)
+    return classroom, studio
+
+
+@functools.cache
+def speed_to_keep():
+    """It's 2 MB a second, or less on a machine where a lesson can't reach 80 by itself."""
     with relay(next(folders)):
-        book(Client(school), "math", "teacher", datetime.now(timezone.utc), 10**11)
-        classroom, studio = pair(school, "lesson math", "teacher")
-        studio.socket.setsockopt(socket.IPPROTO_TCP, socket.TCP_NODELAY, 1)
-        alone = speed(classroom, studio, 1)
-        book_for_later(bookings)
+        return min(2e6, speed(*open_lesson("arviat"), 1) / 40)
+
+
+def time_lesson(school, bookings, habit, is_slowed, seconds, call="browsing library"):
+    """Returns the lesson's speed and its delays, beside Iqaluit's sessions."""
+    with relay(shutil.copytree(data_with_bookings(bookings), next(folders))):
+        classroom, studio = open_lesson(school)
         if is_slowed:
             use_up_allowance()
         with busy_sessions(call, habit):
             waits = delays(classroom, studio, seconds)
-            beside = speed(classroom, studio, seconds)
+            kept = speed(classroom, studio, seconds)
 
-    print(f"{school}'s lesson, {bookings} bookings, {call}, {habit}, slowed={is_slowed}:",
-          f"{alone / 1e6:.0f} MB/s alone, {beside / 1e6:.1f} beside, {max(waits) * 1e3:.0f} ms at worst",
-          flush=True)
-    return alone, beside, waits
+    print(f"{school}'s lesson, {bookings} bookings, {call.split()[0]}, {habit}, {is_slowed=}:",
+          f"{kept / 1e6:.1f} MB a second, and {max(waits) * 1e3:.0f} ms at worst", flush=True)
+    return kept, waits
