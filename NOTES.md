@@ -27,6 +27,7 @@
 13. When we extend a lesson, we get both the minutes and the bytes that we asked for, or neither.
 14. Extending one lesson changes no other, not even our course's other meetings.
 15. A teacher never gets a call for a lesson that's over.
+16. Browsing, ours or another school's, never spoils our lesson.
 
 ## Other rules
 The owner has settled these:
@@ -39,6 +40,8 @@ The owner has settled these:
 - A crash may overcharge by the piece under way, which is up to 64 KiB in each direction of a
   session. It never undercharges.
 - The schools share the disk, so one's busy sessions can delay the saving of another's charges.
+- Where a lesson runs at 80 MB a second alone, it keeps at least 2 beside one school's browsing, and
+  is delayed by 100 ms at most. The browsing may give way to it.
 - Calls and reconnections aren't paced.
 - Session numbers come from one counter, for all schools.
 - An end that reads only about 1 KB a second may be reset as if it read nothing, since TCP reports
@@ -110,6 +113,8 @@ The rest:
   checked only when the answer is sent, so an answer goes on waiting if its lesson ends or is
   canceled, and can get a later lesson of that name.
 - A new call goes to the oldest waiting answer that names it, or else to the oldest plain one.
+- Apart from lessons that are on and have bytes, a school's sessions of one kind queue to be charged,
+  whether or not any lesson is on. From 2 to 33 are saved at once, and fewer the more bookings it has.
 - A transfer's size counts both directions. It's only for the forecast, and isn't enforced.
 - A school's transfers share its bulk speed evenly, and never go past the day's allowance.
 - A slowed or bulk session that hangs up frees its turn for whoever asks next. Those that are

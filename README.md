@@ -165,6 +165,7 @@ Three things that many of these rules rest on are only tested:
 **Waiting**
 - A charge changes no other school's account. Whether a school's traffic goes, waits or is slowed
   depends on no other school's account. The schools still share the relay's processor and its disk.
+  That lessons go first there, and how fast they then run, are only tested.
 - A lesson or browsing is never paused or slowed while a reservation or the day's allowance covers
   it. A session that's held back plans to check again within 5 seconds, or as its lesson or the next
   minute starts, if that's sooner. That a course's meetings start on the minute is only tested.

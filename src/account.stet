@@ -345,6 +345,11 @@ pub fn Account.source_for(self, traffic: Traffic, hour: Hour, now: Moment) -> So
   none
 }
 
+// Whether one of the traffic's lessons is on, and can pay for a byte at any hour.
+pub fn Account.has_lesson_on(self, traffic: Traffic, now: Moment) -> Bool {
+  @first_lesson_on(traffic, now, at_least: full_rate) is not none
+}
+
 // Returns the earliest of the traffic's lessons that's on, and has that much left.
 fn Account.first_lesson_on(self, traffic: Traffic, now: Moment, at_least: Units) -> Booking? {
   claim if result is some(found) {

@@ -42,6 +42,13 @@ pub fn Calendar.hour_at(self, now: Moment) -> Hour {
   }
 }
 
+// Returns the month's first day.
+pub fn Calendar.month_at(self, now: Moment) -> time.Date {
+  claim result == @hour_at(now).month
+
+  @zone.to_local(now).date.with_day(1)
+}
+
 // Returns none if the time from `starts` up to `ends` runs into another month.
 pub fn Calendar.month_holding(self, starts: Moment, ends: Moment) -> time.Date? {
   month = @hour_at(starts).month

@@ -7,10 +7,12 @@ import tasks
 import server/listener { EndReason }
 import server/rules
 import server/saved_state
+import server/slots
 import ./account { Source, Traffic, belongs_to }
 import ./amounts { ByteCount }
 import ./pace { LaneKey, Pacer }
 import ./plan { Plan }
+import ./priority
 import ./schedule { Span }
 import ./state { Receipt, State, database }
 import ./switchboard { Call }
@@ -45,7 +47,7 @@ pub fn carry_some(plan: Plan, call: Call, to: net.ConnId, bytes: [u8]) -> Size {
   }
 
   // Whatever was paid for and not sent is refunded, and nothing else is.
-  claim before refund(_, refunded, unsent) {
+  claim before refund(_, _, refunded, unsent) {
     last pay returned some(receipt)
       and refunded == receipt
       and last deliver returned delivery
@@ -65,7 +67,7 @@ pub fn carry_some(plan: Plan, call: Call, to: net.ConnId, bytes: [u8]) -> Size {
       and duration <= latest.good_for
   }
 
-  claim never uses tasks.Tasks.sleep except [sleep, save]
+  claim never uses tasks.Tasks.sleep except [sleep, save, priority.give_way]
 
   // It pays for just what its turn allows, and does go on to pay whenever its account lets it.
   claim before pay(_, _, payer, allowed) {
@@ -88,7 +90,7 @@ pub fn carry_some(plan: Plan, call: Call, to: net.ConnId, bytes: [u8]) -> Size {
   receipt = pay(plan, call, source, wanted) else return 0
   delivery = deliver(to, bytes[..receipt.paid.bytes], receipt.expires)
   if ByteCount.of(receipt.paid.bytes - delivery.sent) is some(unsent) {
-    refund(plan, receipt, unsent)
+    refund(plan, call, receipt, unsent)
   }
 
   if delivery.is_broken { fail EndReason.aborted }
@@ -109,6 +111,7 @@ fn check_account(plan: Plan, call: Call) -> Standing {
       result.source == saved.source_for(plan, call.school, call.traffic, at)
     }
 
+  priority.give_way(plan, call)
   now = Clock.now()
   Standing {
     source: database.state().source_for(plan, call.school, call.traffic, now),
@@ -154,13 +157,13 @@ fn wait_for_turn(plan: Plan, call: Call, source: Source, waiting: ByteCount) -> 
       and pace.lane_for(call.traffic, source) == lane
       and wanted == waiting
       and any Clock.monotonic returned at { asked_at == at }
-  }
+  } except [slots.Slots]
 
   claim before sleep(duration) {
     last pace.Lanes.take_turn returned given
       and last Clock.monotonic returned at
       and duration <= given.span.starts - at
-  }
+  } except [slots.Slots]
 
   // It goes no sooner than its turn, and gives that up only if its source has changed.
   claim if succeeds and result is some(bytes) and is_held_back(call.traffic, source) {
@@ -168,7 +171,7 @@ fn wait_for_turn(plan: Plan, call: Call, source: Source, waiting: ByteCount) -> 
       and bytes == given.bytes
       and last Clock.monotonic returned at
       and given.span.starts - at <= 0s
-  }
+  } except [slots.Slots]
 
   claim if succeeds and result is none {
     last check_account returned latest and latest.source != source
@@ -245,7 +248,7 @@ fn pay(plan: Plan, call: Call, source: Source, wanted: ByteCount) -> Receipt? {
     belongs_to(booking, call.traffic) and receipt.expires <= booking.ends
   }
 
-  save((state, now) => {
+  save(plan, call, (state, now) => {
     claim State.charge.calls.size <= 1
     claim before State.charge(_, _, _, _, _, at) { at == now }
     claim every State.charge returned charged { charged == result }
@@ -257,11 +260,11 @@ fn pay(plan: Plan, call: Call, source: Source, wanted: ByteCount) -> Receipt? {
   })
 }
 
-fn refund(plan: Plan, receipt: Receipt, bytes: ByteCount) {
+fn refund(plan: Plan, call: Call, receipt: Receipt, bytes: ByteCount) {
   claim save.calls.size == 1
   claim before State.refund(_, _, refunded, unsent, _) { refunded == receipt and unsent == bytes }
 
-  save((state, now) => {
+  save(plan, call, (state, now) => {
     claim State.refund.calls.size == 1
 
     state.refund(plan, receipt, bytes, now)
@@ -270,13 +273,17 @@ fn refund(plan: Plan, receipt: Receipt, bytes: ByteCount) {
 
 // Waits out a disk that's full for a minute or so. A change that may have been saved isn't tried
 // again, since that could charge twice, and so it ends the session.
-fn save<T: Copy + Owned>(change: pure fn(edit State, Moment) -> T uses nothing) -> T {
+fn save<T: Copy + Owned>(
+  plan: Plan,
+  call: Call,
+  change: pure fn(edit State, Moment) -> T uses nothing,
+) -> T {
   claim before save_once {
     not save_once returned _ and every save_once<T> failed problem { problem.had_no_effect() }
   }
 
   backoff.retry(
-    () => save_once(change),
+    () => priority.save_in_turn(plan, call, () => save_once(change)),
     should_retry: e => e.had_no_effect(),
     max_attempts: 24,
     max_delay: 5s,

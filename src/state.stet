@@ -280,6 +280,15 @@ pub fn State.source_for(self, plan: Plan, school: Name, traffic: Traffic, now: M
   @account(plan, (hour.month, school), now).source_for(traffic, hour, now)
 }
 
+// These two are asked before each step of a session, so they copy no account.
+pub fn State.has_lesson_on(self, key: AccountKey, traffic: Traffic, now: Moment) -> Bool {
+  @accounts.read(key, saved => saved.has_lesson_on(traffic, now)) == true
+}
+
+pub fn State.count_bookings(self, key: AccountKey) -> Size {
+  @accounts.read(key, saved => saved.reserved.size) else 0
+}
+
 // Returns none if the traffic has to wait.
 pub fn State.charge(
   edit self,
