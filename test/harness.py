@@ -25,14 +25,14 @@ def token_of(party):
 
 
 @contextmanager
-def relay(data, is_night=False, max_files=None):
+def relay(data, is_night=False, max_files=None, bulk_speed=MEGABYTE):
     hours = (10, 15) if is_night else (22, 6)
     with open("plan.json", "w") as file:
         json.dump({
             "cap_bytes": 10**15,
             "time_zone": ZONE,
             "night": {"from_hour": hours[0], "until_hour": hours[1], "percent": 25},
-            "bulk_bytes_per_second": MEGABYTE,
+            "bulk_bytes_per_second": bulk_speed,
             "slow_bytes_per_second": 32_000,
             "schools": {"iqaluit": 1, "arviat": 1},
             "remotes": REMOTES,
