@@ -1,5 +1,7 @@
 """Pauses sessions, has their senders finish in the meantime, and checks what arrives afterward."""
+import itertools
 import os
+import random
 import socket
 import struct
 import time
@@ -24,6 +26,18 @@ TICKET = [
     Stream(2_000_000),
     Stream(20_000, closes_at_once=True),
 ]
+
+
+def draw_streams(sizes):
+    """Returns a stream of each size for each way of finishing, and each thing that its call can say."""
+    seed = int(os.environ.get("SEED", random.randrange(10**6)))
+    print(f"SEED={seed}", flush=True)
+    dice = random.Random(seed)
+    calls = ["bulk library {size}", "bulk library 1", f"bulk library {10**12}", "browsing library"]
+    return [
+        Stream(dice.randrange(low, high, 4), dice.random() < 0.5, closes_at_once, call)
+        for (low, high), closes_at_once, call in itertools.product(sizes, [False, True], calls)
+    ]
 
 
 def pause():
