@@ -28,6 +28,7 @@
 14. Extending one lesson changes no other, not even our course's other meetings.
 15. A teacher never gets a call for a lesson that's over.
 16. Browsing, ours or another school's, never spoils our lesson.
+17. A pause delays our transfer, and doesn't lose it. README.md has the limits.
 
 ## Other rules
 The owner has settled these:
@@ -122,6 +123,10 @@ The rest:
 - A paused session is paused in both directions. One that's paused or slowed stops waiting as soon
   as its lesson, the night or a new day's allowance lets it, and within 5 seconds of anything else
   that does, such as a cancellation or an extension.
+- Reading ahead isn't carrying, so it isn't charged. Browsing and lessons are read ahead too, once a
+  piece has waited for a second.
+- Once the relay has read a stream to its clean end, a reset from its sender no longer cuts it short.
+  But the session is still reset if it has bytes for an end that has gone.
 - If nights cost 0 percent, they carry traffic even for a school that has nothing left.
 - A session is reset if an end reads nothing for a minute while bytes wait for it, if the disk stays
   full for a minute or two, or if the relay stops. A session may be silent for as long as it likes.

@@ -101,6 +101,27 @@ Once two ends are paired, both get `OK session school remote kind [lesson]`, and
 passed through untouched. To finish, shut down your sending side and read to the end before you
 close. A session that's cut short is reset, so a part can't be taken for the whole.
 
+### Finishing during a pause
+A system keeps a closed socket's unsent bytes for only a few minutes. So while a session is held
+back, the relay reads ahead of it, and keeps those bytes in memory until they may move. A sender may
+then finish, or just close, and its stream still arrives whole. There are limits:
+- A one-way transfer that gave its true size is kept however large it is, unless the two systems'
+  socket buffers hold over 24 MiB of it. It's read ahead once it has 32 MiB or less left, and until
+  then its sender can't finish.
+- Any other stream is kept if it has 8 MiB or less left. That's browsing, a transfer that gave the
+  wrong size, and a two-way one that has over 32 MiB left in all.
+- Each school has an even part of an eighth of the relay's memory for this, which is logged at the
+  start, and those other streams can have a quarter of that. A stream that doesn't fit is sure to be
+  kept only if it has 64 KiB or less left.
+- Nothing is kept across a restart.
+
+**This way of finishing is always safe:** the sender keeps its connection open until the receiver
+says that it has everything. In a one-way transfer, the receiver says so by shutting down its own
+sending side, or closing, only after it has read to the end. The sender shuts down its sending side,
+reads to that end, and then closes. If both ends send, each has to say so in its own protocol. Until
+then, a clean end means only that the other end has finished sending.
+
+### An example
 With the relay above running, in bash:
 
     exec 3<>/dev/tcp/127.0.0.1/7000 4<>/dev/tcp/127.0.0.1/7000
@@ -149,7 +170,8 @@ Three things that many of these rules rest on are only tested:
 
 **Charges**
 - A session's bytes are sent on in order, with none repeated or skipped. The relay ends a stream
-  cleanly only once its sender has.
+  cleanly only once its sender has, and nothing that was read ahead is left. That reading ahead
+  starts at the right byte, and that it saves a paused stream from being lost, are only tested.
 - Apart from the greeting, every byte is charged to the caller's school before it's sent.
 - A charge is exactly its bytes times the rate at that moment. No write begins after the hour that
   it was priced in, or after the lesson that paid for it has ended. Stopping one that's under way is
@@ -188,6 +210,8 @@ Three things that many of these rules rest on are only tested:
   none is left out, and their order, are only tested.
 
 **Connections**
+- A school's sessions are given no more room for reading ahead than its part, and take none from
+  another school. That they keep to their room is only tested.
 - An answer is left waiting only if there's a place for it. It's never refused while its party has
   one of its own free, or if a call was found for it, and nobody is dropped to make room. Counting
   the answers that are waiting, and finding the call, are only tested.

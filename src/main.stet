@@ -4,6 +4,7 @@
 // as `name:token` pairs. README.md has the plan's format and the protocol.
 import cli
 import net
+import runtime
 import settings
 import system
 import tasks
@@ -13,6 +14,7 @@ import server/rules
 import server/saved_state
 import ./account { Account }
 import ./commands
+import ./headroom { Memory }
 import ./lobby { Lobby }
 import ./meter
 import ./pace { Pacer }
@@ -77,7 +79,8 @@ fn main() {
   (room, lobby) = divide_connections(terms)
   with saved_state.Store = database.open_in(data, saved_state.Options {}),
       Switchboard = switchboard.new(lobby),
-      Pacer = pace.new() {
+      Pacer = pace.new(),
+      Memory = headroom.new(divide_memory(terms)) {
     adopt_shares(terms)
     database.upkeep().run(() => run_listener(options.listen, terms, tokens, room))
   }
@@ -122,6 +125,14 @@ fn divide_connections(terms: Plan) -> (Room, Lobby) {
     "each remote party is sure of {lobby.own} waiting answers, and all share {lobby.common} more"
   )
   (room, lobby)
+}
+
+// Connections may take half of the memory, and the store refuses to grow once three quarters are in
+// use, so reading ahead gets an eighth.
+fn divide_memory(terms: Plan) -> Size {
+  per_school = (runtime.read(:memory_limit) else Size.largest()) / 8 / terms.shares.size
+  Log.line("each school has {per_school} bytes for reading ahead of its paused sessions")
+  per_school
 }
 
 fn run_listener(address: net.Address, terms: Plan, tokens: config.Tokens, room: Room) {

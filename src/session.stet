@@ -5,14 +5,12 @@ import shared_state
 import tasks
 import server/listener { Connection, EndReason }
 import server/saved_state
+import ./inflow { Inflow }
 import ./meter
 import ./plan { Plan }
 import ./rejection { Rejection }
 import ./state { State, database }
 import ./switchboard { Board, Bookings, Call, Link, Role, Session, Switchboard, news_for }
-
-// The most that's read and passed on in one step, and so the most that a crash can overcharge.
-const max_piece_size = 64 << 10
 
 // How often a call that's waiting asks whether its lesson is over.
 const lesson_check_step = 2s
@@ -28,7 +26,7 @@ fn leave(id: Int) {
 pub fn run(edit connection: Connection, plan: Plan, role: Role) {
   // It joins as who it is, and sends on the link that the board gave its own end.
   claim before Board.join(_, _, joiner, own, _) { joiner == role and own == old connection.socket }
-  claim before send_all(_, terms, given) {
+  claim before send_all(_, terms, given, _) {
     identical(terms, plan) and any wait_for_partner(_, _, own) returned found {
       found == given and any Board.join returned id { id == own }
     }
@@ -43,7 +41,7 @@ pub fn run(edit connection: Connection, plan: Plan, role: Role) {
   link = wait_for_partner(edit connection, role, seat.id)
   tasks.cancel_when(
     () => {
-      send_all(edit connection, plan, link)
+      send_all(edit connection, plan, link, seat.id)
       wait_until_partner_finishes(seat.id)
     },
     () => wait_until_partner_leaves(seat.id, link.partner),
@@ -97,40 +95,42 @@ fn is_stale(id: Int) -> Bool {
 
 fn link_of(id: Int) -> Link? { shared_state.read(Switchboard, board => board.link_of(id)) }
 
-fn send_all(edit connection: Connection, plan: Plan, link: Link) {
-  // **Whole and in order.** Each piece that's read is sent on once, before the next is read.
-  claim before send_piece(_, terms, target, sent) {
+fn send_all(edit connection: Connection, plan: Plan, link: Link, id: Int) {
+  // **Whole and in order.** Each piece is sent on once, before the next is taken.
+  claim before send_piece(terms, target, sent) {
     identical(terms, plan)
       and target == link
-      and last Connection.read_some returned latest
+      and last Inflow.next_piece returned some(latest)
       and sent == latest
-      and send_piece.calls.size + 1 == Connection.read_some.calls.size
+      and send_piece.calls.size + 1 == Inflow.next_piece.calls.size
   }
 
-  claim before Connection.read_some {
-    send_piece.calls.size == Connection.read_some.calls.size and send_piece never failed
+  claim before Inflow.next_piece {
+    send_piece.calls.size == Inflow.next_piece.calls.size and send_piece never failed
   }
 
   // **Charged.** After the greeting, nothing is written but what `send_piece` pays for.
   claim never uses Net.write except [send_piece, net.Conn.add, Connection.read_some]
-  claim before net.Conn.add {
-    net.Conn.add never called and Connection.read_some never called
-  }
+  claim before net.Conn.add { net.Conn.add never called and Inflow.next_piece never called }
 
   // The stream ends cleanly only once the sender has closed it.
   claim before Net.shutdown(socket) {
-    socket == link.socket and Connection.read_some failed :closed
+    socket == link.socket and last Inflow.next_piece returned none
   }
 
   // From here only a shutdown ends the stream cleanly, so a part can't be taken for the whole.
   Net.reset_on_close(link.socket)
   link.socket.add(greeting(link.session)) catch _ { fail EndReason.aborted }
+  var inflow = Inflow(link.session.call.school, id, connection.socket)
   loop {
-    invariant send_piece.calls.size == Connection.read_some.calls.size
+    invariant send_piece.calls.size == Inflow.next_piece.calls.size
 
-    connection.mark_idle()  // Otherwise the whole session would be timed as one request.
-    piece = connection.read_some(max_piece_size) catch :closed { break }
-    send_piece(connection.socket, plan, link, piece)
+    piece = inflow.next_piece(edit connection) else break
+    tasks.cancel_when_with(
+      edit inflow,
+      () => send_piece(plan, link, piece),
+      ahead => ahead.read_ahead(plan, link.session),
+    )
   }
 
   Net.shutdown(link.socket)
@@ -139,7 +139,7 @@ fn send_all(edit connection: Connection, plan: Plan, link: Link) {
 
 spec fn carried_so_far() -> Int { meter.carry_some.calls.sum(call => call.result else 0) }
 
-fn send_piece(sender: net.ConnId, plan: Plan, link: Link, piece: [u8]) {
+fn send_piece(plan: Plan, link: Link, piece: [u8]) {
   // Each step starts at the first byte that hasn't been sent, and it returns only when all have.
   claim before meter.carry_some(terms, call, to, rest) {
     identical(terms, plan)
@@ -159,8 +159,8 @@ fn send_piece(sender: net.ConnId, plan: Plan, link: Link, piece: [u8]) {
   while at < piece.size {
     invariant at == carried_so_far() and at <= piece.size
 
-    // A paused session neither reads nor writes, so it wouldn't notice a reset otherwise.
-    if Net.peek(sender) is :broken or Net.peek(link.socket) is :broken { fail EndReason.aborted }
+    // A paused session doesn't write, so it wouldn't notice the receiver's reset otherwise.
+    if Net.peek(link.socket) is :broken { fail EndReason.aborted }
     carried = meter.carry_some(plan, link.session.call, link.socket, piece[at..])
     shared_state.change(Switchboard, (board, _) => board.add_progress(link.session, carried))
     at += carried

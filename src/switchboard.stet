@@ -277,6 +277,11 @@ pub fn Board.add_progress(edit self, session: Session, bytes: Size) {
   if edit @ends.get_to_edit(session.id) is some(end) { end.carried += bytes }
 }
 
+// Returns none if the session gave no size.
+pub fn Board.left_to_carry(self, session: Session) -> Int? {
+  (try session.call.size) - (try @ends.get(session.id)).carried
+}
+
 pub data Transfer { id: Int, remote: Name, size: ByteCount, carried: Int, is_answered: Bool }
 
 // Returns a school's bulk calls, oldest first.

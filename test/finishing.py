@@ -40,10 +40,10 @@ def draw_streams(sizes):
     ]
 
 
-def pause():
-    """Books all that Arviat has, which pauses it until the lesson is canceled."""
+def pause(school="arviat"):
+    """Books all that the school has, which pauses it until the lesson is canceled."""
     start = (datetime.now(timezone.utc) + timedelta(hours=2)).strftime("%Y-%m-%dT%H:%M:%SZ")
-    assert Client("arviat").ask(f"BOOK all teacher {start} 1 {left('arviat', 'free')}") == "OK"
+    assert Client(school).ask(f"BOOK all teacher {start} 1 {left(school, 'free')}") == "OK"
 
 
 def resume():
@@ -88,7 +88,7 @@ def arrives(receiver, data):
 
 def expect_to_outlast_pause(streams, seconds, is_hasty):
     with ThreadPoolExecutor(2 * len(streams)) as pool, \
-            relay(f"pause-{len(streams)}", is_night=True, bulk_speed=10**8):
+            relay(f"pause-{len(streams)}", is_night=True, bulk_speed=10**8, memory="16G"):
         pause()
         senders, receivers = zip(*map(open_stream, streams))
         contents = [os.urandom(stream.size) for stream in streams]

@@ -25,7 +25,7 @@ def token_of(party):
 
 
 @contextmanager
-def relay(data, is_night=False, max_files=None, bulk_speed=MEGABYTE):
+def relay(data, is_night=False, max_files=None, bulk_speed=MEGABYTE, memory=None):
     hours = (10, 15) if is_night else (22, 6)
     with open("plan.json", "w") as file:
         json.dump({
@@ -42,10 +42,11 @@ def relay(data, is_night=False, max_files=None, bulk_speed=MEGABYTE):
         resource.setrlimit(resource.RLIMIT_NOFILE, (max_files, max_files))
 
     tokens = ",".join(f"{party}:{token_of(party)}" for party in SCHOOLS + REMOTES)
+    limits = {"STET_MEMORY": memory} if memory else {}
     process = subprocess.Popen(
         [os.environ["PROGRAM"], "--listen", f"127.0.0.1:{PORT}", "--plan", "plan.json",
          "--data", data],
-        env={**os.environ, "TOKENS": tokens}, stdout=subprocess.PIPE,
+        env={**os.environ, "TOKENS": tokens, **limits}, stdout=subprocess.PIPE,
         preexec_fn=limit_files if max_files else None)
     try:
         assert process.stdout.readline().startswith(b"listening on")

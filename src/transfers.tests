@@ -1,0 +1,110 @@
+// Transfers whose ends finish or go while they're paused. These ends use sockets directly, so that
+// they can shut down one side, or reset.
+import net
+import tasks
+import server/scenarios
+import ./scenes { filler, left, set_clock, time_until, with_example }
+
+with scenarios
+
+fn read_line(end: net.Conn) -> Text {
+  var line = List<u8>()
+  while not line.ends_with("\n") { expect Net.read(end, edit line, 1) is :ok(_) }
+  line.utf8_lossy()
+}
+
+fn dial(party: Str, line: Str) -> net.Conn {
+  end = net.connect("127.0.0.1", 8090)
+  end.add("HELLO {party}-0123456789abcdef\n{line}\n")
+  expect read_line(end).starts_with("OK ")
+  end
+}
+
+// Returns Arviat's end and the library's.
+fn open_transfer(size: Int) -> (net.Conn, net.Conn) {
+  classroom = dial("arviat", "CALL bulk library {size}")
+  server = dial("library", "ANSWER")
+  expect read_line(classroom) == read_line(server)
+  (classroom, server)
+}
+
+type Ending = open | clean | reset
+
+// Reads for that long at most. Returns how many bytes came, and how the stream stands then.
+fn read_for(end: net.Conn, limit: Duration) -> (Int, Ending) {
+  tasks.limit_waits(limit, () => {
+    var count = 0
+    loop {
+      var piece = List<u8>()
+      match Net.read(end, edit piece, 65_536) {
+        :ok(size) => count += size
+        :closed => return (count, Ending.clean)
+        :malformed => return (count, Ending.reset)
+        :timed_out | :canceled => return (count, Ending.open)
+      }
+    }
+  })
+}
+
+// It waits for as long as the relay isn't reading.
+fn send(end: net.Conn, size: Size) {
+  expect net.write_counted(end, filler(size), forever).1 == size
+}
+
+fn finish(take end: net.Conn) {
+  Net.shutdown(end)
+  expect read_for(end, 1m) == (0, :clean)
+}
+
+test "transfers that are finished by day arrive that night, whichever end finished first" {
+  with_example(() => {
+    set_clock("2027-03-01T21:45:00-05:00")
+    var receivers = List<net.Conn>()
+    sizes = [1_000_000, 300_000, 2_000_000, 20_000]
+    for i, size in sizes {
+      (classroom, server) = open_transfer(size)
+      (sender, receiver) = if i == 0 { (classroom, server) } else { (server, classroom) }
+      if i < 3 { Net.shutdown(receiver) }
+      :whole(_) = tasks.within(10s, () => send(sender, size)) else panic("it wasn't read ahead")
+      if i < 3 { finish(sender) } else { Net.close(sender) }
+      receivers.push(receiver)
+    }
+
+    scenarios.wait(time_until("2027-03-01T21:59:55-05:00"))
+    for receiver in receivers { expect read_for(receiver, 1s) == (0, :open) }
+    expect tasks.map(receivers, receiver => read_for(receiver, 10s))
+      == sizes.map(size => (size, Ending.clean))
+    expect left("arviat", "spent") == 830_000
+  })
+}
+
+// Opens a download of 20 MB, 19 seconds before dawn. The library sends that much of it, and the
+// classroom reads until 06:01. Returns the ends, and how much came.
+fn download_into_dawn(sent: Size) -> (net.Conn, net.Conn, Int) {
+  set_clock("2027-03-02T05:59:41-05:00")
+  (classroom, server) = open_transfer(20_000_000)
+  Net.shutdown(classroom)
+  expect read_for(server, 1s) == (0, :clean)
+  (_, (count, ending)) = tasks.all(() => send(server, sent), () => read_for(classroom, 79s))
+  expect ending == :open and 18_800_000 <= count <= 19_100_000
+  (classroom, server, count)
+}
+
+test "a download that's paused near its end, and then finished, arrives the next night" {
+  with_example(() => {
+    (classroom, server, count) = download_into_dawn(20_000_000)
+    finish(server)
+    set_clock("2027-03-02T21:59:50-05:00")
+    expect read_for(classroom, 9s) == (0, :open)
+    expect read_for(classroom, 5s) == (20_000_000 - count, :clean)
+    expect left("arviat", "spent") == 5_000_000
+  })
+}
+
+test "a download whose sender resets during the pause is reset" {
+  with_example(() => {
+    (classroom, server, _) = download_into_dawn(19_500_000)
+    net.reset(server)
+    expect read_for(classroom, 1s) == (0, :reset)
+  })
+}
