@@ -127,6 +127,8 @@ The rest:
   piece has waited for a second.
 - Once the relay has read a stream to its clean end, a reset from its sender no longer cuts it short.
   But the session is still reset if it has bytes for an end that has gone.
+- A transfer is cut short, and logged, if it was answered and ends before both directions have been
+  carried to their clean ends. Its declared size doesn't matter.
 - If nights cost 0 percent, they carry traffic even for a school that has nothing left.
 - A session is reset if an end reads nothing for a minute while bytes wait for it, if the disk stays
   full for a minute or two, or if the relay stops. A session may be silent for as long as it likes.

@@ -121,6 +121,9 @@ sending side, or closing, only after it has read to the end. The sender shuts do
 reads to that end, and then closes. If both ends send, each has to say so in its own protocol. Until
 then, a clean end means only that the other end has finished sending.
 
+The relay logs each transfer that it resets, as `transfer 7 of arviat was cut short after 19000000
+bytes`. It can't if it's killed.
+
 ### An example
 With the relay above running, in bash:
 

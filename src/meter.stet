@@ -15,7 +15,7 @@ import ./plan { Plan }
 import ./priority
 import ./schedule { Span }
 import ./state { Receipt, State, database }
-import ./switchboard { Call }
+import ./switchboard { Call, Link, Switchboard }
 
 // How long the receiver may go without reading.
 const write_timeout = 60s
@@ -24,14 +24,14 @@ const write_timeout = 60s
 const check_step = 5s
 
 // Carries the first part of `bytes`, and returns its size. That's 0 if it has only waited.
-pub fn carry_some(plan: Plan, call: Call, to: net.ConnId, bytes: [u8]) -> Size {
+pub fn carry_some(plan: Plan, link: Link, bytes: [u8]) -> Size {
   // **Charged once.** There's at most one charge, and one write, of just the bytes that it paid
   // for.
   claim pay.calls.size <= 1 and deliver.calls.size <= 1 and refund.calls.size <= 1
-  claim before pay(terms, payer, _, _) { identical(terms, plan) and payer == call }
+  claim before pay(terms, payer, _, _) { identical(terms, plan) and payer == link.session.call }
   claim before deliver(receiver, sent, expires) {
     last pay returned some(receipt)
-      and receiver == to
+      and receiver == link.socket
       and sent.size == receipt.paid.bytes
       and sent.is_prefix_of(bytes)
       and expires == receipt.expires
@@ -62,8 +62,8 @@ pub fn carry_some(plan: Plan, call: Call, to: net.ConnId, bytes: [u8]) -> Size {
   claim before sleep(duration) {
     last check_account(terms, asked) returned latest
       and identical(terms, plan)
-      and asked == call
-      and is_held_back(call.traffic, latest.source)
+      and asked == link.session.call
+      and is_held_back(asked.traffic, latest.source)
       and duration <= latest.good_for
   }
 
@@ -73,12 +73,13 @@ pub fn carry_some(plan: Plan, call: Call, to: net.ConnId, bytes: [u8]) -> Size {
   claim before pay(_, _, payer, allowed) {
     last wait_for_turn(terms, asked, source, offered) returned some(granted)
       and identical(terms, plan)
-      and (asked, source, offered, granted) == (call, payer, bytes.size, allowed)
+      and (asked, source, offered, granted) == (link.session.call, payer, bytes.size, allowed)
   }
 
   claim ByteCount.of(bytes.size) is none or sleep called or wait_for_turn called
   claim after wait_for_turn returned some(_) { pay called }
 
+  call = link.session.call
   waiting = ByteCount.of(bytes.size) else return 0
   standing = check_account(plan, call)
   source = standing.source else {
@@ -88,7 +89,8 @@ pub fn carry_some(plan: Plan, call: Call, to: net.ConnId, bytes: [u8]) -> Size {
 
   wanted = wait_for_turn(plan, call, source, waiting) else return 0
   receipt = pay(plan, call, source, wanted) else return 0
-  delivery = deliver(to, bytes[..receipt.paid.bytes], receipt.expires)
+  delivery = deliver(link.socket, bytes[..receipt.paid.bytes], receipt.expires)
+  shared_state.change(Switchboard, (board, _) => board.add_progress(link, delivery.sent))
   if ByteCount.of(receipt.paid.bytes - delivery.sent) is some(unsent) {
     refund(plan, call, receipt, unsent)
   }

@@ -26,7 +26,7 @@ fn leave(id: Int) {
 pub fn run(edit connection: Connection, plan: Plan, role: Role) {
   // It joins as who it is, and sends on the link that the board gave its own end.
   claim before Board.join(_, _, joiner, own, _) { joiner == role and own == old connection.socket }
-  claim before send_all(_, terms, given, _) {
+  claim before send_all(_, terms, given) {
     identical(terms, plan) and any wait_for_partner(_, _, own) returned found {
       found == given and any Board.join returned id { id == own }
     }
@@ -41,7 +41,7 @@ pub fn run(edit connection: Connection, plan: Plan, role: Role) {
   link = wait_for_partner(edit connection, role, seat.id)
   tasks.cancel_when(
     () => {
-      send_all(edit connection, plan, link, seat.id)
+      send_all(edit connection, plan, link)
       wait_until_partner_finishes(seat.id)
     },
     () => wait_until_partner_leaves(seat.id, link.partner),
@@ -95,7 +95,7 @@ fn is_stale(id: Int) -> Bool {
 
 fn link_of(id: Int) -> Link? { shared_state.read(Switchboard, board => board.link_of(id)) }
 
-fn send_all(edit connection: Connection, plan: Plan, link: Link, id: Int) {
+fn send_all(edit connection: Connection, plan: Plan, link: Link) {
   // **Whole and in order.** Each piece is sent on once, before the next is taken.
   claim before send_piece(terms, target, sent) {
     identical(terms, plan)
@@ -121,7 +121,7 @@ fn send_all(edit connection: Connection, plan: Plan, link: Link, id: Int) {
   // From here only a shutdown ends the stream cleanly, so a part can't be taken for the whole.
   Net.reset_on_close(link.socket)
   link.socket.add(greeting(link.session)) catch _ { fail EndReason.aborted }
-  var inflow = Inflow(link.session.call.school, id, connection.socket)
+  var inflow = Inflow(link.session.call.school, link.id, connection.socket)
   loop {
     invariant send_piece.calls.size == Inflow.next_piece.calls.size
 
@@ -134,17 +134,16 @@ fn send_all(edit connection: Connection, plan: Plan, link: Link, id: Int) {
   }
 
   Net.shutdown(link.socket)
-  shared_state.change(Switchboard, (board, tx) => board.finish_sending_to(edit tx, link.partner))
+  shared_state.change(Switchboard, (board, tx) => board.finish_sending(edit tx, link))
 }
 
 spec fn carried_so_far() -> Int { meter.carry_some.calls.sum(call => call.result else 0) }
 
 fn send_piece(plan: Plan, link: Link, piece: [u8]) {
   // Each step starts at the first byte that hasn't been sent, and it returns only when all have.
-  claim before meter.carry_some(terms, call, to, rest) {
+  claim before meter.carry_some(terms, target, rest) {
     identical(terms, plan)
-      and call == link.session.call
-      and to == link.socket
+      and target == link
       and carried_so_far() < piece.size
       and rest == piece[carried_so_far()..]
   }
@@ -161,9 +160,7 @@ fn send_piece(plan: Plan, link: Link, piece: [u8]) {
 
     // A paused session doesn't write, so it wouldn't notice the receiver's reset otherwise.
     if Net.peek(link.socket) is :broken { fail EndReason.aborted }
-    carried = meter.carry_some(plan, link.session.call, link.socket, piece[at..])
-    shared_state.change(Switchboard, (board, _) => board.add_progress(link.session, carried))
-    at += carried
+    at += meter.carry_some(plan, link, piece[at..])
   }
 }
 

@@ -29,8 +29,8 @@ pub type Role = caller(Call) | answerer(Answer)
 // A session goes by the id of its caller's end.
 pub data Session { id: Int, call: Call }
 
-// What one end knows of the other.
-pub data Link { session: Session, partner: Int, socket: net.ConnId }
+// What an end knows once it's paired. `id` is its own, and `socket` is its partner's.
+pub data Link { session: Session, id: Int, partner: Int, socket: net.ConnId }
 
 // The saved lessons at one moment, which decide whether a call may still be answered.
 pub data Bookings { saved: read State, now: Moment }
@@ -49,8 +49,9 @@ data End {
   socket: net.ConnId,
   link: Link? = none,
   was_passed_over: Bool = false,  // by an answer, because its lesson was over
+  has_finished: Bool = false,
   has_partner_finished: Bool = false,
-  carried: Int = 0,  // in both directions, and only counted at the caller's end
+  carried: Int = 0,  // in both directions
 }
 
 pub type Board { lobby: Lobby, ends: Table<Int, End> = Table(), last_id: Int = 0 }
@@ -188,8 +189,8 @@ pub fn Board.join(
   (partner, call) = found else return id
 
   session = Session { id: if role is :caller(_) { id } else { partner }, call }
-  @ends.at_to_edit(id).link = Link { session, partner, socket: @ends.at(partner).socket }
-  @ends.at_to_edit(partner).link = Link { session, partner: id, socket }
+  @ends.at_to_edit(id).link = Link { session, id, partner, socket: @ends.at(partner).socket }
+  @ends.at_to_edit(partner).link = Link { session, id: partner, partner: id, socket }
   tx.wake_all(news_for(partner))
   id
 }
@@ -259,22 +260,37 @@ pub fn Board.has(self, id: Int) -> Bool { @ends.has(id) }
 
 pub fn Board.has_partner_finished(self, id: Int) -> Bool { @ends.at(id).has_partner_finished }
 
-// Tells an end that all of its partner's bytes have been carried.
-pub fn Board.finish_sending_to(edit self, edit tx: Tx, partner: Int) {
-  if edit @ends.get_to_edit(partner) is some(end) { end.has_partner_finished = true }
-  tx.wake_all(news_for(partner))
+// Notes that all of that end's bytes have been carried, and tells its partner.
+pub fn Board.finish_sending(edit self, edit tx: Tx, link: Link) {
+  @ends.at_to_edit(link.id).has_finished = true
+  if edit @ends.get_to_edit(link.partner) is some(end) { end.has_partner_finished = true }
+  tx.wake_all(news_for(link.partner))
 }
 
 // It's safe to call this twice.
 pub fn Board.leave(edit self, edit tx: Tx, id: Int) {
-  if @ends.get(id)?.link is some(link) { tx.wake_all(news_for(link.partner)) }
+  if @ends.get(id) is some(end) and end.link is some(link) {
+    tx.wake_all(news_for(link.partner))
+
+    // The second end to leave reports it, since the first can't know what the last write carried.
+    Session { id: number, call } = link.session
+    is_whole = end.has_finished and end.has_partner_finished
+    if call.traffic is :bulk and not is_whole and not @ends.has(link.partner) {
+      tx.log_after_commit(
+        "transfer {number} of {call.school} was cut short after {end.carried} bytes"
+      )
+    }
+  }
+
   @ends.remove(id)
 }
 
 // ## Transfers
 
-pub fn Board.add_progress(edit self, session: Session, bytes: Size) {
-  if edit @ends.get_to_edit(session.id) is some(end) { end.carried += bytes }
+// Both ends keep the count, since either may leave first.
+pub fn Board.add_progress(edit self, link: Link, bytes: Size) {
+  @ends.at_to_edit(link.id).carried += bytes
+  if edit @ends.get_to_edit(link.partner) is some(end) { end.carried += bytes }
 }
 
 // Returns none if the session gave no size.

@@ -3,7 +3,7 @@
 import net
 import tasks
 import server/scenarios
-import ./scenes { filler, left, set_clock, time_until, with_example }
+import ./scenes { ask, filler, left, set_clock, time_until, with_example }
 
 with scenarios
 
@@ -56,9 +56,14 @@ fn finish(take end: net.Conn) {
   expect read_for(end, 1m) == (0, :clean)
 }
 
+fn cut_short(since: scenarios.Checkpoint) -> List<Text> {
+  since.log_lines().filter(line => line.contains("cut short"))
+}
+
 test "transfers that are finished by day arrive that night, whichever end finished first" {
   with_example(() => {
     set_clock("2027-03-01T21:45:00-05:00")
+    since = scenarios.checkpoint()
     var receivers = List<net.Conn>()
     sizes = [1_000_000, 300_000, 2_000_000, 20_000]
     for i, size in sizes {
@@ -75,6 +80,8 @@ test "transfers that are finished by day arrive that night, whichever end finish
     expect tasks.map(receivers, receiver => read_for(receiver, 10s))
       == sizes.map(size => (size, Ending.clean))
     expect left("arviat", "spent") == 830_000
+    receivers.clear()
+    expect ask("arviat", "TRANSFERS") == "OK 0" and cut_short(since) == []
   })
 }
 
@@ -101,10 +108,42 @@ test "a download that's paused near its end, and then finished, arrives the next
   })
 }
 
-test "a download whose sender resets during the pause is reset" {
+test "a download whose sender resets during the pause is reset, and logged" {
   with_example(() => {
-    (classroom, server, _) = download_into_dawn(19_500_000)
+    since = scenarios.checkpoint()
+    (classroom, server, count) = download_into_dawn(19_500_000)
     net.reset(server)
     expect read_for(classroom, 1s) == (0, :reset)
+    expect cut_short(since) == ["transfer 1 of arviat was cut short after {count} bytes"]
+  })
+}
+
+test "a transfer is logged once with all that it carried, however it's cut short" {
+  with_example(() => {
+    set_clock("2027-03-01T23:00:00-05:00")
+    since = scenarios.checkpoint()
+    (classroom, server) = open_transfer(1_000_000)
+    send(classroom, 400)
+    if each(true, false) { Net.shutdown(classroom) }
+    expect read_for(server, 1s).0 == 400
+
+    // The classroom isn't reading, so a write is left part of the way through.
+    send(server, 1_000)
+    scenarios.wait(1s)
+    send(server, 100_000)
+    scenarios.wait(1s)
+    match each("stall", "classroom resets", "server resets", "shutdown") {
+      "stall" => scenarios.wait(2m)
+      "classroom resets" => net.reset(classroom)
+      "server resets" => net.reset(server)
+      else => {
+        scenarios.send_sigterm()
+        scenarios.start([])
+      }
+    }
+
+    scenarios.wait(1s)
+    expect cut_short(since) == ["transfer 1 of arviat was cut short after 65936 bytes"]
+    expect left("arviat", "spent") == 65_936 / 4
   })
 }
