@@ -147,3 +147,38 @@ test "a transfer is logged once with all that it carried, however it's cut short
     expect left("arviat", "spent") == 65_936 / 4
   })
 }
+
+// ## Sharing the bulk speed
+
+// Sends that much, reads to the end, and returns how many seconds that took.
+fn exchange(end: net.Conn, size: Size) -> Int {
+  began = Clock.monotonic()
+  _ = tasks.all(
+    () => { expect read_for(end, 2m).1 == :clean },
+    () => {
+      send(end, size)
+      Net.shutdown(end)
+    },
+  )
+
+  (Clock.monotonic() - began + 500ms).seconds()
+}
+
+test "a download beside a two-way transfer ends when the school was told that it would" {
+  with_example(() => {
+    (room, server) = open_transfer(15_000_000)
+    (other_room, other_server) = open_transfer(40_000_000)
+    set_clock("2027-03-01T23:00:00-05:00")
+    told = ask("arviat", "TRANSFERS").lines()[1..].map(line => Text(line.last_bytes(14)))
+    expect told == ["23:00:31-05:00", "23:00:56-05:00"]  // Each is rounded up.
+
+    jobs = [
+      (room.id(), 0),
+      (server.id(), 15_000_000),
+      (other_room.id(), 20_000_000),
+      (other_server.id(), 20_000_000),
+    ]
+    seconds = tasks.map(jobs, ((end, size)) => exchange(end, size))
+    expect seconds[0] == 30 and max(seconds[2], seconds[3]) == 55
+  })
+}
