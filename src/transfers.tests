@@ -3,6 +3,7 @@
 import net
 import tasks
 import server/scenarios
+import ./samples
 import ./scenes { ask, filler, left, set_clock, time_until, with_example }
 
 with scenarios
@@ -181,4 +182,66 @@ test "a download beside a two-way transfer ends when the school was told that it
     seconds = tasks.map(jobs, ((end, size)) => exchange(end, size))
     expect seconds[0] == 30 and max(seconds[2], seconds[3]) == 55
   })
+}
+
+// All but a trickle always have bytes to send.
+type Habit = small_writes | large_writes | upload | two_way | acknowledged | trickle
+
+// Writes that much at a time, with a rest between, until it has sent `total` or is canceled.
+fn keep_sending(end: net.Conn, total: Size, size: Size, rest: Duration) {
+  for _ in 0..total.ceil_div(size) {
+    if net.write_counted(end, filler(size), forever).0 is not :sent { return }
+    if rest > 0s and tasks.sleep(rest) is not :woke { return }
+  }
+}
+
+fn behave(habit: Habit, classroom: net.Conn, server: net.Conn, plenty: Size) {
+  _ = tasks.all(
+    () => match habit {
+      :small_writes => keep_sending(server, plenty, 1_400, 0s)
+      :large_writes | :two_way | :acknowledged => keep_sending(server, plenty, plenty, 0s)
+      :trickle => keep_sending(server, plenty, 10, 1s)
+      :upload => {}
+    },
+    () => match habit {
+      :upload | :two_way => keep_sending(classroom, plenty, plenty, 0s)
+      :acknowledged => keep_sending(classroom, plenty, 1, 500ms)
+      :small_writes | :large_writes | :trickle => {}
+    },
+    () => read_for(classroom, 1m),
+    () => read_for(server, 1m),
+  )
+}
+
+// Starts them all at once, and compares what they've carried after 30 seconds.
+fn expect_even_shares(speed: Size, habits: [Habit]) {
+  scenes.with_plan(samples.example_json.replace(": 1000000,", ": {speed},"), () => {
+    ends = habits.map(_ => open_transfer(1))
+    set_clock("2027-03-01T23:00:00-05:00")
+    share = 30 * speed / habits.count(habit => habit != :trickle)
+    listing = tasks.cancel_when(
+      () => {
+        scenarios.wait(30s)
+        ask("arviat", "TRANSFERS")
+      },
+      () => tasks.each_index(habits.size, i => behave(habits[i], ends[i].0, ends[i].1, 2 * share)),
+    )
+
+    for i, line in listing.lines()[1..] {
+      carried = line.words().get(2)?.to_int() else panic("{line} has no count")
+      if habits[i] != :trickle { expect (carried - share).abs() <= share / 25 }
+    }
+  })
+}
+
+test "transfers get even shares of all the speed, whatever their habits" (habits: [Habit; 4]) {
+  expect_even_shares(5_000, [Habit.large_writes] + habits)
+}
+
+test "two downloads share the example's speed, however their servers write" {
+  expect_even_shares(1_000_000, [:small_writes, :large_writes])
+}
+
+test "a hundred transfers get even shares too" {
+  expect_even_shares(200_000, List.filled_by(100, i => Habit.all[i % Habit.all.size]))
 }
