@@ -117,9 +117,12 @@ The rest:
 - Apart from lessons that are on and have bytes, a school's sessions of one kind queue to be charged,
   whether or not any lesson is on. From 2 to 33 are saved at once, and fewer the more bookings it has.
 - A transfer's size counts both directions. It's only for the forecast, and isn't enforced.
-- A school's transfers share its bulk speed evenly, and never go past the day's allowance.
-- A slowed or bulk session that hangs up frees its turn for whoever asks next. Those that are
-  already waiting keep their times.
+- A school's transfers that always have bytes to send get equal shares of its bulk speed, counting
+  both directions, to within 5% over 30 seconds. What one doesn't use goes to the others. They never
+  go past the day's allowance.
+- Slowed sessions share the slow speed in the same way, though in turns of a tenth of a second
+  however many there are.
+- When a slowed or bulk session hangs up, those that are waiting behind it move up.
 - A paused session is paused in both directions. One that's paused or slowed stops waiting as soon
   as its lesson, the night or a new day's allowance lets it, and within 5 seconds of anything else
   that does, such as a cancellation or an extension.

@@ -195,9 +195,12 @@ Three things that many of these rules rest on are only tested:
   it. A session that's held back plans to check again within 5 seconds, or as its lesson or the next
   minute starts, if that's sooner. That a course's meetings start on the minute is only tested.
 - Slowed traffic and bulk each keep to the plan's speed by taking turns, in a queue that's their
-  school's own. A turn is the first that's free, lasts as long as its bytes take at that speed, and
-  overlaps no other. Its bytes aren't sent before it. It isn't proved that sessions get even shares.
-- A session that stops waiting gives up a turn. That it's the right one is only tested.
+  school's own. A turn lasts as long as its bytes take at that speed, and overlaps no other. Its
+  bytes aren't sent before it.
+- Each turn counts against its session, in whichever direction, and the next goes to a waiting
+  session with the lowest count. That this gives shares within 5% of each other, and that the next
+  in line is woken in time, are only tested.
+- A session that stops waiting gives up a place in line. That it's the right one is only tested.
 
 **Pairing**
 - An end has one partner at most, and keeps it until it leaves. One of the two made the call, the

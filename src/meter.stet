@@ -10,10 +10,10 @@ import server/saved_state
 import server/slots
 import ./account { Source, Traffic, belongs_to }
 import ./amounts { ByteCount }
+import ./line { Waiter }
 import ./pace { LaneKey, Pacer }
 import ./plan { Plan }
 import ./priority
-import ./schedule { Span }
 import ./state { Receipt, State, database }
 import ./switchboard { Call, Link, Switchboard }
 
@@ -59,7 +59,7 @@ pub fn carry_some(plan: Plan, link: Link, bytes: [u8]) -> Size {
   }
 
   // **Held back** only while its own account says to, and never past the start of its lesson.
-  claim before sleep(duration) {
+  claim before sleep(_, duration) {
     last check_account(terms, asked) returned latest
       and identical(terms, plan)
       and asked == link.session.call
@@ -73,7 +73,7 @@ pub fn carry_some(plan: Plan, link: Link, bytes: [u8]) -> Size {
   claim before pay(_, _, payer, allowed) {
     last wait_for_turn(terms, asked, source, offered) returned some(granted)
       and identical(terms, plan)
-      and (asked, source, offered, granted) == (link.session.call, payer, bytes.size, allowed)
+      and (asked, source, offered, granted) == (link, payer, bytes.size, allowed)
   }
 
   claim ByteCount.of(bytes.size) is none or sleep called or wait_for_turn called
@@ -83,11 +83,11 @@ pub fn carry_some(plan: Plan, link: Link, bytes: [u8]) -> Size {
   waiting = ByteCount.of(bytes.size) else return 0
   standing = check_account(plan, call)
   source = standing.source else {
-    sleep(standing.good_for)
+    sleep(link.id, standing.good_for)
     return 0
   }
 
-  wanted = wait_for_turn(plan, call, source, waiting) else return 0
+  wanted = wait_for_turn(plan, link, source, waiting) else return 0
   receipt = pay(plan, call, source, wanted) else return 0
   delivery = deliver(link.socket, bytes[..receipt.paid.bytes], receipt.expires)
   shared_state.change(Switchboard, (board, _) => board.add_progress(link, delivery.sent))
@@ -137,72 +137,83 @@ fn time_to_next_check(traffic: Traffic, now: Moment) -> Duration {
   }
 }
 
-// However the wait for a turn is cut short, its Ticket is dropped, and that frees the turn's time.
-unique type Ticket { key: LaneKey, span: Span } cleanup give_up(key, span)
+// However the wait for a turn is cut short, its Ticket is dropped, and that takes it out of line.
+unique type Ticket { key: LaneKey, id: Int } cleanup give_up(key, id)
 
-fn give_up(key: LaneKey, span: Span) {
-  shared_state.change(Pacer, (lanes, _) => lanes.give_up(key, span))
+fn give_up(key: LaneKey, id: Int) {
+  shared_state.change(Pacer, (lanes, tx) => lanes.give_up(edit tx, key, id))
 }
 
 // Returns how many of the bytes may go. A crowded lane's turns can be minutes away, so it gives up
 // its turn and returns none if another source would pay in the meantime, as when a lesson begins.
-fn wait_for_turn(plan: Plan, call: Call, source: Source, waiting: ByteCount) -> ByteCount? {
+fn wait_for_turn(plan: Plan, link: Link, source: Source, waiting: ByteCount) -> ByteCount? {
   // Traffic that has no lane all goes at once.
-  claim if not is_held_back(call.traffic, source) {
-    succeeds and result == waiting and sleep never called and pace.Lanes.take_turn never called
+  spec own = link.session.call
+  claim if not is_held_back(own.traffic, source) {
+    succeeds and result == waiting and sleep never called and pace.Lanes.join never called
   }
 
   // **Isolation.** The rest takes its turn in its own school's lane, and waits for just that.
-  claim before pace.Lanes.take_turn(_, terms, school, lane, wanted, asked_at) {
+  claim before pace.Lanes.join(_, key, waiter) {
+    key.0 == own.school
+      and pace.lane_for(own.traffic, source) == key.1
+      and (waiter.id, waiter.session) == (link.id, link.session.id)
+      and any Clock.monotonic returned at { waiter.since == at }
+  } except [slots.Slots]
+
+  claim before pace.Lanes.take_turn(_, _, terms, key, id, wanted, asked_at) {
     identical(terms, plan)
-      and school == call.school
-      and pace.lane_for(call.traffic, source) == lane
-      and wanted == waiting
+      and key.0 == own.school
+      and pace.lane_for(own.traffic, source) == key.1
+      and (id, wanted) == (link.id, waiting)
       and any Clock.monotonic returned at { asked_at == at }
   } except [slots.Slots]
 
-  claim before sleep(duration) {
-    last pace.Lanes.take_turn returned given
-      and last Clock.monotonic returned at
-      and duration <= given.span.starts - at
-  } except [slots.Slots]
+  claim before sleep(id, duration) {
+    id == link.id and last pace.Lanes.take_turn returned :wait(time_left) and duration <= time_left
+  }
 
   // It goes no sooner than its turn, and gives that up only if its source has changed.
-  claim if succeeds and result is some(bytes) and is_held_back(call.traffic, source) {
-    last pace.Lanes.take_turn returned given
-      and bytes == given.bytes
-      and last Clock.monotonic returned at
-      and given.span.starts - at <= 0s
-  } except [slots.Slots]
+  claim if succeeds and result is some(bytes) and is_held_back(own.traffic, source) {
+    last pace.Lanes.take_turn returned :go(given) and bytes == given
+  }
 
   claim if succeeds and result is none {
     last check_account returned latest and latest.source != source
   }
 
-  // A turn that's used keeps its time, and one that isn't frees it.
+  // An end that doesn't get its turn doesn't stay in line.
   claim if succeeds and result is not none { give_up never called } else { give_up called }
 
+  call = link.session.call
   lane = pace.lane_for(call.traffic, source) else return waiting
-  asked = Clock.monotonic()
-  turn = shared_state.change(Pacer, (lanes, _) => {
-    lanes.take_turn(plan, call.school, lane, waiting, asked)
-  })
-
-  ticket = Ticket { key: (call.school, lane), span: turn.span }
+  key: LaneKey = (call.school, lane)
+  waiter = Waiter { id: link.id, session: link.session.id, since: Clock.monotonic() }
+  shared_state.change(Pacer, (lanes, _) => lanes.join(key, waiter))
+  ticket = Ticket { key, id: link.id }
   loop {
     standing = check_account(plan, call)
     if standing.source != source { return none }
-    time_left = turn.span.starts - Clock.monotonic()
-    if time_left <= 0s { break }
-    sleep(min(time_left, standing.good_for))
-  }
 
-  ticket.cancel_cleanup()
-  turn.bytes
+    now = Clock.monotonic()
+    turn = shared_state.change(Pacer, (lanes, tx) => {
+      lanes.take_turn(edit tx, plan, key, link.id, waiting, now)
+    })
+
+    match turn {
+      :wait(time_left) => sleep(link.id, min(time_left, standing.good_for))
+      :go(bytes) => {
+        ticket.cancel_cleanup()
+        return bytes
+      }
+    }
+  }
 }
 
-fn sleep(duration: Duration) {
-  if tasks.sleep(duration) is not :woke { fail EndReason.aborted }
+// It wakes early if that end becomes the next in line.
+fn sleep(id: Int, duration: Duration) {
+  _ = pace.news_for(id).wait(duration)
+  if tasks.is_canceled() { fail EndReason.aborted }
 }
 
 data Delivery { sent: Size, is_broken: Bool }

@@ -96,8 +96,7 @@ test "a cancellation that frees the allowance ends the wait for a slow turn" {
     expect ask("arviat", "BOOK art teacher 2027-03-09T10:00:00-05:00 60 23000000") == "OK"
     crowd_the_slow_lane("2027-03-01T10:00:00-05:00", 3_200)
     expect ask("arviat", "CANCEL art") == "OK"
-    scenarios.wait(scenes.time_until("2027-03-01T10:00:04-05:00"))
-    expect seconds_to_receive("tab-199", 3_200) == 1
+    expect seconds_to_receive("tab-199", 3_200) == 0
   })
 }
 
@@ -176,9 +175,8 @@ test "whichever transfers hang up, the lane is held for just those that stay" (s
       if not is_staying { scenarios.close("room-{i}") }
     }
 
-    // Its turn is the first that's free.
     send("server-last", "x")
-    ahead = stays.find(false) else stays.size
+    ahead = stays.count(is_staying => is_staying)
     expect seconds_to_receive("room-last", 1) == 1 + ahead
   })
 }

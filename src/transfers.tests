@@ -245,3 +245,25 @@ test "two downloads share the example's speed, however their servers write" {
 test "a hundred transfers get even shares too" {
   expect_even_shares(200_000, List.filled_by(100, i => Habit.all[i % Habit.all.size]))
 }
+
+test "a run of small transfers doesn't keep out a large one" {
+  with_example(() => {
+    set_clock("2027-03-01T23:00:00-05:00")
+    (classroom, server) = open_transfer(5_000_000)
+    small = List.filled_by(200, _ => open_transfer(50_000))
+    (count, _) = tasks.cancel_when(
+      () => read_for(classroom, 8s),
+      () => {
+        send(server, 5_000_000)
+        tasks.each_index(small.size, max_tasks: 4, i => {
+          keep_sending(small[i].1, 50_000, 50_000, 0s)
+          Net.shutdown(small[i].1)
+          _ = read_for(small[i].0, 1m)
+        })
+      },
+    )
+
+    // There are five at a time, so its share of the 8 MB is 1.6.
+    expect count >= 1_500_000
+  })
+}
