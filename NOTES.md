@@ -1,12 +1,7 @@
 # Notes
 
 ## Open questions
-- **May a lesson be extended into the next month?** The ticket doesn't say. Its bytes are held in
-  one month's account, and nothing carries over, so I refuse that with `ERR split`, as `BOOK` does.
-  It comes after the ticket's four refusals.
-- **Which words book an extended lesson again?** I take them to be those of its `BOOK`. So if a
-  50-minute lesson is extended to 65 and canceled, an open session can use a new booking for 50
-  minutes, but has to call again to use one for 65.
+None.
 
 ## Rules that always hold
 1. Bytes reserved for our lesson are spent by that lesson alone, and while it's on and has them,
@@ -15,6 +10,7 @@
 3. Every byte is charged once, at the rate in force when it was carried.
 4. While we stay within our share, nothing that another school uses slows us.
 5. The month lasts: the schools never pass the cap, and no day uses up the school days after it.
+   Lessons are exempt from the second part: booking or extending one can take all that's free.
 6. Bulk transfers move only at night.
 7. Our session is paired only with the party we called, and its bytes arrive whole and in order, or
    else the connection is reset.
@@ -45,7 +41,7 @@ The owner has settled these:
   is delayed by 100 ms at most. The browsing may give way to it.
 - Calls and reconnections aren't paced.
 - Session numbers come from one counter, for all schools.
-- An end that reads only about 1 KB a second may be reset as if it read nothing, since TCP reports
+- An end that reads only 2 KB a second or less may be reset as if it read nothing, since TCP reports
   reading in large steps.
 - Traffic goes on when the clock is set back into an earlier month, with that month's accounts,
   since stopping lessons is worse.
@@ -59,7 +55,14 @@ The owner has settled these:
   while the day's allowance lasts. Then the later meeting pays, because of rule 1.
 - A course that's canceled and booked again is a different one, so a session that's still open has
   to call again to use it. A single lesson that's booked again with the same name, teacher, start
-  and length is taken for the same one.
+  and length is taken for the same one. For a lesson that was extended, that's the length in its
+  `BOOK`.
+- A lesson can't be extended into the next month. That's `ERR split`, after `EXTEND`'s other
+  refusals.
+- Booking a later lesson can pause today's browsing at once, and making today a holiday forgets what
+  today has used.
+- A caller that sent a lot before its `OK` can be paired after it has hung up, and a classroom that
+  shut down its sending side before it went can stay in `TRANSFERS` while the other end is silent.
 
 The rest:
 - A day's allowance runs from one school morning, when the night ends, to the next, so Friday's also

@@ -31,6 +31,13 @@ accounts. But if the plan has been edited since, some schools have their old sha
 their new ones, and together they can pass the cap. A restart gives them all the plan's shares, or
 refuses the plan if a school has already used more than its new one.
 
+Three more things to know:
+- **A clock that's ahead can delete bookings.** Lessons that seem to have ended can be gone for good,
+  even once the clock is put right.
+- **Data that's cut short after a crash may go unnoticed.** The relay logs the torn line, and starts
+  without the bookings and charges that came after it.
+- **An end that reads only 2 KB a second may be reset,** as if it read nothing.
+
 The machine's memory and file descriptors decide how many connections fit. Each school has some of
 its own for commands and for each kind of session, and the rest are shared. The relay logs both
 numbers as it starts. If the first is 0, a busy school can shut out the others, so raise the relay's
