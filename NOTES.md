@@ -79,9 +79,9 @@ The rest:
   answered, until the last of them ends or is canceled.
 - A course's session is paid for by whichever of its meetings is on, or the earlier of two, and
   otherwise counts as browsing. It never uses a later booking that takes the name.
-- If a slow reader is still taking a piece when a meeting starts, the meeting pays for the rest. When
-  a single lesson starts, or an empty lesson is given more bytes, that piece of up to 64 KiB goes on
-  counting as browsing.
+- If a slow reader is still taking a piece when a meeting starts, the meeting pays for the rest.
+  When a single lesson starts, or an empty lesson is given more bytes, that piece of up to 64 KiB
+  goes on counting as browsing.
 - A time that the clock skips is `ERR bad` however far ahead it is, but not on a holiday, or if the
   meeting would have ended even had the clock not changed.
 - A course is refused for the earliest month that lacks either places or bytes. If that month lacks
@@ -117,8 +117,9 @@ The rest:
   checked only when the answer is sent, so an answer goes on waiting if its lesson ends or is
   canceled, and can get a later lesson of that name.
 - A new call goes to the oldest waiting answer that names it, or else to the oldest plain one.
-- Apart from lessons that are on and have bytes, a school's sessions of one kind queue to be charged,
-  whether or not any lesson is on. From 2 to 33 are saved at once, and fewer the more bookings it has.
+- Apart from lessons that are on and have bytes, a school's sessions of one kind queue to be
+  charged, whether or not any lesson is on. From 2 to 33 are saved at once, and fewer the more
+  bookings it has.
 - A transfer's size counts both directions. It's only for the forecast, and isn't enforced.
 - A school's transfers that always have bytes to send get equal shares of its bulk speed, counting
   both directions, to within 5% over 30 seconds. What one doesn't use goes to the others. They never
@@ -131,8 +132,8 @@ The rest:
   that does, such as a cancellation or an extension.
 - Reading ahead isn't carrying, so it isn't charged. Browsing and lessons are read ahead too, once a
   piece has waited for a second.
-- Once the relay has read a stream to its clean end, a reset from its sender no longer cuts it short.
-  But the session is still reset if it has bytes for an end that has gone.
+- Once the relay has read a stream to its clean end, a reset from its sender no longer cuts it
+  short. But the session is still reset if it has bytes for an end that has gone.
 - A transfer is cut short, and logged, if it was answered and ends before both directions have been
   carried to their clean ends. Its declared size doesn't matter.
 - If nights cost 0 percent, they carry traffic even for a school that has nothing left.

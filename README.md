@@ -26,14 +26,14 @@ In the plan, `cap_bytes` is for a calendar month at the daytime price, and a byt
 school. To change the plan or the tokens, restart the relay. Before you rename or remove a remote
 party, have the schools cancel their lessons with it, or the relay will refuse to start.
 
-Restart the relay too if the clock is set back into an earlier month. Traffic goes on, with that month's
-accounts. But if the plan has been edited since, some schools have their old shares there and some
-their new ones, and together they can pass the cap. A restart gives them all the plan's shares, or
-refuses the plan if a school has already used more than its new one.
+Restart the relay too if the clock is set back into an earlier month. Traffic goes on, with that
+month's accounts. But if the plan has been edited since, some schools have their old shares there
+and some their new ones, and together they can pass the cap. A restart gives them all the plan's
+shares, or refuses the plan if a school has already used more than its new one.
 
 Three more things to know:
-- **A clock that's ahead can delete bookings.** Lessons that seem to have ended can be gone for good,
-  even once the clock is put right.
+- **A clock that's ahead can delete bookings.** Lessons that seem to have ended can be gone for
+  good, even once the clock is put right.
 - **Data that's cut short after a crash may go unnoticed.** The relay logs the torn line, and starts
   without the bookings and charges that came after it.
 - **An end that reads only 2 KB a second may be reset,** as if it read nothing.
@@ -68,13 +68,13 @@ saved. Everyone begins with `HELLO token`.
 | `CALL lesson LESSON`, `CALL browsing REMOTE` or `CALL bulk REMOTE SIZE` | a session |
 
 `COURSE math teacher 2027-03-01 2027-04-09 mon,fri 09:00 50 1000000000` books a meeting on each of
-those weekdays from the first date to the last, at that time by the plan's clock, apart from holidays
-and meetings that have ended. A time that occurs twice means the earlier. Each meeting is a lesson
-under the course's name, with its own `bytes` in its own month. A refusal books nothing, and is the
-first that applies of `bad` (also for a time that the clock skips), `missing`, `empty`, `far`,
-`split` and `exists`, and then `ERR many 2027-04` or `ERR funds 2027-04` for the earliest month that
-can't hold its meetings. A classroom may stay connected all week. Whichever meeting is on pays for
-its session, which otherwise counts as browsing.
+those weekdays from the first date to the last, at that time by the plan's clock, apart from
+holidays and meetings that have ended. A time that occurs twice means the earlier. Each meeting is a
+lesson under the course's name, with its own `bytes` in its own month. A refusal books nothing, and
+is the first that applies of `bad` (also for a time that the clock skips), `missing`, `empty`,
+`far`, `split` and `exists`, and then `ERR many 2027-04` or `ERR funds 2027-04` for the earliest
+month that can't hold its meetings. A classroom may stay connected all week. Whichever meeting is on
+pays for its session, which otherwise counts as browsing.
 
 `EXTEND math 15 500000000` applies to the lesson of that name that's on now. For a course that's
 just the meeting that's on, or the earlier of two. The minutes are 0 to 1440, and either number may
@@ -201,6 +201,7 @@ Three things that many of these rules rest on are only tested:
 - A lesson or browsing is never paused or slowed while a reservation or the day's allowance covers
   it. A session that's held back plans to check again within 5 seconds, or as its lesson or the next
   minute starts, if that's sooner. That a course's meetings start on the minute is only tested.
+  Browsing does queue behind its school's other browsing to be charged, which isn't counted here.
 - Slowed traffic and bulk each keep to the plan's speed by taking turns, in a queue that's their
   school's own. A turn lasts as long as its bytes take at that speed, and overlaps no other. Its
   bytes aren't sent before it.

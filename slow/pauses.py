@@ -1,5 +1,5 @@
 #!/usr/bin/env python3
-"""Pauses streams for as long as it takes a system with the usual settings to give up on a sender."""
+"""Pauses streams until a system with the usual settings has given up on their senders."""
 import sys
 from pathlib import Path
 

@@ -48,7 +48,8 @@ def downloads_are_even_however_their_servers_write():
                 server.socket.sendall(bytes(size))
 
     for sizes in [[1_400, 10**7], [1_400, 100, 10**7, 65_536, 10**6]]:
-        with ThreadPoolExecutor(10) as pool, relay(f"{len(sizes)}", is_night=True, bulk_speed=SPEED):
+        with ThreadPoolExecutor(10) as pool, \
+                relay(f"{len(sizes)}", is_night=True, bulk_speed=SPEED):
             sessions = [pair("arviat", f"bulk library {10**9}", "library") for _ in sizes]
             for (classroom, server), size in zip(sessions, sizes):
                 pool.submit(keep_writing, server, size)

@@ -77,6 +77,7 @@ pub fn Inflow.read_ahead(edit self, plan: Plan, session: Session) {
   claim (old @backlog.bytes()).is_prefix_of(@backlog.bytes())
   claim @standing is not :whole or old @standing is :whole or Net.read returned :closed
   claim never uses Net.read except [Inflow.read_more]
+  claim never uses Backlog.add except [Inflow.read_more]
 
   // Other traffic is seldom held back, and reading ahead of it would only add to its delay.
   if session.call.traffic is not :bulk and tasks.sleep(1s) is not :woke { return }

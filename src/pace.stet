@@ -95,6 +95,14 @@ pub fn Lanes.take_turn(
     identical(@lines.get(key), (old @lines).get(key))
   }
 
+  // **Even shares.** The turn counts against the session that took it.
+  claim if result is :go(bytes) {
+    (old @lines).get(key) is some(was)
+      and was.next() is some(next)
+      and @lines.get(key) is some(after)
+      and after.place(next.session) >= was.place(next.session) + bytes
+  }
+
   line = @lines.at(key)
   next = line.next() else panic("an end joins the line before it asks")
   if next.id != id { return :wait(forever) }

@@ -16,7 +16,7 @@ from harness import Client, left, pair, relay
 class Stream:
     size: int
     is_upload: bool = False
-    closes_at_once: bool = False  # Otherwise the receiver shuts down first, and the sender finishes.
+    closes_at_once: bool = False  # or else the receiver shuts down, and the sender finishes
     call: str = "bulk library {size}"
 
 
@@ -29,7 +29,7 @@ TICKET = [
 
 
 def draw_streams(sizes):
-    """Returns a stream of each size for each way of finishing, and each thing that its call can say."""
+    """Returns a stream of each size for each way of finishing, and each kind of call."""
     seed = int(os.environ.get("SEED", random.randrange(10**6)))
     print(f"SEED={seed}", flush=True)
     dice = random.Random(seed)
