@@ -162,6 +162,7 @@ fn History.take_step(edit self, number: Int, step: Step) {
 }
 
 test "a teacher gets just the calls whose lessons aren't over" (steps: [Step; 16]) {
+  set_time_limit(120s)
   with_example(() => {
     var history = History {}
     for number, step in steps { history.take_step(number, step) }

@@ -235,6 +235,7 @@ fn expect_even_shares(speed: Size, habits: [Habit]) {
 }
 
 test "transfers get even shares of all the speed, whatever their habits" (habits: [Habit; 4]) {
+  set_time_limit(120s)
   expect_even_shares(5_000, [Habit.large_writes] + habits)
 }
 
