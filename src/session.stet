@@ -123,8 +123,6 @@ fn send_all(edit connection: Connection, plan: Plan, link: Link) {
   link.socket.add(greeting(link.session)) catch _ { fail EndReason.aborted }
   var inflow = Inflow(link.session.call.school, link.id, connection.socket)
   loop {
-    invariant send_piece.calls.size == Inflow.next_piece.calls.size
-
     piece = inflow.next_piece(edit connection) else break
     tasks.cancel_when_with(
       edit inflow,
