@@ -1,14 +1,15 @@
 // Answers that name their class.
 import tasks
 import server/scenarios { move_clock, write_bytes }
-import ./samples
+import ./plan { PlanFile }
+import ./samples { small_plan }
 import ./scenes { ask, dial, filler, hello, left, receive, say, send, set_clock, with_plan }
 
 with scenarios
 
 // Arviat's math is on, and Iqaluit's starts in an hour.
 fn with_two_classes(scene: fn()) {
-  with_plan(samples.plan_json.replace("2530000", "2530000000"), () => {
+  with_plan(PlanFile { ..small_plan(), cap_bytes: 2_530_000_000 }, () => {
     set_clock("2027-03-01T09:00:00-05:00")
     expect ask("arviat", "BOOK math teacher 2027-03-01T09:00:00-05:00 60 1000000") == "OK"
     expect ask("iqaluit", "BOOK math teacher 2027-03-01T10:00:00-05:00 60 1000000") == "OK"

@@ -1,17 +1,11 @@
 // Booking and canceling courses.
-import io
 import tasks
-import server/scenarios { power_loss, send_sigterm, start }
-import ./samples { math_course }
-import ./scenes { ask, hello, left, lessons, say, set_clock, with_example }
+import server/scenarios { power_loss, start }
+import ./plan { PlanFile }
+import ./samples { example_plan, math_course }
+import ./scenes { ask, hello, left, lessons, restart_with, say, set_clock, with_example }
 
 with scenarios
-
-fn restart_with_plan(plan_json: Str) {
-  send_sigterm()
-  io.save("plan.json", plan_json)
-  start([])
-}
 
 test "a course books a lesson on each of its school days, each in its own month" {
   with_example(() => {
@@ -97,7 +91,7 @@ test "a course is refused for the first reason that applies, and the connection 
 
 test "a time that the clock skips is refused before an unknown teacher is" {
   with_example(() => {
-    restart_with_plan(samples.example_json.replace("America/Iqaluit", "Africa/Cairo"))
+    restart_with(PlanFile { ..example_plan(), time_zone: "Africa/Cairo" })
     expect ask("arviat", "COURSE art nobody 2027-04-01 2027-05-31 fri 00:30 50 1") == "ERR bad"
   })
 }
@@ -147,10 +141,11 @@ test "new holidays or a new zone neither move nor remove a meeting" {
   with_example(() => {
     expect ask("arviat", math_course) == "OK 10"
     booked = lessons("arviat")
-    restart_with_plan(samples.example_json.replace("2027-03-26", "2027-03-05"))
+    holidays = ["2027-03-05", "2027-03-29"].map(samples.date)
+    restart_with(PlanFile { ..example_plan(), holidays })
     expect lessons("arviat") == booked
 
-    restart_with_plan(samples.example_json.replace("Iqaluit", "Halifax"))
+    restart_with(PlanFile { ..example_plan(), time_zone: "America/Halifax" })
     expect lessons("arviat") == booked.map(
       row => row.replace("09:00:00-04", "10:00:00-03").replace("09:00:00-05", "10:00:00-04")
     )

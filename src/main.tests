@@ -1,19 +1,20 @@
 // Starting the relay, and starting it again with another plan.
-import io
 import server/scenarios { checkpoint, send_sigterm, start }
-import ./samples
-import ./scenes { ask, filler, left, lessons, pair, receive, send, set_clock }
+import ./amounts { Name }
+import ./plan { PlanFile, Weight }
+import ./samples { example_plan, small_plan }
+import ./scenes { ask, filler, left, lessons, pair, receive, restart_with, send, set_clock }
 import ./scenes { with_example, with_relay }
 
 with scenarios
 
-fn restart_with_edit(before: Str, after: Str) {
-  send_sigterm()
-  io.save("plan.json", samples.plan_json.replace(before, after))
-  start([])
+fn small_plan_for(schools: [(Name, Weight)]) -> PlanFile {
+  PlanFile { ..small_plan(), schools: Map.of_pairs(schools) }
 }
 
-fn restart_with_weights(weights: Str) { restart_with_edit(`"iqaluit": 10, "arviat": 1`, weights) }
+fn equal_weights() -> PlanFile { small_plan_for([("iqaluit", 1), ("arviat", 1)]) }
+
+fn without_arviat() -> PlanFile { small_plan_for([("iqaluit", 10)]) }
 
 test "new shares apply at once, and what was spent or reserved still counts" {
   with_relay(() => {
@@ -23,7 +24,7 @@ test "new shares apply at once, and what was spent or reserved still counts" {
     send("server", filler(5_000))
     expect receive("classroom") == filler(5_000)
 
-    restart_with_weights(`"iqaluit": 1, "arviat": 1`)
+    restart_with(equal_weights())
     expect (left("iqaluit", "free"), left("arviat", "free")) == (260_000, 1_265_000)
   })
 }
@@ -33,12 +34,11 @@ test "a plan that would break a booking is refused, and changes nothing" {
     expect ask("arviat", "BOOK art teacher 2027-03-02T09:00:00-05:00 60 1") == "OK"
     expect ask("iqaluit", "BOOK math teacher 2027-05-04T09:00:00-04:00 60 2000000") == "OK"
     since = checkpoint()
-    restart_with_weights(`"iqaluit": 1, "arviat": 1`)
+    restart_with(equal_weights())
     expect since.exit_codes() == [0, 2]
     expect since.was_logged("than its new share")
 
-    io.save("plan.json", samples.plan_json)
-    start([])
+    restart_with(small_plan())
     expect left("arviat", "share") == 230_000
   })
 }
@@ -52,7 +52,7 @@ test "a time zone that would take a lesson out of its month is refused, until th
     )
     expect ask("arviat", "BOOK math teacher {starts} {minutes} 5000") == "OK"
     since = checkpoint()
-    restart_with_edit("Iqaluit", zone)
+    restart_with(PlanFile { ..small_plan(), time_zone: "America/{zone}" })
     expect since.exit_codes() == [0, 2]
     expect since.was_logged("into another month")
 
@@ -72,7 +72,7 @@ test "a time zone that would take a lesson's extension out of its month is refus
     expect ask("arviat", "BOOK math teacher 2027-03-31T22:00:00-04:00 60 5000") == "OK"
     expect ask("arviat", "EXTEND math 1 0") == "OK"
     since = checkpoint()
-    restart_with_edit("Iqaluit", "Halifax")
+    restart_with(PlanFile { ..small_plan(), time_zone: "America/Halifax" })
     expect since.exit_codes() == [0, 2]
     expect since.was_logged("into another month")
   })
@@ -81,7 +81,7 @@ test "a time zone that would take a lesson's extension out of its month is refus
 test "a time zone that leaves each lesson in its month is adopted" {
   with_relay(() => {
     expect ask("arviat", "BOOK math teacher 2027-03-31T22:00:00-04:00 60 5000") == "OK"
-    restart_with_edit("Iqaluit", "Halifax")
+    restart_with(PlanFile { ..small_plan(), time_zone: "America/Halifax" })
     expect ask("arviat", "LESSONS") == "OK 1\nmath teacher 2027-03-31T23:00:00-03:00 60 5000"
   })
 }
@@ -90,7 +90,7 @@ test "a lesson that has ended doesn't stand in the way of a smaller share" {
   with_relay(() => {
     expect ask("iqaluit", "BOOK math teacher 2027-03-02T09:00:00-05:00 60 2000000") == "OK"
     set_clock("2027-03-02T10:00:00-05:00")
-    restart_with_weights(`"iqaluit": 1, "arviat": 1`)
+    restart_with(equal_weights())
     expect left("iqaluit", "free") == 1_265_000
   })
 }
@@ -98,7 +98,7 @@ test "a lesson that has ended doesn't stand in the way of a smaller share" {
 test "new shares apply to a later month that has bookings, so its shares still fit the cap" {
   with_relay(() => {
     expect ask("iqaluit", "BOOK math teacher 2027-05-04T09:00:00-04:00 60 1265000") == "OK"
-    restart_with_weights(`"iqaluit": 1, "arviat": 1`)
+    restart_with(equal_weights())
     expect ask("arviat", "BOOK art teacher 2027-05-04T09:00:00-04:00 60 1265000") == "OK"
     for school in ["iqaluit", "arviat"] {
       expect ask(school, "BOOK more teacher 2027-05-05T09:00:00-04:00 60 1") == "ERR funds"
@@ -113,35 +113,28 @@ test "a school that has used the month can only be taken out of the plan in the 
     expect receive("classroom") == filler(1)
 
     since = checkpoint()
-    send_sigterm()
-    io.save("plan.json", samples.plan_json.replace(`, "arviat": 1`, ""))
-    start(["TOKENS=iqaluit:iqaluit-0123456789abcdef"])
+    restart_with(without_arviat())
     expect since.exit_codes() == [0, 2]
     expect since.was_logged("than its new share")
 
     set_clock("2027-04-01T00:00:00-04:00")
-    start(["TOKENS=iqaluit:iqaluit-0123456789abcdef"])
+    start([])
     expect left("iqaluit", "share") == 2_530_000
   })
 }
 
-// Starts the relay with the example plan, in which the teacher's party has that name.
-fn start_with_teacher(name: Str) {
-  io.save("plan.json", samples.example_json.replace("teacher", name))
-  start(["TOKENS=arviat:arviat-0123456789abcdef,{name}:{name}-0123456789abcdef"])
-}
-
 test "a teacher can't be renamed until their lesson is canceled or has ended" {
   with_example(() => {
+    renamed = PlanFile { ..example_plan(), remotes: ["tutor", "library", "videos"] }
     expect ask("arviat", samples.math_lesson) == "OK"
     set_clock("2027-03-01T08:30:00-05:00")
     send_sigterm()
     since = checkpoint()
-    start_with_teacher("tutor")
+    restart_with(renamed)
     expect since.exit_codes() == [2]
     expect since.was_logged("no remote teacher, whom arviat has booked for math")
 
-    start_with_teacher("teacher")
+    restart_with(example_plan())
     expect lessons("arviat") == ["math teacher 2027-03-01T09:00:00-05:00 50 1000000000"]
     if each(true, false) {
       expect ask("arviat", "CANCEL math") == "OK"
@@ -149,16 +142,16 @@ test "a teacher can't be renamed until their lesson is canceled or has ended" {
       set_clock("2027-03-01T09:50:00-05:00")
     }
 
-    send_sigterm()
-    start_with_teacher("tutor")
+    restart_with(renamed)
     expect lessons("arviat") == []
   })
 }
 
 test "the relay doesn't start if a token's owner isn't in the plan" {
   with_relay(() => {
+    restart_with(without_arviat())
     since = checkpoint()
-    restart_with_weights(`"iqaluit": 1`)
+    start([scenes.tokens_for(small_plan())])
     expect since.exit_codes() == [0, 2]
     expect since.was_logged("isn't in the plan")
   })

@@ -1,6 +1,7 @@
 // A course's sessions, and which of its meetings pays for them.
 import server/scenarios { power_loss, start, wait }
-import ./samples { math_course }
+import ./plan { PlanFile }
+import ./samples { math_course, small_plan }
 import ./scenes { ask, count_received, filler, hello, left, lessons, pair, receive, say, send }
 import ./scenes { set_clock, with_example, with_plan, with_relay }
 
@@ -166,7 +167,7 @@ test "bytes that a slow reader takes after a meeting has started are paid for by
 
 // Jerusalem's clocks go forward on Friday, March 26, so for an hour both meetings are on.
 fn with_overlap(scene: fn()) {
-  with_plan(samples.plan_json.replace("America/Iqaluit", "Asia/Jerusalem"), () => {
+  with_plan(PlanFile { ..small_plan(), time_zone: "Asia/Jerusalem" }, () => {
     set_clock("2027-03-25T08:00:00+02:00")
     expect ask("arviat", "COURSE math teacher 2027-03-25 2027-03-26 thu,fri 09:00 1440 1000")
       == "OK 2"
@@ -206,7 +207,7 @@ test "if two meetings are on, the earlier is the one that's extended" {
 }
 
 test "a meeting can be extended over the start of the next, which keeps its times and its bytes" {
-  with_plan(samples.plan_json.replace("America/Iqaluit", "Asia/Jerusalem"), () => {
+  with_plan(PlanFile { ..small_plan(), time_zone: "Asia/Jerusalem" }, () => {
     set_clock("2027-03-25T09:45:00+02:00")
     expect ask("arviat", "COURSE math teacher 2027-03-25 2027-03-26 thu,fri 09:00 50 1000")
       == "OK 2"

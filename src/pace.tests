@@ -1,11 +1,12 @@
 import tasks
 import server/scenarios
-import ./samples
+import ./plan { PlanFile }
+import ./samples { small_plan }
 import ./scenes { ask, count_received, filler, left, pair, receive, send, set_clock, with_relay }
 
 with scenarios
 
-// In the sample plan, a slowed school gets 100 bytes a second, and bulk gets 1,000.
+// In the small plan, a slowed school gets 100 bytes a second, and bulk gets 1,000.
 // This reads until that many bytes have come, and rounds to the nearest second.
 fn seconds_to_receive(connection: Str, size: Int) -> Int {
   started = Clock.monotonic()
@@ -49,8 +50,8 @@ test "a school that's slowed holds back neither another school nor its own lesso
 
 // Arviat has 2,000,000 bytes for each school day, and is slowed to 32,000 a second.
 fn with_larger_plan(scene: fn()) {
-  larger = samples.plan_json.replace("2530000", "506000000")
-  scenes.with_plan(larger.replace(`_second": 100,`, `_second": 32000,`), scene)
+  larger = PlanFile { ..small_plan(), cap_bytes: 506_000_000, slow_bytes_per_second: 32_000 }
+  scenes.with_plan(larger, scene)
 }
 
 // Spends Monday's allowance. Then, at that time, 200 sessions ask for 20 seconds of slow turns.
@@ -162,7 +163,7 @@ test "a transfer doesn't wait for the turns of transfers that have hung up" {
 
 // At a byte a second, each turn takes a second.
 test "whichever transfers hang up, the lane is held for just those that stay" (stays: [Bool; 6]) {
-  scenes.with_plan(samples.plan_json.replace(`_second": 1000,`, `_second": 1,`), () => {
+  scenes.with_plan(PlanFile { ..small_plan(), bulk_bytes_per_second: 1 }, () => {
     set_clock("2027-03-01T23:00:00-05:00")
     for name in ["first", "last"] {
       pair("room-{name}", "iqaluit", "bulk library 9", "server-{name}", "library")

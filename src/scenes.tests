@@ -1,31 +1,47 @@
 // Helpers for the tests that run the real main on a simulated network, disk and clock.
+import json
 import server/scenarios { checkpoint, move_clock, write_bytes, write_bytes_until }
 import ./main
+import ./plan { PlanFile }
 import ./samples
 
-fn token_of(party: Str) -> Text { "{party}-0123456789abcdef" }
+// ## Starting the relay
 
-// The scene begins on Monday 2027-03-01, just after 04:00 in Iqaluit.
-pub fn with_relay(scene: fn()) { with_plan(samples.plan_json, scene) }
+// The scene begins on Monday 2027-03-01, just after 04:00 in Iqaluit, with the small plan.
+pub fn with_relay(scene: fn()) { with_plan(samples.small_plan(), scene) }
 
 // The scene begins at 08:00 on that Monday, with the example plan.
 pub fn with_example(scene: fn()) {
-  with_plan(samples.example_json, () => {
+  with_plan(samples.example_plan(), () => {
     set_clock("2027-03-01T08:00:00-05:00")
     scene()
   })
 }
 
-pub fn with_plan(plan_json: Str, scene: fn()) {
-  tokens =
-    ["iqaluit", "arviat", "teacher", "library", "videos"].map(party => "{party}:{token_of(party)}")
+pub fn with_plan(file: PlanFile, scene: fn()) {
   scenarios.run(
     main.main,
-    settings: ["--listen", "127.0.0.1:8090", "--plan", "plan.json", "TOKENS={tokens.join(",")}"],
-    files: [("plan.json", plan_json)],
+    settings: ["--listen", "127.0.0.1:{scenarios.port}", "--plan", "plan.json", tokens_for(file)],
+    files: [("plan.json", json.encode(file))],
     scene,
   )
 }
+
+// Stops the relay if it's running, and starts it with that plan and its parties' tokens.
+pub fn restart_with(file: PlanFile) {
+  scenarios.write_file("plan.json", json.encode(file))
+  scenarios.start([tokens_for(file)])
+}
+
+// Returns the setting that gives each of the plan's parties a token.
+pub fn tokens_for(file: PlanFile) -> Text {
+  pairs = (file.schools.keys() + file.remotes).map(party => "{party}:{token_of(party)}")
+  "TOKENS={pairs.join(",")}"
+}
+
+fn token_of(party: Str) -> Text { "{party}-0123456789abcdef" }
+
+// ## Commands
 
 // Sends a line on the named connection, and returns what arrives within a second.
 pub fn say(connection: Str, line: Str) -> Text {

@@ -3,7 +3,9 @@
 import net
 import tasks
 import server/scenarios
-import ./samples
+import ./amounts { Speed }
+import ./plan { PlanFile }
+import ./samples { example_plan }
 import ./scenes { ask, filler, left, set_clock, time_until, with_example }
 
 with scenarios
@@ -214,8 +216,8 @@ fn behave(habit: Habit, classroom: net.Conn, server: net.Conn, plenty: Size) {
 }
 
 // Starts them all at once, and compares what they've carried after 30 seconds.
-fn expect_even_shares(speed: Size, habits: [Habit]) {
-  scenes.with_plan(samples.example_json.replace(": 1000000,", ": {speed},"), () => {
+fn expect_even_shares(speed: Speed, habits: [Habit]) {
+  scenes.with_plan(PlanFile { ..example_plan(), bulk_bytes_per_second: speed }, () => {
     ends = habits.map(_ => open_transfer(1))
     set_clock("2027-03-01T23:00:00-05:00")
     share = 30 * speed / habits.count(habit => habit != :trickle)
