@@ -3,7 +3,8 @@ import tasks
 import server/scenarios { move_clock, write_bytes }
 import ./plan { PlanFile }
 import ./samples { small_plan }
-import ./scenes { ask, dial, filler, hello, left, receive, say, send, set_clock, with_plan }
+import ./scenes { ask, ask_last, dial, filler, hello, left, receive, say, send, set_clock }
+import ./scenes { with_plan }
 
 with scenarios
 
@@ -15,13 +16,6 @@ fn with_two_classes(scene: fn()) {
     expect ask("iqaluit", "BOOK math teacher 2027-03-01T10:00:00-05:00 60 1000000") == "OK"
     scene()
   })
-}
-
-fn expect_refusal(party: Str, line: Str, error: Str) {
-  _ = hello("refused", party)
-  reply = write_bytes("refused", "{line}\n", 1s)
-  expect reply.bytes() == "ERR {error}\n" and reply.is_closed()
-  scenarios.close("refused")
 }
 
 test "a teacher gets the class that was named, though other calls have waited longer" {
@@ -63,13 +57,13 @@ test "a call goes to the answer that names it, then to a plain one, and never to
 test "an answer that's refused is closed, and leaves the call waiting" {
   with_two_classes(() => {
     expect dial("class", "arviat", "CALL lesson math") == ""
-    expect_refusal("library", "ANSWER arviat math", "missing")
-    expect_refusal("teacher", "ANSWER arviat art", "missing")
-    expect_refusal("teacher", "ANSWER nowhere math", "missing")
-    expect_refusal("teacher", "ANSWER arviat Math", "bad")
-    expect_refusal("teacher", "ANSWER Arviat math", "bad")
-    expect_refusal("teacher", "ANSWER arviat", "unknown")
-    expect_refusal("teacher", "ANSWER arviat Math now", "unknown")
+    expect ask_last("library", "ANSWER arviat math") == "ERR missing\n"
+    expect ask_last("teacher", "ANSWER arviat art") == "ERR missing\n"
+    expect ask_last("teacher", "ANSWER nowhere math") == "ERR missing\n"
+    expect ask_last("teacher", "ANSWER arviat Math") == "ERR bad\n"
+    expect ask_last("teacher", "ANSWER Arviat math") == "ERR bad\n"
+    expect ask_last("teacher", "ANSWER arviat") == "ERR unknown\n"
+    expect ask_last("teacher", "ANSWER arviat Math now") == "ERR unknown\n"
     expect receive("class") == ""
     expect dial("studio", "teacher", "ANSWER arviat math") == "OK 1 arviat teacher lesson math"
   })
@@ -80,7 +74,7 @@ test "a call that was made to one teacher doesn't go to the one that its lesson 
     expect dial("before", "arviat", "CALL lesson math") == ""
     expect ask("arviat", "CANCEL math") == "OK"
     expect ask("arviat", "BOOK math videos 2027-03-01T09:00:00-05:00 60 1000000") == "OK"
-    expect_refusal("teacher", "ANSWER arviat math", "missing")
+    expect ask_last("teacher", "ANSWER arviat math") == "ERR missing\n"
     expect dial("server", "videos", "ANSWER arviat math") == ""
     expect dial("after", "arviat", "CALL lesson math") == "OK 3 arviat videos lesson math"
     expect receive("server") == "OK 3 arviat videos lesson math\n"
@@ -92,7 +86,7 @@ test "the booking is checked only when the answer is sent" {
   with_two_classes(() => {
     expect dial("studio", "teacher", "ANSWER arviat math") == ""
     move_clock(1h)
-    expect_refusal("teacher", "ANSWER arviat math", "missing")
+    expect ask_last("teacher", "ANSWER arviat math") == "ERR missing\n"
 
     expect ask("arviat", "BOOK math teacher 2027-05-04T09:00:00-04:00 60 1000") == "OK"
     expect dial("later", "teacher", "ANSWER arviat math") == ""
@@ -107,8 +101,8 @@ test "named answers count toward the 256, which doesn't refuse one whose call is
       expect dial("spare-{i}", "teacher", "ANSWER iqaluit math") == ""
     }
 
-    expect_refusal("teacher", "ANSWER iqaluit math", "busy")
-    expect_refusal("teacher", "ANSWER", "busy")
+    expect ask_last("teacher", "ANSWER iqaluit math") == "ERR busy\n"
+    expect ask_last("teacher", "ANSWER") == "ERR busy\n"
 
     for line in ["ANSWER arviat math", "ANSWER"] {
       expect dial("class for {line}", "arviat", "CALL lesson math") == ""

@@ -1,14 +1,11 @@
 // Calls that are still waiting when their lesson ends or is canceled.
-import server/scenarios { write_bytes_until }
+import server/scenarios
 import ./samples { math_course, math_lesson }
-import ./scenes { ask, dial, filler, lessons, receive, send, set_clock, with_example }
+import ./scenes {
+  ask, dial, filler, lessons, read_to_close, receive, send, set_clock, with_example,
+}
 
 with scenarios
-
-fn expect_refusal_within(connection: Str, limit: Duration) {
-  reply = write_bytes_until(connection, "", limit, _ => false)
-  expect reply.bytes() == "ERR missing\n" and reply.is_closed()
-}
 
 test "Monday's call is refused as its lesson ends, and Tuesday's class gets Tuesday's teacher" {
   with_example(() => {
@@ -17,7 +14,7 @@ test "Monday's call is refused as its lesson ends, and Tuesday's class gets Tues
     expect dial("monday", "arviat", "CALL lesson math") == ""
     set_clock("2027-03-01T09:48:00-05:00")
     expect scenes.count_received("monday", 2m - 200ms) == 0
-    expect_refusal_within("monday", 5s)
+    expect read_to_close("monday", limit: 5s) == "ERR missing\n"
 
     set_clock("2027-03-02T09:00:00-05:00")
     expect ask("arviat", "BOOK math teacher 2027-03-02T09:00:00-05:00 50 1000000000") == "OK"
@@ -43,7 +40,7 @@ test "no answer gets a canceled lesson's call, though its name is booked again a
     expect scenes.say("office", "CANCEL math\n{again}") == "OK\nOK"
     send("named", "ANSWER arviat math\n")
     send("plain", "ANSWER\n")
-    expect_refusal_within("class", 4s)
+    expect read_to_close("class", limit: 4s) == "ERR missing\n"
     expect receive("named") == "" and receive("plain") == ""
   })
 }
@@ -59,7 +56,7 @@ test "a call that an answer has passed over is refused, though the same lesson i
     expect scenes.say("office", "CANCEL math") == "OK"
     send("studio", "ANSWER\n")
     expect scenes.say("office", math_lesson) == "OK"
-    expect_refusal_within("class", 4s)
+    expect read_to_close("class", limit: 4s) == "ERR missing\n"
     expect receive("studio") == ""
   })
 }
@@ -89,7 +86,7 @@ test "a course's call waits for as long as a meeting is left, in any month" {
     set_clock("2027-03-31T09:00:00-04:00")
     expect scenes.count_received("second", 10s) == 0
     set_clock("2027-04-09T09:50:00-04:00")
-    expect_refusal_within("second", 5s)
+    expect read_to_close("second", limit: 5s) == "ERR missing\n"
 
     // The session that was paired goes on.
     expect receive("first") == "OK 1 arviat teacher lesson math\n"
@@ -167,7 +164,7 @@ test "a teacher gets just the calls whose lessons aren't over" (steps: [Step; 16
     var history = History {}
     for number, step in steps { history.take_step(number, step) }
     scenarios.wait(4s)
-    for name in history.stale { expect_refusal_within(name, 1ms) }
+    for name in history.stale { expect read_to_close(name, limit: 1ms) == "ERR missing\n" }
     for name in history.waiting { expect receive(name) == "" }
   })
 }

@@ -1,21 +1,19 @@
 // Giving a lesson that's on more minutes or bytes, with EXTEND.
 import tasks
 import server/scenarios { power_loss, set_disk_fault, start, wait }
-import ./samples { math_course, math_lesson }
-import ./scenes { ask, count_received, filler, hello, left, lessons, pair, receive, say, send }
-import ./scenes { set_clock, with_example }
+import ./samples { math_course, math_lesson, monday_at }
+import ./scenes { ask, carry_at, count_received, filler, hello, left, lessons, overfill_classroom }
+import ./scenes { pair, receive, say, send, set_clock, with_example }
 
 with scenarios
 
 const math = "math teacher 2027-03-01T09:00:00-05:00"
 
-fn set_time(time: Str) { set_clock("2027-03-01T{time}:00-05:00") }
-
 // The scene begins at 09:45, with five minutes of Arviat's lesson left.
 fn with_lesson_on(scene: fn()) {
   with_example(() => {
     expect ask("arviat", math_lesson) == "OK"
-    set_time("09:45")
+    set_clock(monday_at("09:45"))
     scene()
   })
 }
@@ -28,9 +26,9 @@ test "an extension shows at once, and what's unused comes back at the new end" {
     expect ask("arviat", "LEFT")
       .contains(" reserved=1500000000 free=123500000000 today=5880952380 ")
 
-    set_time("10:04")
+    set_clock(monday_at("10:04"))
     expect lessons("arviat") == ["{math} 65 1500000000"]
-    set_time("10:05")
+    set_clock(monday_at("10:05"))
     expect ask("arviat", "LESSONS") == "OK 0"
     expect ask("arviat", "LEFT").contains(" reserved=0 free=125000000000 ")
   })
@@ -39,7 +37,7 @@ test "an extension shows at once, and what's unused comes back at the new end" {
 test "a class can call its teacher again in the extra minutes" {
   with_lesson_on(() => {
     expect ask("arviat", "EXTEND math 15 500000000") == "OK"
-    set_time("09:55")
+    set_clock(monday_at("09:55"))
     _ = hello("class", "arviat")
     _ = hello("studio", "teacher")
     expect say("class", "CALL lesson math") == ""
@@ -56,10 +54,10 @@ test "a class can call its teacher again in the extra minutes" {
 test "minutes and bytes can be added apart, more than once, and outlast a power cut" {
   with_example(() => {
     expect ask("arviat", math_lesson) == "OK"
-    set_time("09:00")
+    set_clock(monday_at("09:00"))
     expect ask("arviat", "EXTEND math 10 0") == "OK"
     expect ask("arviat", "EXTEND math 0 7") == "OK"
-    set_time("09:55")
+    set_clock(monday_at("09:55"))
     expect ask("arviat", "EXTEND math 5 0") == "OK"
 
     power_loss()
@@ -73,12 +71,12 @@ test "only the meeting that's on is extended, and canceling it frees the extensi
     expect ask("arviat", math_course) == "OK 10"
     others = copy lessons("arviat")[1..]
     expect others.size == 9 and others.all(row => row.ends_with(" 50 1000000000"))
-    set_time("09:45")
+    set_clock(monday_at("09:45"))
     expect ask("arviat", "EXTEND math 15 500000000") == "OK"
     expect lessons("arviat") == ["{math} 65 1500000000"] + others
     expect left("arviat", "reserved") == 7_500_000_000
 
-    set_time("10:00")
+    set_clock(monday_at("10:00"))
     expect ask("arviat", "CANCEL math 2027-03-01") == "OK"
     expect left("arviat", "reserved") == 6_000_000_000
     expect ask("arviat", "EXTEND math 5 0") == "ERR missing"
@@ -89,13 +87,13 @@ test "only the meeting that's on is extended, and canceling it frees the extensi
 test "only a school's own lesson can be extended, and only while it's on" {
   with_example(() => {
     expect ask("arviat", math_lesson) == "OK"
-    set_time("08:59")
+    set_clock(monday_at("08:59"))
     expect ask("arviat", "EXTEND math 5 0") == "ERR missing"
-    set_time("09:45")
+    set_clock(monday_at("09:45"))
     expect ask("iqaluit", "EXTEND math 5 0") == "ERR missing"
     expect ask("teacher", "EXTEND math 5 0") == "ERR unknown"
     expect lessons("arviat") == ["{math} 50 1000000000"]
-    set_time("09:50")
+    set_clock(monday_at("09:50"))
     expect ask("arviat", "EXTEND math 5 0") == "ERR missing"
   })
 }
@@ -178,27 +176,21 @@ test "whatever fails, a lesson gets both the minutes and the bytes, or neither" 
 
 // ## Sessions that are already open
 
-fn carry_at(time: Str, size: Size) {
-  set_time(time)
-  send("studio", filler(size))
-  expect receive("class") == filler(size)
-}
-
 test "a session goes on using its lesson through each extension, until the new end" {
   with_example(() => {
     expect ask("arviat", each(math_lesson, math_course)).starts_with("OK")
     pair("class", "arviat", "lesson math", "studio", "teacher")
-    carry_at("09:45", 1_000)
+    carry_at(monday_at("09:45"), 1_000)
     expect ask("arviat", "EXTEND math 10 0") == "OK"
-    carry_at("09:46", 2_000)
-    carry_at("09:55", 4_000)
+    carry_at(monday_at("09:46"), 2_000)
+    carry_at(monday_at("09:55"), 4_000)
     expect ask("arviat", "EXTEND math 5 7") == "OK"
-    carry_at("10:04", 8_000)
+    carry_at(monday_at("10:04"), 8_000)
     expect lessons("arviat")[0] == "{math} 65 999985007"
 
-    set_time("10:05")
+    set_clock(monday_at("10:05"))
     today = left("arviat", "today")
-    carry_at("10:05", 500)
+    carry_at(monday_at("10:05"), 500)
     expect (left("arviat", "spent"), left("arviat", "today")) == (15_500, today - 500)
   })
 }
@@ -208,11 +200,11 @@ test "a call that was waiting before the extension is answered after the old end
     _ = hello("class", "arviat")
     expect say("class", "CALL lesson math") == ""
     expect ask("arviat", "EXTEND math 15 0") == "OK"
-    set_time("09:55")
+    set_clock(monday_at("09:55"))
     _ = hello("studio", "teacher")
     expect say("studio", "ANSWER arviat math") == "OK 1 arviat teacher lesson math"
     expect receive("class") == "OK 1 arviat teacher lesson math\n"
-    carry_at("09:56", 2_000)
+    carry_at(monday_at("09:56"), 2_000)
     expect lessons("arviat") == ["{math} 65 999998000"]
   })
 }
@@ -222,7 +214,7 @@ test "a session that has run out and is paused goes on within 5 seconds of getti
     expect ask("arviat", "BOOK {math} 50 1000") == "OK"
     expect ask("arviat", "BOOK rest teacher 2027-03-02T09:00:00-05:00 50 124999999000") == "OK"
     pair("class", "arviat", "lesson math", "studio", "teacher")
-    set_time("09:45")
+    set_clock(monday_at("09:45"))
     send("studio", filler(3_000))
     expect count_received("class", 10s) == 1_000
 
@@ -238,11 +230,7 @@ test "a piece that a slow reader is taking is charged once, to the lesson that w
   with_lesson_on(() => {
     pair("class", "arviat", "lesson math", "studio", "teacher")
     set_clock("2027-03-01T09:49:40-05:00")
-    for _ in 0..2 {
-      send("studio", filler(50_000))  // The classroom has room for 65,536 until it reads.
-      wait(1s)
-    }
-
+    overfill_classroom(from: "studio")
     expect ask("arviat", "EXTEND math 15 0") == "OK"
     wait(30s)
     expect count_received("class", 5s) == 100_000
@@ -281,7 +269,7 @@ test "an extended lesson that's canceled is the same one again only in the words
     expect ask("arviat", "CANCEL math") == "OK"
     (minutes, bytes_left) = each((50, 700), (65, 1_000))
     expect ask("arviat", "BOOK {math} {minutes} 1000") == "OK"
-    carry_at("09:46", 300)
+    carry_at(monday_at("09:46"), 300)
     expect lessons("arviat") == ["{math} {minutes} {bytes_left}"]
   })
 }

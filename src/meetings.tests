@@ -2,20 +2,14 @@
 import server/scenarios { power_loss, start, wait }
 import ./plan { PlanFile }
 import ./samples { math_course, small_plan }
-import ./scenes { ask, count_received, filler, hello, left, lessons, pair, receive, say, send }
-import ./scenes { set_clock, with_example, with_plan, with_relay }
+import ./scenes { ask, carry_at, count_received, filler, hello, left, lessons, overfill_classroom }
+import ./scenes { pair, receive, say, send, set_clock, with_example, with_plan, with_relay }
 
 with scenarios
 
 // Returns what each of the school's lessons has left.
 fn bytes_left(school: Str) -> List<Int> {
   lessons(school).filter_map(row => row.words().last()?.to_int())
-}
-
-fn carry_at(when: Str, size: Size) {
-  set_clock(when)
-  send("studio", filler(size))
-  expect receive("class") == filler(size)
 }
 
 test "a session that stays open all week is paid for by whichever meeting is on" {
@@ -153,11 +147,7 @@ test "bytes that a slow reader takes after a meeting has started are paid for by
       == "OK 2"
     pair("class", "arviat", "lesson math", "studio", "teacher")
     set_clock("2027-03-05T09:29:45-05:00")
-    for _ in 0..2 {
-      send("studio", filler(50_000))  // The classroom has room for 65,536 until it reads.
-      wait(1s)
-    }
-
+    overfill_classroom(from: "studio")
     wait(20s)
     expect count_received("class", 5s) == 100_000
     expect left("arviat", "spent") == 100_000

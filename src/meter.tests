@@ -1,5 +1,6 @@
 import server/scenarios { close, power_loss, send_sigterm, set_disk_fault, start, wait }
-import ./scenes { ask, count_received, filler, left, pair, receive, send, set_clock, with_relay }
+import ./scenes { ask, count_received, filler, left, overfill_classroom, pair, receive, send }
+import ./scenes { set_clock, with_relay }
 
 with scenarios
 
@@ -81,19 +82,11 @@ test "a session that runs into a new month is charged to that month" {
   })
 }
 
-// Sends 100,000 bytes to a classroom that isn't reading, and so only has room for 65,536.
-fn overfill_classroom() {
-  pair("classroom", "iqaluit", "browsing library", "server", "library")
-  for _ in 0..2 {
-    send("server", filler(50_000))
-    wait(1s)
-  }
-}
-
 test "bytes that a slow reader takes after the rate has changed are charged at the new rate" {
   with_relay(() => {
     set_clock("2027-03-01T21:59:45-05:00")
-    overfill_classroom()
+    pair("classroom", "iqaluit", "browsing library", "server", "library")
+    overfill_classroom(from: "server")
     wait(20s)
     expect count_received("classroom", 5s) == 100_000
     expect left("iqaluit", "spent") == 65_536 + (100_000 - 65_536) / 4
@@ -105,11 +98,7 @@ test "bytes that a slow reader takes after its lesson has ended count against th
     expect ask("iqaluit", "BOOK math teacher 2027-03-01T09:00:00-05:00 45 230000") == "OK"
     pair("classroom", "iqaluit", "lesson math", "studio", "teacher")
     set_clock("2027-03-01T09:44:45-05:00")
-    for _ in 0..2 {
-      send("studio", filler(50_000))
-      wait(1s)
-    }
-
+    overfill_classroom(from: "studio")
     wait(20s)
     expect count_received("classroom", 5s) == 100_000
     expect left("iqaluit", "spent") == 100_000
@@ -193,7 +182,8 @@ test "a shutdown ends a paused session, and doesn't charge for what it held" {
 test "bytes that were never taken aren't charged, however the session ends" {
   with_relay(() => {
     set_clock(morning)
-    overfill_classroom()
+    pair("classroom", "iqaluit", "browsing library", "server", "library")
+    overfill_classroom(from: "server")
     match each("stall", "hang up", "shutdown") {
       "stall" => wait(2m)
       "hang up" => close("classroom")

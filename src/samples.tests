@@ -40,6 +40,9 @@ pub const math_lesson = "BOOK math teacher 2027-03-01T09:00:00-05:00 50 10000000
 // It has ten meetings in the example plan, and seven of them are in March.
 pub const math_course = "COURSE math teacher 2027-03-01 2027-04-09 mon,fri 09:00 50 1000000000"
 
+// Returns that time, such as "09:45", on Monday 2027-03-01 in Iqaluit.
+pub fn monday_at(time_of_day: Str) -> Text { "2027-03-01T{time_of_day}:00-05:00" }
+
 pub fn moment(text: Str) -> Moment { time.parse(text) else panic("a test mistyped a time") }
 
 pub fn date(text: Str) -> time.Date { time.Date.parse(text) else panic("a test mistyped a date") }

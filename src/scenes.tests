@@ -65,6 +65,21 @@ pub fn ask(school: Str, command: Str) -> Text {
   reply
 }
 
+// Sends any text, and returns all that comes. The relay has to close the connection within `limit`.
+pub fn read_to_close(connection: Str, text: Str = "", limit: Duration = 1s) -> Text {
+  reply = write_bytes_until(connection, text, limit, _ => false)
+  expect reply.is_closed()
+  scenarios.close(connection)
+  reply.bytes().utf8_lossy()
+}
+
+// Like `ask`, but the relay has to close the connection after its reply.
+pub fn ask_last(party: Str, line: Str) -> Text {
+  connection = "last request of {party}"
+  _ = hello(connection, party)
+  read_to_close(connection, "{line}\n")
+}
+
 // Returns one of the numbers in the reply to LEFT.
 pub fn left(school: Str, field: Str) -> Int {
   reply = ask(school, "LEFT")
@@ -79,11 +94,15 @@ pub fn lessons(school: Str) -> List<Text> {
   copy lines[1..]
 }
 
+// ## The clock
+
 // Returns how long it is until then by the relay's clock.
 pub fn time_until(text: Str) -> Duration { samples.moment(text) - Moment.from_ms(checkpoint().at) }
 
 // Sets the relay's date. Timers that are running aren't affected.
 pub fn set_clock(text: Str) { move_clock(time_until(text)) }
+
+// ## Sessions
 
 // Opens a session between two new connections.
 pub fn pair(classroom: Str, school: Str, call: Str, far_end: Str, remote: Str) {
@@ -106,4 +125,19 @@ pub fn filler(size: Size) -> Text { "x".repeat(size) }
 // Reads for that long, and returns how many bytes came.
 pub fn count_received(connection: Str, duration: Duration) -> Int {
   write_bytes_until(connection, "", duration, _ => false).bytes().size
+}
+
+// Sets the clock, and passes that many bytes from the connection "studio" to "class".
+pub fn carry_at(when: Str, size: Size) {
+  set_clock(when)
+  send("studio", filler(size))
+  expect receive("class") == filler(size)
+}
+
+// Sends 100,000 bytes to a classroom that isn't reading, and so only has room for 65,536.
+pub fn overfill_classroom(from: Str) {
+  for _ in 0..2 {
+    send(from, filler(50_000))
+    scenarios.wait(1s)
+  }
 }

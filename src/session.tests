@@ -1,5 +1,5 @@
 import server/scenarios { close, wait, write_bytes }
-import ./scenes { ask, hello, pair, receive, say, send, with_relay }
+import ./scenes { ask, ask_last, hello, pair, read_to_close, receive, say, send, with_relay }
 
 with scenarios
 
@@ -44,9 +44,7 @@ test "a request that a party can't make closes its connection" {
       ("teacher", "CALL browsing library", "unknown"),
       ("teacher", "LEFT", "unknown"),
     ] {
-      _ = hello(line, party)
-      reply = write_bytes(line, "{line}\nLEFT\n", 1s)
-      expect reply.bytes() == "ERR {error}\n" and reply.is_closed()
+      expect ask_last(party, "{line}\nLEFT") == "ERR {error}\n"
     }
   })
 }
@@ -66,8 +64,7 @@ test "when one end closes, the other gets its last bytes and then the close" {
     pair("classroom", "arviat", "browsing library", "server", "library")
     send("server", "the end")
     close("server")
-    reply = write_bytes("classroom", "", 1s)
-    expect reply.bytes() == "the end" and reply.is_closed()
+    expect read_to_close("classroom") == "the end"
   })
 }
 

@@ -1,6 +1,6 @@
 import tasks
-import server/scenarios { checkpoint, send_sigterm, write_bytes }
-import ./scenes { hello, say, with_relay }
+import server/scenarios { checkpoint, send_sigterm }
+import ./scenes { ask_last, hello, read_to_close, with_relay }
 
 with scenarios
 
@@ -14,20 +14,13 @@ test "a token says who the client is" {
 test "nothing is run for a client that hasn't signed in" {
   with_relay(() => {
     for (text, error) in [("HELLO guess\nLEFT\n", "token"), ("LEFT\nLEFT\n", "unknown")] {
-      reply = write_bytes(error, text, 1s)
-      expect reply.bytes() == "ERR {error}\n"
-      expect reply.is_closed()
+      expect read_to_close(error, text) == "ERR {error}\n"
     }
   })
 }
 
 test "a line that isn't a command closes the connection" {
-  with_relay(() => {
-    _ = hello("classroom", "arviat")
-    reply = write_bytes("classroom", "GET /\nLEFT\n", 1s)
-    expect reply.bytes() == "ERR unknown\n"
-    expect reply.is_closed()
-  })
+  with_relay(() => { expect ask_last("arviat", "GET /\nLEFT") == "ERR unknown\n" })
 }
 
 test "a shutdown doesn't wait for an idle client" {

@@ -1,18 +1,14 @@
 // A remote party's LESSONS.
 import tasks
-import server/scenarios { checkpoint, write_bytes }
+import server/scenarios { checkpoint }
 import ./samples { math_course }
-import ./scenes { ask, filler, hello, pair, receive, send, set_clock, with_example }
+import ./scenes { ask, ask_last, filler, hello, pair, receive, send, set_clock, with_example }
 
 with scenarios
 
 // Returns the lines of the reply, which has to end with the connection closing.
 fn timetable_of(party: Str, line: Str = "LESSONS") -> List<Text> {
-  _ = hello("desk", party)
-  reply = write_bytes("desk", "{line}\n", 1s)
-  expect reply.is_closed()
-  scenarios.close("desk")
-  reply.bytes().utf8_lossy().lines().map(row => Text(row))
+  ask_last(party, line).lines().map(row => Text(row))
 }
 
 test "each party gets its own lessons at every school, and then the connection closes" {
