@@ -8,7 +8,7 @@ import server/rules
 import server/saved_state
 import ./account { Booking, as_booked }
 import ./amounts { ByteCount, ExtraBytes, Name, Units, full_rate }
-import ./course { Course }
+import ./course_dates { Course }
 import ./forecast { Forecast }
 import ./plan { Plan }
 import ./protocol { Command, Destination, max_lesson_minutes }

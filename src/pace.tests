@@ -1,19 +1,12 @@
-import tasks
+// When traffic is slowed or paused, and when it goes again. In the small plan, a slowed school gets
+// 100 bytes a second, and bulk gets 1,000. How transfers divide that is in even_shares.tests.
 import server/scenarios
 import ./plan { PlanFile }
 import ./samples { small_plan }
-import ./scenes { ask, count_received, filler, left, pair, receive, send, set_clock, with_relay }
+import ./scenes { ask, count_received, filler, left, pair, receive, seconds_to_receive, send }
+import ./scenes { set_clock, with_relay }
 
 with scenarios
-
-// In the small plan, a slowed school gets 100 bytes a second, and bulk gets 1,000.
-// This reads until that many bytes have come, and rounds to the nearest second.
-fn seconds_to_receive(connection: Str, size: Int) -> Int {
-  started = Clock.monotonic()
-  reply = scenarios.write_bytes_until(connection, "", 2m, so_far => so_far.bytes().size >= size)
-  expect reply.bytes().size == size
-  (Clock.monotonic() - started + 500ms).seconds()
-}
 
 test "a school past its allowance is slowed, then stopped until the next school morning" {
   with_relay(() => {
@@ -108,23 +101,6 @@ test "a lesson that's paused goes as soon as it begins, at whatever second" {
     set_clock("2027-03-01T09:59:58-05:00")
     send("studio", filler(1_000))
     expect seconds_to_receive("class", 1_000) == 3
-  })
-}
-
-test "a school's transfers share its speed evenly, and don't touch another school's" {
-  with_relay(() => {
-    set_clock("2027-03-01T23:00:00-05:00")
-    transfers = [("iqaluit", 5_000), ("iqaluit", 15_000), ("arviat", 5_000)]
-    for i, (school, size) in transfers {
-      pair("room-{i}", school, "bulk library {size}", "server-{i}", "library")
-    }
-
-    seconds = tasks.map_index(3, i => {
-      send("server-{i}", filler(transfers[i].1))
-      seconds_to_receive("room-{i}", transfers[i].1)
-    })
-
-    expect seconds == [10, 20, 5]
   })
 }
 

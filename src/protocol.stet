@@ -2,7 +2,7 @@
 import time
 import ./account { Booking }
 import ./amounts { ByteCount, ExtraBytes, Name }
-import ./course { Course, Weekday }
+import ./course_dates { Course, Weekday }
 import ./rejection { Rejection }
 import ./switchboard { Class }
 

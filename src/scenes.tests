@@ -39,7 +39,7 @@ pub fn tokens_for(file: PlanFile) -> Text {
   "TOKENS={pairs.join(",")}"
 }
 
-fn token_of(party: Str) -> Text { "{party}-0123456789abcdef" }
+pub fn token_of(party: Str) -> Text { "{party}-0123456789abcdef" }
 
 // ## Commands
 
@@ -140,4 +140,12 @@ pub fn overfill_classroom(from: Str) {
     send(from, filler(50_000))
     scenarios.wait(1s)
   }
+}
+
+// Reads until that many bytes have come, and returns how long that took, to the nearest second.
+pub fn seconds_to_receive(connection: Str, size: Int) -> Int {
+  started = Clock.monotonic()
+  reply = write_bytes_until(connection, "", 2m, so_far => so_far.bytes().size >= size)
+  expect reply.bytes().size == size
+  (Clock.monotonic() - started + 500ms).seconds()
 }

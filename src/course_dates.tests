@@ -1,3 +1,4 @@
+// When a course meets. course_booking.tests and course_sessions.tests try courses on the relay.
 import tzdata
 import ./samples { date, moment }
 
