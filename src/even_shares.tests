@@ -1,4 +1,4 @@
-// How a school's transfers share its bulk speed.
+// How a school's transfers share its bulk speed, and its slowed sessions the slow speed.
 import net
 import tasks
 import server/scenarios
@@ -6,7 +6,7 @@ import ./amounts { Speed }
 import ./plan { PlanFile }
 import ./samples { example_plan }
 import ./scenes { ask, filler, pair, seconds_to_receive, send, set_clock, with_example, with_relay }
-import ./sockets { open_transfer, read_for, write_filler }
+import ./sockets { open_session, open_transfer, read_for, write_filler }
 
 with scenarios
 
@@ -142,5 +142,25 @@ test "a run of small transfers doesn't keep out a large one" {
 
     // There are five at a time, so its share of the 8 MB is 1.6.
     expect count >= 1_500_000
+  })
+}
+
+test "slowed sessions get even shares, whether one end sends or both do" {
+  with_example(() => {
+    expect ask("arviat", "BOOK rest teacher 2027-03-31T09:00:00-04:00 50 124916000000") == "OK"
+    expect scenes.left("arviat", "today") == 4_000_000
+    (tab, site) = open_session("browsing library")
+    (other_tab, other_site) = open_session("browsing library")
+    (_, arrived) = tasks.all(() => write_filler(site, 4_000_000), () => read_for(tab, 2s))
+    expect arrived == (4_000_000, :open)
+
+    senders = [site.id(), other_site.id(), other_tab.id()]
+    readers = [tab.id(), other_tab.id(), other_site.id()]
+    counts = tasks.cancel_when(
+      () => tasks.map(readers, end => read_for(end, 30s).0),
+      () => tasks.each_index(senders.size, i => keep_sending(senders[i], 10_000_000, 65_536, 0s)),
+    )
+
+    for carried in [counts[0], counts[1] + counts[2]] { expect 456_000 <= carried <= 504_000 }
   })
 }

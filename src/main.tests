@@ -147,6 +147,21 @@ test "a teacher can't be renamed until their lesson is canceled or has ended" {
   })
 }
 
+test "a teacher can't be taken out of the plan while a course has a meeting left in any month" {
+  with_example(() => {
+    expect ask("arviat", "COURSE art teacher 2027-04-05 2027-04-12 mon 09:00 50 1000") == "OK 2"
+    expect ask("arviat", "CANCEL art 2027-04-05") == "OK"
+    since = checkpoint()
+    restart_with(PlanFile { ..example_plan(), remotes: ["library"] })
+    expect since.exit_codes() == [0, 2]
+    expect since.was_logged("no remote teacher, whom arviat has booked for art")
+
+    set_clock("2027-04-12T09:50:00-04:00")
+    start([])
+    expect ask("arviat", "LESSONS") == "OK 0"
+  })
+}
+
 test "the relay doesn't start if a token's owner isn't in the plan" {
   with_relay(() => {
     restart_with(without_arviat())

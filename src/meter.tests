@@ -1,6 +1,7 @@
 import server/scenarios { close, power_loss, send_sigterm, set_disk_fault, start, wait }
-import ./scenes { ask, count_received, filler, left, overfill_classroom, pair, receive, send }
-import ./scenes { set_clock, with_relay }
+import ./scenes { ask, carry_at, count_received, filler, left, lessons, overfill_classroom, pair }
+import ./scenes { receive, send, set_clock, with_example, with_relay }
+import ./sockets { open_session, read_for, write_filler }
 
 with scenarios
 
@@ -54,6 +55,37 @@ test "a lesson gets its bytes though browsing has taken all the rest, and gives 
     set_clock("2027-03-31T11:00:00-04:00")
     expect count_received("tab", 10s) == 20_000
     expect left("arviat", "spent") == 230_000
+  })
+}
+
+test "a lesson that runs into the night gets more bytes from its reservation" {
+  with_example(() => {
+    starts = "2027-03-01T21:30:00-05:00"
+    expect ask("arviat", "BOOK stars teacher {starts} 60 2000") == "OK"
+    pair("class", "arviat", "lesson stars", "studio", "teacher")
+    carry_at("2027-03-01T21:45:00-05:00", 1_000)
+    carry_at("2027-03-01T22:15:00-05:00", 3_001)
+    expect lessons("arviat") == ["stars teacher {starts} 60 249"]
+    expect ask("arviat", "LEFT")
+      .ends_with(" spent=1751 reserved=249 free=124999998000 today=5952380857 later_days=20")
+
+    set_clock("2027-03-01T22:30:00-05:00")
+    expect ask("arviat", "LEFT").contains(" spent=1751 reserved=0 free=124999998249 ")
+  })
+}
+
+test "the allowance of the day before a long weekend lasts until the next school morning" {
+  with_example(() => {
+    set_clock("2027-03-25T09:00:00-04:00")
+    expect ask("arviat", "LEFT").ends_with(" today=41666666666 later_days=2")
+    pair("class", "arviat", "browsing library", "studio", "library")
+    carry_at("2027-03-25T09:00:00-04:00", 3_000)
+    carry_at("2027-03-29T12:00:00-04:00", 3_000)
+    expect left("arviat", "spent") == 6_000
+    expect ask("arviat", "LEFT").ends_with(" today=41666660666 later_days=2")
+
+    set_clock("2027-03-30T06:00:00-04:00")
+    expect ask("arviat", "LEFT").ends_with(" today=62499997000 later_days=1")
   })
 }
 
@@ -207,6 +239,20 @@ test "nothing is carried while its charge can't be saved" {
     set_disk_fault(:ok)
     expect count_received("classroom", 10s) == 300
     expect left("arviat", "spent") == 300
+  })
+}
+
+test "a session is reset, and costs nothing, if the disk stays full" {
+  with_example(() => {
+    (classroom, server) = open_session("browsing library")
+    since = scenarios.checkpoint()
+    set_disk_fault(:full)
+    write_filler(server, 300)
+    expect read_for(classroom, 30s) == (0, :open)
+    expect read_for(classroom, 150s) == (0, :reset)
+    expect since.was_logged("a charge or a refund couldn't be saved")
+    set_disk_fault(:ok)
+    expect left("arviat", "spent") == 0
   })
 }
 

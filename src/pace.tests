@@ -1,5 +1,5 @@
 // When traffic is slowed or paused, and when it goes again. In the small plan, a slowed school gets
-// 100 bytes a second, and bulk gets 1,000. How transfers divide that is in even_shares.tests.
+// 100 bytes a second, and bulk gets 1,000. How sessions divide that is in even_shares.tests.
 import server/scenarios
 import ./plan { PlanFile }
 import ./samples { small_plan }

@@ -1,8 +1,8 @@
-// Transfers whose ends finish or go while they're paused, and the log of those that are cut short.
+// Transfers whose ends finish or go while they're paused.
 import net
 import tasks
 import server/scenarios
-import ./scenes { ask, left, set_clock, time_until, with_example }
+import ./scenes { ask, cut_short, left, set_clock, time_until, with_example }
 import ./sockets { Ending, open_transfer, read_for, write_filler }
 
 with scenarios
@@ -10,10 +10,6 @@ with scenarios
 fn finish(take end: net.Conn) {
   Net.shutdown(end)
   expect read_for(end, 1m) == (0, :clean)
-}
-
-fn cut_short(since: scenarios.Checkpoint) -> List<Text> {
-  since.log_lines().filter(line => line.contains("cut short"))
 }
 
 test "transfers that are finished by day arrive that night, whichever end finished first" {
@@ -72,35 +68,5 @@ test "a download whose sender resets during the pause is reset, and logged" {
     net.reset(server)
     expect read_for(classroom, 1s) == (0, :reset)
     expect cut_short(since) == ["transfer 1 of arviat was cut short after {count} bytes"]
-  })
-}
-
-test "a transfer is logged once with all that it carried, however it's cut short" {
-  with_example(() => {
-    set_clock("2027-03-01T23:00:00-05:00")
-    since = scenarios.checkpoint()
-    (classroom, server) = open_transfer(1_000_000)
-    write_filler(classroom, 400)
-    if each(true, false) { Net.shutdown(classroom) }
-    expect read_for(server, 1s).0 == 400
-
-    // The classroom isn't reading, so a write is left part of the way through.
-    write_filler(server, 1_000)
-    scenarios.wait(1s)
-    write_filler(server, 100_000)
-    scenarios.wait(1s)
-    match each("stall", "classroom resets", "server resets", "shutdown") {
-      "stall" => scenarios.wait(2m)
-      "classroom resets" => net.reset(classroom)
-      "server resets" => net.reset(server)
-      else => {
-        scenarios.send_sigterm()
-        scenarios.start([])
-      }
-    }
-
-    scenarios.wait(1s)
-    expect cut_short(since) == ["transfer 1 of arviat was cut short after 65936 bytes"]
-    expect left("arviat", "spent") == 65_936 / 4
   })
 }

@@ -149,3 +149,8 @@ pub fn seconds_to_receive(connection: Str, size: Int) -> Int {
   expect reply.bytes().size == size
   (Clock.monotonic() - started + 500ms).seconds()
 }
+
+// Returns the log's lines about transfers that were cut short.
+pub fn cut_short(since: scenarios.Checkpoint) -> List<Text> {
+  since.log_lines().filter(line => line.contains("cut short"))
+}

@@ -20,12 +20,14 @@ fn connect(party: Str, line: Str) -> net.Conn {
 }
 
 // Returns Arviat's end and the library's.
-pub fn open_transfer(size: Int) -> (net.Conn, net.Conn) {
-  classroom = connect("arviat", "CALL bulk library {size}")
+pub fn open_session(call: Str) -> (net.Conn, net.Conn) {
+  classroom = connect("arviat", "CALL {call}")
   server = connect("library", "ANSWER")
   expect read_line(classroom) == read_line(server)
   (classroom, server)
 }
+
+pub fn open_transfer(size: Int) -> (net.Conn, net.Conn) { open_session("bulk library {size}") }
 
 pub type Ending = open | clean | reset
 

@@ -1,6 +1,6 @@
 import tasks
 import server/scenarios { checkpoint, send_sigterm }
-import ./scenes { ask_last, hello, read_to_close, with_relay }
+import ./scenes { ask_last, hello, read_to_close, say, with_example, with_relay }
 
 with scenarios
 
@@ -21,6 +21,19 @@ test "nothing is run for a client that hasn't signed in" {
 
 test "a line that isn't a command closes the connection" {
   with_relay(() => { expect ask_last("arviat", "GET /\nLEFT") == "ERR unknown\n" })
+}
+
+test "a connection is closed without a word after a minute of silence, or a line that's too long" {
+  with_example(() => {
+    _ = hello("office", "arviat")
+    for _ in 0..2 {
+      scenarios.wait(55s)
+      expect say("office", "LEFT").starts_with("OK month=2027-03 ")
+    }
+
+    expect read_to_close("office", limit: 65s) == ""
+    expect ask_last("arviat", scenes.filler(2_000)) == ""
+  })
 }
 
 test "a shutdown doesn't wait for an idle client" {
