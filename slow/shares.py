@@ -7,8 +7,8 @@ from contextlib import suppress
 from pathlib import Path
 
 sys.path.insert(0, str(Path(__file__).resolve().parent.parent / "test"))
-from harness import Client, pair, relay, run
-from load import busy_sessions
+from helpers.harness import Client, pair, relay, run
+from helpers.load import busy_sessions
 
 SPEED = 1_000_000
 

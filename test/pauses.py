@@ -3,14 +3,14 @@
 some minutes. Here the senders ask theirs to do that in seconds, and slow/pauses.py waits it out."""
 import time
 
-from finishing import TICKET, Stream, arrives, draw_streams, expect_to_outlast_pause
-from finishing import open_stream, pause, resume, send
-from harness import MEGABYTE, relay, run
-from load import busy_sessions
+from helpers.harness import MEGABYTE, relay, run
+from helpers.load import busy_sessions
+from helpers.paused_streams import SAMPLE_TRANSFERS, Stream, arrives, draw_streams
+from helpers.paused_streams import expect_to_outlast_pause, open_stream, pause, resume, send
 
 
 def a_paused_transfer_arrives_after_its_sender_has_gone():
-    expect_to_outlast_pause(TICKET, seconds=12, is_hasty=True)
+    expect_to_outlast_pause(SAMPLE_TRANSFERS, seconds=12, is_hasty=True)
 
 
 def so_does_any_paused_stream_of_up_to_8_mb():

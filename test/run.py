@@ -11,8 +11,8 @@ import time
 from concurrent.futures import ThreadPoolExecutor
 from datetime import datetime, timedelta, timezone
 
-from harness import MEGABYTE, REMOTES, SCHOOLS, SERVERS, Busy, Client
-from harness import expect_reset, left, pair, relay, run
+from helpers.harness import MEGABYTE, REMOTES, SCHOOLS, SERVERS, Busy, Client
+from helpers.harness import ask_to_book, book, expect_reset, left, pair, relay, run
 
 
 def take_all(take_one):
@@ -44,8 +44,7 @@ def keep_waiting(party, line, count):
 
 
 def book_now(school):
-    start = datetime.now(timezone.utc).strftime("%Y-%m-%dT%H:%M:%SZ")
-    assert Client(school).ask(f"BOOK math teacher {start} 60 1000000000") == "OK"
+    book(Client(school), "math", 10**9)
 
 
 def expect_to_hold_lesson(school):
@@ -87,8 +86,7 @@ def large_streams_cross_whole_and_are_charged_exactly():
 def a_school_can_use_all_its_sessions_with_all_its_bookings():
     with relay("many"), ThreadPoolExecutor(256) as pool:
         office = Client("iqaluit")
-        start = datetime.now(timezone.utc).strftime("%Y-%m-%dT%H:%M:%SZ")
-        replies = [office.ask(f"BOOK {i:032} teacher {start} 60 1000000") for i in range(501)]
+        replies = [ask_to_book(office, f"{i:032}", 1_000_000) for i in range(501)]
         assert replies == ["OK"] * 500 + ["ERR many"]
 
         def hold_lesson(ends):

@@ -7,7 +7,7 @@ import socket
 import subprocess
 import time
 from contextlib import contextmanager
-from datetime import datetime, timezone
+from datetime import datetime, timedelta, timezone
 
 PORT = int(os.environ["PORT"])
 SCHOOLS = ["iqaluit", "arviat"]
@@ -110,6 +110,17 @@ def pair(school, call, remote):
 def left(school, field):
     fields = dict(word.split("=") for word in Client(school).ask("LEFT").split()[1:])
     return int(fields[field])
+
+
+def ask_to_book(office, name, size, teacher="teacher", hours_ahead=0, minutes=60):
+    """Returns the reply."""
+    start = datetime.now(timezone.utc) + timedelta(hours=hours_ahead)
+    return office.ask(f"BOOK {name} {teacher} {start:%Y-%m-%dT%H:%M:%SZ} {minutes} {size}")
+
+
+def book(office, name, size, **details):
+    reply = ask_to_book(office, name, size, **details)
+    assert reply == "OK", reply
 
 
 def expect_reset(client):

@@ -8,16 +8,10 @@ import socket
 import threading
 import time
 from contextlib import contextmanager, suppress
-from datetime import datetime, timedelta, timezone
 
-from harness import MEGABYTE, Client, left, pair, relay
+from helpers.harness import MEGABYTE, Client, book, left, pair, relay
 
 folders = (f"load-{i}" for i in itertools.count())
-
-
-def book(office, name, teacher, start, size):
-    reply = office.ask(f"BOOK {name} {teacher} {start:%Y-%m-%dT%H:%M:%SZ} 60 {size}")
-    assert reply == "OK", reply
 
 
 @functools.cache
@@ -25,23 +19,22 @@ def data_with_bookings(count):
     """Returns a folder to copy, since a school can book only 40 lessons a second."""
     folder = next(folders)
     with relay(folder):
-        office, later = Client("iqaluit"), datetime.now(timezone.utc) + timedelta(hours=2)
+        office = Client("iqaluit")
         for i in range(count):
-            book(office, f"{i:032}", "library", later, 1)
+            book(office, f"{i:032}", 1, teacher="library", hours_ahead=2)
     return folder
 
 
 def use_up_allowance():
     """Leaves Iqaluit 20 MB a day, and spends today's."""
     spare = left("iqaluit", "free") - 20 * MEGABYTE * (left("iqaluit", "later_days") + 1)
-    later = datetime.now(timezone.utc) + timedelta(hours=2)
     office = Client("iqaluit")
     classroom, server = pair("iqaluit", "browsing library", "library")
     size = 20 * MEGABYTE
     threading.Thread(target=server.send_and_finish, args=[bytes(size)]).start()
     assert len(classroom.input.read()) == size
     classroom.close()
-    book(office, "spare", "library", later, spare)
+    book(office, "spare", spare, teacher="library", hours_ahead=2)
     assert left("iqaluit", "today") == 0
 
 
@@ -107,7 +100,7 @@ def speed(classroom, studio, seconds):
 
 
 def open_lesson(school):
-    book(Client(school), "math", "teacher", datetime.now(timezone.utc), 10**11)
+    book(Client(school), "math", 10**11)
     classroom, studio = pair(school, "lesson math", "teacher")
     studio.socket.setsockopt(socket.IPPROTO_TCP, socket.TCP_NODELAY, 1)
     return classroom, studio

@@ -1,10 +1,10 @@
 #!/usr/bin/env python3
 """A lesson beside a school that's slowed and has many bookings. Other scripts run beside this one,
-so it judges the usual delay. slow/lessons.py judges the worst."""
+so it judges the usual delay. slow/lesson_speed.py judges the worst."""
 import statistics
 
-from harness import run
-from load import speed_to_keep, time_lesson
+from helpers.harness import run
+from helpers.load import speed_to_keep, time_lesson
 
 
 def slowed_chatter_doesnt_spoil_another_schools_lesson():

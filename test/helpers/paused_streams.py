@@ -7,9 +7,8 @@ import struct
 import time
 from concurrent.futures import ThreadPoolExecutor
 from dataclasses import dataclass
-from datetime import datetime, timedelta, timezone
 
-from harness import Client, left, pair, relay
+from helpers.harness import Client, book, left, pair, relay
 
 
 @dataclass
@@ -20,7 +19,8 @@ class Stream:
     call: str = "bulk library {size}"
 
 
-TICKET = [
+# An upload and two downloads that are finished cleanly, and a small one whose sender just closes.
+SAMPLE_TRANSFERS = [
     Stream(1_000_000, is_upload=True),
     Stream(300_000),
     Stream(2_000_000),
@@ -42,8 +42,7 @@ def draw_streams(sizes):
 
 def pause(school="arviat"):
     """Books all that the school has, which pauses it until the lesson is canceled."""
-    start = (datetime.now(timezone.utc) + timedelta(hours=2)).strftime("%Y-%m-%dT%H:%M:%SZ")
-    assert Client(school).ask(f"BOOK all teacher {start} 1 {left(school, 'free')}") == "OK"
+    book(Client(school), "all", left(school, "free"), hours_ahead=2, minutes=1)
 
 
 def resume():

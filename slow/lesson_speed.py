@@ -5,8 +5,8 @@ import sys
 from pathlib import Path
 
 sys.path.insert(0, str(Path(__file__).resolve().parent.parent / "test"))
-from harness import SCHOOLS, run
-from load import speed_to_keep, time_lesson
+from helpers.harness import SCHOOLS, run
+from helpers.load import speed_to_keep, time_lesson
 
 
 def no_browsing_spoils_a_lesson():
