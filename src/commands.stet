@@ -2,7 +2,6 @@
 // It also checks each call and answer against the plan and the bookings, and lists a remote party's
 // timetable.
 import cores
-import shared_state
 import time
 import server/rules
 import server/saved_state
@@ -11,10 +10,11 @@ import ./amounts { ByteCount, ExtraBytes, Name, Units, full_rate }
 import ./course_dates { Course }
 import ./forecast { Forecast }
 import ./plan { Plan }
+import ./progress { Transfer }
 import ./protocol { Command, Destination, max_lesson_minutes }
 import ./rejection { Rejection }
 import ./state { AccountKey, Lesson, State, database, is_held_in }
-import ./switchboard { Answer, Call, Class, Switchboard, Transfer }
+import ./switchboard { Answer, Call, Class }
 
 const max_days_ahead = 366
 
@@ -346,9 +346,9 @@ pub fn list_timetable(plan: Plan, remote: Name) -> Text? {
 }
 
 fn list_transfers(plan: Plan, school: Name) -> Text {
-  transfers = shared_state.read(Switchboard, board => board.transfers(school))
+  transfers = progress.transfers(school)
   outlook =
-    Forecast(database.state(), plan, school, transfers.filter_map(left_to_carry), Clock.now())
+    Forecast(database.state(), plan, school, transfers.filter_map(bytes_to_forecast), Clock.now())
   listing(transfers.map(transfer => {
     ends = describe_end(plan, outlook, transfer)
     "{transfer.id} {transfer.remote} {transfer.carried} {transfer.size} {ends}"
@@ -356,13 +356,13 @@ fn list_transfers(plan: Plan, school: Name) -> Text {
 }
 
 // Returns none if it hasn't begun, or has carried all that it said it would.
-fn left_to_carry(transfer: Transfer) -> ByteCount? {
+fn bytes_to_forecast(transfer: Transfer) -> ByteCount? {
   if transfer.is_answered { ByteCount.of(transfer.size - transfer.carried) } else { none }
 }
 
 fn describe_end(plan: Plan, outlook: Forecast, transfer: Transfer) -> Text {
   if not transfer.is_answered { return "unanswered" }
-  left = left_to_carry(transfer) else return "unknown"
+  left = bytes_to_forecast(transfer) else return "unknown"
   ends = outlook.finish_time(left) else return "distant"
   local_time(plan, ends.round_up(1s))
 }

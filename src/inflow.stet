@@ -8,7 +8,8 @@ import ./amounts { Name }
 import ./headroom { Memory }
 import ./plan { Plan }
 import ./priority
-import ./switchboard { Session, Switchboard }
+import ./progress { Progress }
+import ./switchboard { Session }
 
 // The most that's read and passed on in one step, and so the most that a crash can overcharge.
 const max_piece_size = 64 << 10
@@ -101,7 +102,7 @@ pub fn Inflow.read_ahead(edit self, plan: Plan, session: Session) {
 
 fn Inflow.has_room(edit self, session: Session) -> Bool {
   if @backlog.size >= max_piece_size + @room {
-    left = shared_state.read(Switchboard, board => board.left_to_carry(session))
+    left = shared_state.read(Progress, tallies => tallies.rest_of_size(session))
     (school, id, held) = (@school, @id, @backlog.size)
     @room = shared_state.change(Memory, (memory, _) => memory.grow(school, id, held, left))
   }

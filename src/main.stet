@@ -19,6 +19,7 @@ import ./lobby { Lobby }
 import ./meter
 import ./pace { Pacer }
 import ./plan { Plan }
+import ./progress { Progress }
 import ./room { Room }
 import ./state { Conflict, State, database }
 import ./switchboard { Switchboard }
@@ -79,6 +80,7 @@ fn main() {
   (room, lobby) = divide_connections(terms)
   with saved_state.Store = database.open_in(data, saved_state.Options {}),
       Switchboard = switchboard.new(lobby),
+      Progress = progress.new(),
       Pacer = pace.new(),
       Memory = headroom.new(divide_memory(terms)) {
     adopt_shares(terms)

@@ -14,8 +14,9 @@ import ./line { Waiter }
 import ./pace { LaneKey, Pacer }
 import ./plan { Plan }
 import ./priority
+import ./progress { Progress }
 import ./state { Receipt, State, database }
-import ./switchboard { Call, Link, Switchboard }
+import ./switchboard { Call, Link }
 
 // How long the receiver may go without reading.
 const write_timeout = 60s
@@ -31,7 +32,7 @@ pub fn carry_some(plan: Plan, link: Link, bytes: [u8]) -> Size {
   claim before pay(terms, payer, _, _) { identical(terms, plan) and payer == link.session.call }
   claim before deliver(receiver, sent, expires) {
     last pay returned some(receipt)
-      and receiver == link.socket
+      and receiver == link.partner_socket
       and sent.size == receipt.paid.bytes
       and sent.is_prefix_of(bytes)
       and expires == receipt.expires
@@ -83,14 +84,14 @@ pub fn carry_some(plan: Plan, link: Link, bytes: [u8]) -> Size {
   waiting = ByteCount.of(bytes.size) else return 0
   standing = check_account(plan, call)
   source = standing.source else {
-    sleep(link.id, standing.good_for)
+    sleep(link.own_id, standing.good_for)
     return 0
   }
 
   wanted = wait_for_turn(plan, link, source, waiting) else return 0
   receipt = pay(plan, call, source, wanted) else return 0
-  delivery = deliver(link.socket, bytes[..receipt.paid.bytes], receipt.expires)
-  shared_state.change(Switchboard, (board, _) => board.add_progress(link, delivery.sent))
+  delivery = deliver(link.partner_socket, bytes[..receipt.paid.bytes], receipt.expires)
+  shared_state.change(Progress, (tallies, _) => tallies.add(link.session, delivery.sent))
   if ByteCount.of(receipt.paid.bytes - delivery.sent) is some(unsent) {
     refund(plan, call, receipt, unsent)
   }
@@ -157,7 +158,7 @@ fn wait_for_turn(plan: Plan, link: Link, source: Source, waiting: ByteCount) -> 
   claim before pace.Lanes.join(_, key, waiter) {
     key.0 == own.school
       and pace.lane_for(own.traffic, source) == key.1
-      and (waiter.id, waiter.session) == (link.id, link.session.id)
+      and (waiter.id, waiter.session) == (link.own_id, link.session.id)
       and any Clock.monotonic returned at { waiter.since == at }
   } except [slots.Slots]
 
@@ -165,12 +166,14 @@ fn wait_for_turn(plan: Plan, link: Link, source: Source, waiting: ByteCount) -> 
     identical(terms, plan)
       and key.0 == own.school
       and pace.lane_for(own.traffic, source) == key.1
-      and (id, wanted) == (link.id, waiting)
+      and (id, wanted) == (link.own_id, waiting)
       and any Clock.monotonic returned at { asked_at == at }
   } except [slots.Slots]
 
   claim before sleep(id, duration) {
-    id == link.id and last pace.Lanes.take_turn returned :wait(time_left) and duration <= time_left
+    id == link.own_id
+      and last pace.Lanes.take_turn returned :wait(time_left)
+      and duration <= time_left
   }
 
   // It goes no sooner than its turn, and gives that up only if its source has changed.
@@ -188,20 +191,20 @@ fn wait_for_turn(plan: Plan, link: Link, source: Source, waiting: ByteCount) -> 
   call = link.session.call
   lane = pace.lane_for(call.traffic, source) else return waiting
   key: LaneKey = (call.school, lane)
-  waiter = Waiter { id: link.id, session: link.session.id, since: Clock.monotonic() }
+  waiter = Waiter { id: link.own_id, session: link.session.id, since: Clock.monotonic() }
   shared_state.change(Pacer, (lanes, _) => lanes.join(key, waiter))
-  ticket = Ticket { key, id: link.id }
+  ticket = Ticket { key, id: link.own_id }
   loop {
     standing = check_account(plan, call)
     if standing.source != source { return none }
 
     now = Clock.monotonic()
     turn = shared_state.change(Pacer, (lanes, tx) => {
-      lanes.take_turn(edit tx, plan, key, link.id, waiting, now)
+      lanes.take_turn(edit tx, plan, key, link.own_id, waiting, now)
     })
 
     match turn {
-      :wait(time_left) => sleep(link.id, min(time_left, standing.good_for))
+      :wait(time_left) => sleep(link.own_id, min(time_left, standing.good_for))
       :go(bytes) => {
         ticket.cancel_cleanup()
         return bytes

@@ -8,9 +8,10 @@ import server/saved_state
 import ./inflow { Inflow }
 import ./meter
 import ./plan { Plan }
+import ./progress { Progress }
 import ./rejection { Rejection }
 import ./state { State, database }
-import ./switchboard { Board, Bookings, Call, Link, Role, Session, Switchboard, news_for }
+import ./switchboard { Board, Bookings, Call, Link, Role, Session, Switchboard }
 
 // How often a call that's waiting asks whether its lesson is over.
 const lesson_check_step = 2s
@@ -19,7 +20,8 @@ const lesson_check_step = 2s
 unique type Seat { id: Int } cleanup leave(id)
 
 fn leave(id: Int) {
-  shared_state.change(Switchboard, (board, tx) => board.leave(edit tx, id))
+  ended = shared_state.change(Switchboard, (board, tx) => board.leave(edit tx, id)) else return
+  shared_state.change(Progress, (tallies, tx) => tallies.close(edit tx, ended))
 }
 
 // Waits for a partner, and relays until both ends have finished sending.
@@ -42,9 +44,9 @@ pub fn run(edit connection: Connection, plan: Plan, role: Role) {
   tasks.cancel_when(
     () => {
       send_all(edit connection, plan, link)
-      wait_until_partner_finishes(seat.id)
+      wait_until_partner_finishes(link)
     },
-    () => wait_until_partner_leaves(seat.id, link.partner),
+    () => wait_until_partner_leaves(link),
   ) catch _ {
     // For any other reason, such as a shutdown, the listener would close cleanly or say goodbye,
     // and the client would take that for its partner's doing.
@@ -77,7 +79,7 @@ fn wait_for_partner(edit connection: Connection, role: Role, id: Int) -> Link {
 
   step = if role is :caller(Call { traffic: :lesson(_), .. }) { lesson_check_step } else { forever }
   while not is_stale(id) {
-    outcome = connection.wait_for(news_for(id), step, () => link_of(id) is not none)
+    outcome = connection.wait_for(switchboard.news_for(id), step, () => link_of(id) is not none)
     if link_of(id) is some(link) { return link }
     if outcome is not :timed_out { fail EndReason.closed }
   }
@@ -115,13 +117,13 @@ fn send_all(edit connection: Connection, plan: Plan, link: Link) {
 
   // The stream ends cleanly only once the sender has closed it.
   claim before Net.shutdown(socket) {
-    socket == link.socket and last Inflow.next_piece returned none
+    socket == link.partner_socket and last Inflow.next_piece returned none
   }
 
   // From here only a shutdown ends the stream cleanly, so a part can't be taken for the whole.
-  Net.reset_on_close(link.socket)
-  link.socket.add(greeting(link.session)) catch _ { fail EndReason.aborted }
-  var inflow = Inflow(link.session.call.school, link.id, connection.socket)
+  Net.reset_on_close(link.partner_socket)
+  link.partner_socket.add(greeting(link.session)) catch _ { fail EndReason.aborted }
+  var inflow = Inflow(link.session.call.school, link.own_id, connection.socket)
   loop {
     piece = inflow.next_piece(edit connection) else break
     tasks.cancel_when_with(
@@ -131,8 +133,8 @@ fn send_all(edit connection: Connection, plan: Plan, link: Link) {
     )
   }
 
-  Net.shutdown(link.socket)
-  shared_state.change(Switchboard, (board, tx) => board.finish_sending(edit tx, link))
+  Net.shutdown(link.partner_socket)
+  shared_state.change(Progress, (tallies, tx) => tallies.finish_sending(edit tx, link))
 }
 
 spec fn carried_so_far() -> Int { meter.carry_some.calls.sum(call => call.result else 0) }
@@ -157,7 +159,7 @@ fn send_piece(plan: Plan, link: Link, piece: [u8]) {
     invariant at == carried_so_far() and at <= piece.size
 
     // A paused session doesn't write, so it wouldn't notice the receiver's reset otherwise.
-    if Net.peek(link.socket) is :broken { fail EndReason.aborted }
+    if Net.peek(link.partner_socket) is :broken { fail EndReason.aborted }
     at += meter.carry_some(plan, link, piece[at..])
   }
 }
@@ -168,17 +170,17 @@ fn greeting(session: Session) -> Text {
   "OK {session.id} {call.school} {call.remote} {call.traffic.kind()}{lesson}\n"
 }
 
-fn wait_until_partner_finishes(id: Int) {
-  _ = news_for(id).wait_until(forever, () => has_partner_finished(id))
-  if not has_partner_finished(id) { fail EndReason.aborted }
+fn wait_until_partner_finishes(link: Link) {
+  _ = progress.news_for(link.own_id).wait_until(forever, () => has_partner_finished(link))
+  if not has_partner_finished(link) { fail EndReason.aborted }
 }
 
-fn has_partner_finished(id: Int) -> Bool {
-  shared_state.read(Switchboard, board => board.has_partner_finished(id))
+fn has_partner_finished(link: Link) -> Bool {
+  shared_state.read(Progress, tallies => tallies.has_partner_finished(link))
 }
 
-fn wait_until_partner_leaves(id: Int, partner: Int) {
-  _ = news_for(id).wait_until(forever, () => {
-    shared_state.read(Switchboard, board => not board.has(partner))
+fn wait_until_partner_leaves(link: Link) {
+  _ = switchboard.news_for(link.own_id).wait_until(forever, () => {
+    shared_state.read(Switchboard, board => not board.has(link.partner_id))
   })
 }

@@ -29,8 +29,8 @@ pub type Role = caller(Call) | answerer(Answer)
 // A session goes by the id of its caller's end.
 pub data Session { id: Int, call: Call }
 
-// What an end knows once it's paired. `id` is its own, and `socket` is its partner's.
-pub data Link { session: Session, id: Int, partner: Int, socket: net.ConnId }
+// What an end knows once it's paired.
+pub data Link { session: Session, own_id: Int, partner_id: Int, partner_socket: net.ConnId }
 
 // The saved lessons at one moment, which decide whether a call may still be answered.
 pub data Bookings { saved: read State, now: Moment }
@@ -49,25 +49,24 @@ data End {
   socket: net.ConnId,
   link: Link? = none,
   was_passed_over: Bool = false,  // by an answer, because its lesson was over
-  has_finished: Bool = false,
-  has_partner_finished: Bool = false,
-  carried: Int = 0,  // in both directions
 }
 
 pub type Board { lobby: Lobby, ends: Table<Int, End> = Table(), last_id: Int = 0 }
   // An id is never given out twice, so a link can't come to mean someone else.
   claim every id: Int {
-    if @ends.get(id) is some(end) { id <= @last_id and (end.link?.partner else id) <= @last_id }
+    if @ends.get(id) is some(end) {
+      id <= @last_id and (end.link?.partner_id else id) <= @last_id
+    }
   }
   // **Pairing.** An end's partner, if that's still here, is paired with that end and no other.
   claim every id: Int {
     if @ends.get(id) is some(end)
         and end.link is some(link)
-        and @ends.get(link.partner) is some(other) {
+        and @ends.get(link.partner_id) is some(other) {
       other.link is some(back)
-        and back.partner == id
+        and back.partner_id == id
         and back.session == link.session
-        and link.socket == other.socket
+        and link.partner_socket == other.socket
         and are_parties_to(link.session.call, end.role, other.role)
     }
   }
@@ -108,7 +107,7 @@ pub fn new(lobby: Lobby) -> SharedState<Board> {
   shared_state.new(Board { lobby }, Board.visit_tables)
 }
 
-// Wakes an end's task when it's paired, and when its partner finishes or leaves.
+// Wakes an end's task when it's paired, and when its partner leaves.
 pub fn news_for(id: Int) -> tasks.Notify { end_changed.derive(id) }
 
 fn Call.class(self) -> Class? {
@@ -189,8 +188,15 @@ pub fn Board.join(
   (partner, call) = found else return id
 
   session = Session { id: if role is :caller(_) { id } else { partner }, call }
-  @ends.at_to_edit(id).link = Link { session, id, partner, socket: @ends.at(partner).socket }
-  @ends.at_to_edit(partner).link = Link { session, id: partner, partner: id, socket }
+  partner_socket = @ends.at(partner).socket
+  @ends.at_to_edit(id).link = Link { session, own_id: id, partner_id: partner, partner_socket }
+  @ends.at_to_edit(partner).link = Link {
+    session,
+    own_id: partner,
+    partner_id: id,
+    partner_socket: socket,
+  }
+
   tx.wake_all(news_for(partner))
   id
 }
@@ -258,57 +264,25 @@ pub fn Board.is_stale(self, id: Int, bookings: Bookings) -> Bool {
 
 pub fn Board.has(self, id: Int) -> Bool { @ends.has(id) }
 
-pub fn Board.has_partner_finished(self, id: Int) -> Bool { @ends.at(id).has_partner_finished }
-
-// Notes that all of that end's bytes have been carried, and tells its partner.
-pub fn Board.finish_sending(edit self, edit tx: Tx, link: Link) {
-  @ends.at_to_edit(link.id).has_finished = true
-  if edit @ends.get_to_edit(link.partner) is some(end) { end.has_partner_finished = true }
-  tx.wake_all(news_for(link.partner))
-}
-
-// It's safe to call this twice.
-pub fn Board.leave(edit self, edit tx: Tx, id: Int) {
-  if @ends.get(id) is some(end) and end.link is some(link) {
-    tx.wake_all(news_for(link.partner))
-
-    // The second end to leave reports it, since the first can't know what the last write carried.
-    Session { id: number, call } = link.session
-    is_whole = end.has_finished and end.has_partner_finished
-    if call.traffic is :bulk and not is_whole and not @ends.has(link.partner) {
-      tx.log_after_commit(
-        "transfer {number} of {call.school} was cut short after {end.carried} bytes"
-      )
-    }
-  }
-
+// Returns the end's session, if its partner had already left. It's safe to call this twice.
+pub fn Board.leave(edit self, edit tx: Tx, id: Int) -> ignorable Session? {
+  found = @ends.get(id)?.link
   @ends.remove(id)
+  link = try found
+  tx.wake_all(news_for(link.partner_id))
+  if @ends.has(link.partner_id) { none } else { link.session }
 }
 
-// ## Transfers
+pub data Caller { id: Int, call: Call, is_answered: Bool }
 
-// Both ends keep the count, since either may leave first.
-pub fn Board.add_progress(edit self, link: Link, bytes: Size) {
-  @ends.at_to_edit(link.id).carried += bytes
-  if edit @ends.get_to_edit(link.partner) is some(end) { end.carried += bytes }
-}
-
-// Returns none if the session gave no size.
-pub fn Board.left_to_carry(self, session: Session) -> Int? {
-  (try session.call.size) - (try @ends.get(session.id)).carried
-}
-
-pub data Transfer { id: Int, remote: Name, size: ByteCount, carried: Int, is_answered: Bool }
-
-// Returns a school's bulk calls, oldest first.
-pub fn Board.transfers(self, school: Name) -> List<Transfer> {
-  var found = List<Transfer>()
+// Returns the school's callers for that traffic, oldest first.
+pub fn Board.callers(self, school: Name, traffic: Traffic) -> List<Caller> {
+  var found = List<Caller>()
   @ends.each((id, end) => {
-    if end.role is :caller(call) and call.school == school and call.size is some(size) {
-      is_answered = end.link is not none
-      found.push(Transfer { id, remote: call.remote, size, carried: end.carried, is_answered })
+    if end.role is :caller(call) and call.school == school and call.traffic == traffic {
+      found.push(Caller { id, call, is_answered: end.link is not none })
     }
   })
 
-  found.sorted_by(transfer => transfer.id)
+  found.sorted_by(caller => caller.id)
 }

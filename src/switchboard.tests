@@ -143,7 +143,7 @@ test "the board pairs whom a plain list says to" (steps: List<Step>, own: Places
     }
 
     expect board.ends.size() == guests.size
-    for guest in guests { expect board.link_of(guest.id)?.partner == guest.partner }
+    for guest in guests { expect board.link_of(guest.id)?.partner_id == guest.partner }
   }
 }
 

@@ -43,7 +43,7 @@ def expect_to_hold_lesson(school):
 
 
 def book_a_year(school):
-    """Books as many daily courses as fit in every month, and returns how many meetings they have."""
+    """Books as many daily courses as fit in every month, and returns the number of meetings."""
     office = Client(school)
     first = (datetime.now(timezone.utc) + timedelta(days=2)).date()
     when = f"{first} {first + timedelta(days=362)} mon,tue,wed,thu,fri 09:00 50"
