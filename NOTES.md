@@ -1,7 +1,12 @@
 # Notes
 
 ## Open questions
-None.
+Should the order of turns be changed, so that shares are even when very many transfers start
+together? If just two or three are in line for an idle lane's first turn, they keep a head start of
+up to a twentieth of a second of the lane's speed over those that come a moment later. Among 100
+transfers that was 12% of a share over 30 seconds, where the rule below says 5%. `Line.serve` raises
+the level as soon as a turn begins. To see it, give the hundred in src/even_shares.tests one more.
+That test depends on the order in which tasks run, so an unrelated change can make it fail too.
 
 ## Rules that always hold
 1. Bytes reserved for our lesson, or for a meeting of our course, are spent only by its own sessions
