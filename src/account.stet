@@ -147,7 +147,7 @@ pub fn Account.current(self, lesson: Booking) -> Booking? {
 }
 
 // Whether the traffic's lesson, or a meeting of its course, is booked here and hasn't ended.
-pub fn Account.has_lesson_for(self, traffic: Traffic, now: Moment) -> Bool {
+pub fn Account.holds_lesson(self, traffic: Traffic, now: Moment) -> Bool {
   claim result
     == any booking, _ in @reserved { belongs_to(booking, traffic) and now < booking.ends }
 
@@ -346,7 +346,7 @@ pub fn Account.source_for(self, traffic: Traffic, hour: Hour, now: Moment) -> So
 }
 
 // Whether one of the traffic's lessons is on, and can pay for a byte at any hour.
-pub fn Account.has_lesson_on(self, traffic: Traffic, now: Moment) -> Bool {
+pub fn Account.can_lesson_pay(self, traffic: Traffic, now: Moment) -> Bool {
   @first_lesson_on(traffic, now, at_least: full_rate) is not none
 }
 

@@ -33,7 +33,7 @@ pub fn save_in_turn<T, E>(plan: Plan, call: Call, save: fn() -> T fails E) -> T 
 // A lesson's session counts as browsing unless the lesson is on, and has bytes.
 fn is_urgent(plan: Plan, call: Call) -> Bool {
   call.traffic is :lesson(_)
-    and database.state().has_lesson_on(account_of(plan, call), call.traffic, Clock.now())
+    and database.state().can_lesson_pay(account_of(plan, call), call.traffic, Clock.now())
 }
 
 fn account_of(plan: Plan, call: Call) -> AccountKey {

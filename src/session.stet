@@ -11,7 +11,7 @@ import ./plan { Plan }
 import ./progress { Progress }
 import ./rejection { Rejection }
 import ./state { State, database }
-import ./switchboard { Board, Bookings, Call, Link, Role, Session, Switchboard }
+import ./switchboard { Board, Call, Link, Role, Session, Switchboard }
 
 // How often a call that's waiting asks whether its lesson is over.
 const lesson_check_step = 2s
@@ -27,7 +27,10 @@ fn leave(id: Int) {
 // Waits for a partner, and relays until both ends have finished sending.
 pub fn run(edit connection: Connection, plan: Plan, role: Role) {
   // It joins as who it is, and sends on the link that the board gave its own end.
-  claim before Board.join(_, _, joiner, own, _) { joiner == role and own == old connection.socket }
+  claim before Board.join(_, _, joiner, own, _, _) {
+    joiner == role and own == old connection.socket
+  }
+
   claim before send_all(_, terms, given) {
     identical(terms, plan) and any wait_for_partner(_, _, own) returned found {
       found == given and any Board.join returned id { id == own }
@@ -56,18 +59,18 @@ pub fn run(edit connection: Connection, plan: Plan, role: Role) {
 
 fn join(role: Role, socket: net.ConnId) -> Int {
   // It goes by the lessons as they are just then, with no wait in which one could be canceled.
-  claim before Board.join(_, _, _, _, bookings) {
+  claim before Board.join(_, _, _, _, given, at) {
     last Clock.now returned now
-      and bookings.now == now
+      and at == now
       and last saved_state.Database<State>.state returned latest
-      and identical(bookings.saved, latest.value)
+      and identical(given, latest.value)
   }
 
   saved = database.state()
   shared_state.change(Switchboard, (board, tx) => {
-    bookings = Bookings { saved: saved.value, now: Clock.now() }
-    board.pass_over_ended(role, bookings)
-    board.join(edit tx, role, socket, bookings)
+    now = Clock.now()
+    board.mark_lessons_over(role, saved.value, now)
+    board.join(edit tx, role, socket, saved.value, now)
   })
 }
 
@@ -78,7 +81,7 @@ fn wait_for_partner(edit connection: Connection, role: Role, id: Int) -> Link {
   }
 
   step = if role is :caller(Call { traffic: :lesson(_), .. }) { lesson_check_step } else { forever }
-  while not is_stale(id) {
+  while not must_refuse(id) {
     outcome = connection.wait_for(switchboard.news_for(id), step, () => link_of(id) is not none)
     if link_of(id) is some(link) { return link }
     if outcome is not :timed_out { fail EndReason.closed }
@@ -87,12 +90,9 @@ fn wait_for_partner(edit connection: Connection, role: Role, id: Int) -> Link {
   fail Rejection.missing
 }
 
-fn is_stale(id: Int) -> Bool {
+fn must_refuse(id: Int) -> Bool {
   saved = database.state()
-  shared_state.read(Switchboard, board => board.is_stale(id, Bookings {
-    saved: saved.value,
-    now: Clock.now(),
-  }))
+  shared_state.read(Switchboard, board => board.must_refuse(id, saved.value, Clock.now()))
 }
 
 fn link_of(id: Int) -> Link? { shared_state.read(Switchboard, board => board.link_of(id)) }

@@ -281,8 +281,8 @@ pub fn State.source_for(self, plan: Plan, school: Name, traffic: Traffic, now: M
 }
 
 // These two are asked before each step of a session, so they copy no account.
-pub fn State.has_lesson_on(self, key: AccountKey, traffic: Traffic, now: Moment) -> Bool {
-  @accounts.read(key, saved => saved.has_lesson_on(traffic, now)) == true
+pub fn State.can_lesson_pay(self, key: AccountKey, traffic: Traffic, now: Moment) -> Bool {
+  @accounts.read(key, saved => saved.can_lesson_pay(traffic, now)) == true
 }
 
 pub fn State.count_bookings(self, key: AccountKey) -> Size {
@@ -437,15 +437,15 @@ pub spec fn State.holds_lesson(self, key: AccountKey, traffic: Traffic, now: Mom
     and any booking, _ in saved.reserved { belongs_to(booking, traffic) and now < booking.ends }
 }
 
-// Whether it's for a lesson that has ended or been canceled, or a course with no meeting left.
-// Every waiting call asks this often, so it copies no account.
-pub fn State.is_over(self, school: Name, traffic: Traffic, now: Moment) -> Bool {
+// A lesson is over once it has ended or been canceled, and a course once it has no meeting left.
+// Other traffic has no lesson to be over. Waiting calls ask this often, so it copies no account.
+pub fn State.is_lesson_over(self, school: Name, traffic: Traffic, now: Moment) -> Bool {
   claim result
     == (traffic is :lesson(_)
       and every key: AccountKey { key.1 != school or not @holds_lesson(key, traffic, now) })
 
   traffic is :lesson(_) and not @accounts.keys_in(:all).any(key => {
-    key.1 == school and @accounts.read(key, saved => saved.has_lesson_for(traffic, now)) == true
+    key.1 == school and @accounts.read(key, saved => saved.holds_lesson(traffic, now)) == true
   })
 }
 

@@ -32,23 +32,11 @@ pub data Session { id: Int, call: Call }
 // What an end knows once it's paired.
 pub data Link { session: Session, own_id: Int, partner_id: Int, partner_socket: net.ConnId }
 
-// The saved lessons at one moment, which decide whether a call may still be answered.
-pub data Bookings { saved: read State, now: Moment }
-
-fn Bookings.is_over(self, call: Call) -> Bool { @saved.is_over(call.school, call.traffic, @now) }
-
-// Whether the call is for no lesson, or for one that its school still has.
-spec fn Bookings.allows(self, call: Call) -> Bool {
-  call.traffic is not :lesson(_) or any key: AccountKey {
-    key.1 == call.school and @saved.holds_lesson(key, call.traffic, @now)
-  }
-}
-
 data End {
   role: Role,
   socket: net.ConnId,
   link: Link? = none,
-  was_passed_over: Bool = false,  // by an answer, because its lesson was over
+  was_lesson_over: Bool = false,  // when an answer came for this call
 }
 
 pub type Board { lobby: Lobby, ends: Table<Int, End> = Table(), last_id: Int = 0 }
@@ -150,10 +138,14 @@ pub fn Board.join(
   edit tx: Tx,
   role: Role,
   socket: net.ConnId,
-  bookings: Bookings,
+  saved: State,
+  now: Moment,
 ) -> Int {
   // **No call for a lesson that's over** is paired, whichever end comes second.
-  claim if succeeds and @ends.get(result)?.link is some(link) { bookings.allows(link.session.call) }
+  claim if succeeds and @ends.get(result)?.link is some(link) {
+    is_still_booked(link.session.call, saved, now)
+  }
+
   claim if succeeds {
     not (old @ends).has(result)
       and @ends.get(result) is some(end)
@@ -168,14 +160,14 @@ pub fn Board.join(
     if succeeds {
       is_admitted or @ends.get(result)?.link is not none
     } else {
-      not is_admitted and (old self).find_partner(role, bookings) is none
+      not is_admitted and (old self).find_partner(role, saved, now) is none
     }
   }
 
   // Nobody is dropped to make room.
   claim every id: Int { not (old @ends).has(id) or @ends.has(id) }
 
-  found = @find_partner(role, bookings)
+  found = @find_partner(role, saved, now)
   has_room = match role {
     :caller(call) => @ends.count((_, end) => end.is_in_quota_of(call)) < max_calls
     :answerer(answer) => found is not none or @lobby.admits(@waiting_answers(), answer.remote)
@@ -201,20 +193,6 @@ pub fn Board.join(
   id
 }
 
-// Marks the calls that a new answer can't have, because their lessons are over. They're then
-// refused even if the same lessons are booked again, or they and the answer would both go on
-// waiting.
-pub fn Board.pass_over_ended(edit self, role: Role, bookings: Bookings) {
-  ended = @ends.keys_where((_, end) => {
-    end.link is none
-      and call_between(role, end.role) is some(call)
-      and end.role is :caller(_)
-      and bookings.is_over(call)
-  })
-
-  for id in ended { @ends.at_to_edit(id).was_passed_over = true }
-}
-
 spec fn Board.is_waiting_for(self, id: Int, role: Role, call: Call) -> Bool {
   @ends.get(id) is some(end) and end.link is none and are_parties_to(call, role, end.role)
 }
@@ -222,9 +200,9 @@ spec fn Board.is_waiting_for(self, id: Int, role: Role, call: Call) -> Bool {
 // Among answers, one that names the class goes first. Among calls, it's the school with the fewest
 // sessions with that remote party, so that one school's many calls can't hold up another's. After
 // that, it's whoever has waited longest.
-fn Board.find_partner(self, role: Role, bookings: Bookings) -> (Int, Call)? {
+fn Board.find_partner(self, role: Role, saved: State, now: Moment) -> (Int, Call)? {
   claim if result is some((partner, call)) {
-    @is_waiting_for(partner, role, call) and bookings.allows(call)
+    @is_waiting_for(partner, role, call) and is_still_booked(call, saved, now)
   }
 
   var waiting = List<(Int, Call)>(), sessions = Map<Name, Int>()
@@ -232,14 +210,14 @@ fn Board.find_partner(self, role: Role, bookings: Bookings) -> (Int, Call)? {
   // Each row is read by its key, since a proof knows nothing of those that `each` visits.
   for id in @ends.keys_where((_, end) => call_between(role, end.role) is not none) {
     invariant every found in waiting {
-      @is_waiting_for(found.0, role, found.1) and bookings.allows(found.1)
+      @is_waiting_for(found.0, role, found.1) and is_still_booked(found.1, saved, now)
     }
 
     end = @ends.at(id)
     call = call_between(role, end.role) else continue
     if end.link is not none {
       sessions.increment(call.school)
-    } else if not end.was_passed_over and not bookings.is_over(call) {
+    } else if not end.was_lesson_over and not saved.is_lesson_over(call.school, call.traffic, now) {
       waiting.push((id, call))
     }
   }
@@ -254,12 +232,6 @@ pub fn Board.link_of(self, id: Int) -> Link? {
   claim result == @ends.get(id)?.link
 
   @ends.at(id).link
-}
-
-// Whether that end is a call that's waiting, and can no longer be answered.
-pub fn Board.is_stale(self, id: Int, bookings: Bookings) -> Bool {
-  end = @ends.at(id)
-  end.link is none and end.role is :caller(call) and (end.was_passed_over or bookings.is_over(call))
 }
 
 pub fn Board.has(self, id: Int) -> Bool { @ends.has(id) }
@@ -285,4 +257,34 @@ pub fn Board.callers(self, school: Name, traffic: Traffic) -> List<Caller> {
   })
 
   found.sorted_by(caller => caller.id)
+}
+
+// ## Calls whose lessons are over
+// `join` never pairs such a call. The call's own task asks `must_refuse` every so often, and then
+// refuses it.
+
+// Whether the call is for no lesson, or for one that its school still has.
+spec fn is_still_booked(call: Call, saved: State, now: Moment) -> Bool {
+  call.traffic is not :lesson(_) or any key: AccountKey {
+    key.1 == call.school and saved.holds_lesson(key, call.traffic, now)
+  }
+}
+
+// Whether that end is a waiting call whose lesson is over, or was when an answer came for it.
+pub fn Board.must_refuse(self, id: Int, saved: State, now: Moment) -> Bool {
+  end = @ends.at(id)
+  end.link is none
+    and end.role is :caller(call)
+    and (end.was_lesson_over or saved.is_lesson_over(call.school, call.traffic, now))
+}
+
+// Marks the calls that a new answer can't have, because their lessons are over. They're then
+// refused even if the same lessons are booked again, or they and the answer would both go on
+// waiting.
+pub fn Board.mark_lessons_over(edit self, newcomer: Role, saved: State, now: Moment) {
+  calls = @ends.keys_where((id, end) => {
+    call_between(newcomer, end.role) is not none and @must_refuse(id, saved, now)
+  })
+
+  for id in calls { @ends.at_to_edit(id).was_lesson_over = true }
 }

@@ -114,15 +114,14 @@ fn role_for(wish: Wish, party: Remote) -> Role {
 fn connect(edit board: Board, edit guests: List<Guest>, wish: Wish, remote: Remote) {
   role = role_for(wish, remote)
   saved = book_everything(samples.plan())
-  bookings = Bookings { saved, now: starts }
   var tx = Tx.for_test(), network = fake_net.new_fake_network(fake_net.Faults {})
   (socket, _) = network.open_pair()
   if is_refused(board.lobby, guests, wish, remote) {
-    expect board.join(edit tx, role, socket, bookings) fails :busy
+    expect board.join(edit tx, role, socket, saved, starts) fails :busy
     return
   }
 
-  var guest = Guest { id: board.join(edit tx, role, socket, bookings), wish, remote }
+  var guest = Guest { id: board.join(edit tx, role, socket, saved, starts), wish, remote }
   if due_partner(guests, wish, remote) is some(at) {
     guest.partner = guests[at].id
     guests[at].partner = guest.id

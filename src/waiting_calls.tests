@@ -45,7 +45,7 @@ test "no answer gets a canceled lesson's call, though its name is booked again a
   })
 }
 
-test "a call that an answer has passed over is refused, though the same lesson is booked again" {
+test "a call whose lesson was over when an answer came is refused, though that's booked again" {
   with_example(() => {
     expect ask("arviat", math_lesson) == "OK"
     for (name, party) in [("office", "arviat"), ("studio", "teacher"), ("class", "arviat")] {
@@ -105,14 +105,14 @@ type History {
   ends: Int? = none,  // the hour at which the name's last meeting ends
   is_course: Bool = false,
   waiting: List<Text> = [],  // the calls that still have a lesson, oldest first
-  stale: List<Text> = [],    // those that don't
+  over: List<Text> = [],     // those whose lesson is over
 }
 
 fn at_hour(hour: Int) -> Moment { samples.moment("2027-03-01T08:00:00-05:00") + hour * 1h }
 
 fn History.end_lesson(edit self) {
   @ends = none
-  @stale += replace(edit @waiting, [])
+  @over += replace(edit @waiting, [])
 }
 
 fn History.take_step(edit self, number: Int, step: Step) {
@@ -164,7 +164,7 @@ test "a teacher gets just the calls whose lessons aren't over" (steps: [Step; 16
     var history = History {}
     for number, step in steps { history.take_step(number, step) }
     scenarios.wait(4s)
-    for name in history.stale { expect read_to_close(name, limit: 1ms) == "ERR missing\n" }
+    for name in history.over { expect read_to_close(name, limit: 1ms) == "ERR missing\n" }
     for name in history.waiting { expect receive(name) == "" }
   })
 }
