@@ -13,6 +13,7 @@ import server/listener
 import server/rules
 import server/saved_state
 import ./account { Account }
+import ./bookings
 import ./commands
 import ./headroom { Memory }
 import ./lobby { Lobby }
@@ -32,16 +33,16 @@ claim never uses State.edit_account except [
   State.cancel_course,
   State.charge,
   State.refund,
-  commands.book,
-  commands.cancel,
-  commands.extend,
+  bookings.book,
+  bookings.cancel,
+  bookings.extend,
 ]
 
 claim never uses State.new except [saved_state.Database.open_in]
 claim never uses Account.set_share except [State.adopt_shares]
 claim never uses State.adopt_shares except [adopt_shares]
-claim never uses State.book_meetings except [commands.book_course]
-claim never uses State.cancel_course except [commands.cancel]
+claim never uses State.book_meetings except [bookings.book_course]
+claim never uses State.cancel_course except [bookings.cancel]
 claim never uses State.charge except [meter.pay]
 claim never uses State.refund except [meter.refund]
 claim never uses meter.pay except [meter.carry_some]

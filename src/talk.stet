@@ -8,9 +8,11 @@ import server/listener
 import server/slots
 import ./amounts { Name }
 import ./commands
+import ./dialing
 import ./plan { Party, Plan }
 import ./protocol
 import ./rejection { FullMonth, Rejection }
+import ./reports
 import ./room { Room }
 import ./session
 import ./switchboard { Call }
@@ -47,7 +49,7 @@ fn serve(edit connection: listener.Connection, plan: Plan, tokens: config.Tokens
     any sign_in returned :school(own) { own == school }
   }
 
-  claim before commands.list_timetable(_, remote) {
+  claim before reports.list_timetable(_, remote) {
     any sign_in returned :remote(own) { own == remote }
   }
 
@@ -81,7 +83,7 @@ fn serve(edit connection: listener.Connection, plan: Plan, tokens: config.Tokens
         room.occupy_for_timetable(name, () => send_timetable(edit connection, plan, name))
       } else {
         class = protocol.parse_answer(line)
-        session.run(edit connection, plan, :answerer(commands.answer_to(plan, name, class)))
+        session.run(edit connection, plan, :answerer(dialing.answer_to(plan, name, class)))
       }
     }
   }
@@ -101,7 +103,7 @@ fn answer_until_call(edit connection: listener.Connection, plan: Plan, school: N
   loop {
     line = next_line(edit connection)
     if protocol.parse_call(line) is some(destination) {
-      return commands.call_to(plan, school, destination)
+      return dialing.call_to(plan, school, destination)
     }
 
     connection.flush()  // Earlier replies don't wait for this command's turn.
@@ -114,7 +116,7 @@ fn answer_until_call(edit connection: listener.Connection, plan: Plan, school: N
 fn send_timetable(edit connection: listener.Connection, plan: Plan, remote: Name) {
   connection.flush()
   reply = in_turn("timetables", () => {
-    commands.list_timetable(plan, remote) else fail listener.EndReason.aborted
+    reports.list_timetable(plan, remote) else fail listener.EndReason.aborted
   })
 
   connection.send("{reply}\n")
