@@ -7,11 +7,10 @@ import tasks
 import server/listener { EndReason }
 import server/rules
 import server/saved_state
-import server/slots
-import ./account { Source, Traffic, belongs_to }
+import ./account { Source, belongs_to }
 import ./amounts { ByteCount }
-import ./line { Waiter }
-import ./pace { LaneKey, Pacer }
+import ./funding { check_account }
+import ./pace { is_held_back, wait_for_news, wait_for_turn }
 import ./plan { Plan }
 import ./priority
 import ./progress { Progress }
@@ -20,9 +19,6 @@ import ./switchboard { Call, Link }
 
 // How long the receiver may go without reading.
 const write_timeout = 60s
-
-// How often a session that's paused, or waiting for its turn, asks again what would pay for it.
-const check_step = 5s
 
 // Carries the first part of `bytes`, and returns its size. That's 0 if it has only waited.
 pub fn carry_some(plan: Plan, link: Link, bytes: [u8]) -> Size {
@@ -60,7 +56,7 @@ pub fn carry_some(plan: Plan, link: Link, bytes: [u8]) -> Size {
   }
 
   // **Held back** only while its own account says to, and never past the start of its lesson.
-  claim before sleep(_, duration) {
+  claim before wait_for_news(_, duration) {
     last check_account(terms, asked) returned latest
       and identical(terms, plan)
       and asked == link.session.call
@@ -68,7 +64,7 @@ pub fn carry_some(plan: Plan, link: Link, bytes: [u8]) -> Size {
       and duration <= latest.good_for
   }
 
-  claim never uses tasks.Tasks.sleep except [sleep, save, priority.give_way]
+  claim never uses tasks.Tasks.sleep except [wait_for_news, save, priority.give_way]
 
   // It pays for just what its turn allows, and does go on to pay whenever its account lets it.
   claim before pay(_, _, payer, allowed) {
@@ -77,14 +73,14 @@ pub fn carry_some(plan: Plan, link: Link, bytes: [u8]) -> Size {
       and (asked, source, offered, granted) == (link, payer, bytes.size, allowed)
   }
 
-  claim ByteCount.of(bytes.size) is none or sleep called or wait_for_turn called
+  claim ByteCount.of(bytes.size) is none or wait_for_news called or wait_for_turn called
   claim after wait_for_turn returned some(_) { pay called }
 
   call = link.session.call
   waiting = ByteCount.of(bytes.size) else return 0
-  standing = check_account(plan, call)
-  source = standing.source else {
-    sleep(link.own_id, standing.good_for)
+  funding = check_account(plan, call)
+  source = funding.source else {
+    wait_for_news(link.own_id, funding.good_for)
     return 0
   }
 
@@ -98,125 +94,6 @@ pub fn carry_some(plan: Plan, link: Link, bytes: [u8]) -> Size {
 
   if delivery.is_broken { fail EndReason.aborted }
   delivery.sent
-}
-
-spec fn is_held_back(traffic: Traffic, source: Source?) -> Bool {
-  traffic is :bulk or source is none | some(:overdraft)
-}
-
-// What would pay for a call's traffic now, and how long it may wait before it asks again.
-data Standing { source: Source?, good_for: Duration }
-
-fn check_account(plan: Plan, call: Call) -> Standing {
-  claim last Clock.now returned at
-    and result.good_for == time_to_next_check(call.traffic, at)
-    and any saved_state.Database<State>.state(_) returned saved {
-      result.source == saved.source_for(plan, call.school, call.traffic, at)
-    }
-
-  priority.give_way(plan, call)
-  now = Clock.now()
-  Standing {
-    source: database.state().source_for(plan, call.school, call.traffic, now),
-    good_for: time_to_next_check(call.traffic, now),
-  }
-}
-
-// The checks are at round times by the clock, so that one falls just as a night, a school morning
-// or a course's meeting begins. A single lesson can begin at any second, so it has one then too.
-fn time_to_next_check(traffic: Traffic, now: Moment) -> Duration {
-  claim result <= 5s and now + result <= now.round_down(5s) + 5s
-  claim result > 0s or now + 5s == now  // A Moment stops at the year 20237.
-  claim if traffic is :lesson(booking) and now < booking.starts { now + result <= booking.starts }
-  claim now + result <= now.round_down(1m) + 1m  // A course's meetings start on the minute.
-
-  step = now.round_down(check_step) + check_step - now
-  if traffic is :lesson(booking) and now < booking.starts {
-    min(step, booking.starts - now)
-  } else {
-    step
-  }
-}
-
-// However the wait for a turn is cut short, its Ticket is dropped, and that takes it out of line.
-unique type Ticket { key: LaneKey, id: Int } cleanup give_up(key, id)
-
-fn give_up(key: LaneKey, id: Int) {
-  shared_state.change(Pacer, (lanes, tx) => lanes.give_up(edit tx, key, id))
-}
-
-// Returns how many of the bytes may go. A crowded lane's turns can be minutes away, so it gives up
-// its turn and returns none if another source would pay in the meantime, as when a lesson begins.
-fn wait_for_turn(plan: Plan, link: Link, source: Source, waiting: ByteCount) -> ByteCount? {
-  // Traffic that has no lane all goes at once.
-  spec own = link.session.call
-  claim if not is_held_back(own.traffic, source) {
-    succeeds and result == waiting and sleep never called and pace.Lanes.join never called
-  }
-
-  // **Isolation.** The rest takes its turn in its own school's lane, and waits for just that.
-  claim before pace.Lanes.join(_, key, waiter) {
-    key.0 == own.school
-      and pace.lane_for(own.traffic, source) == key.1
-      and (waiter.id, waiter.session) == (link.own_id, link.session.id)
-      and any Clock.monotonic returned at { waiter.since == at }
-  } except [slots.Slots]
-
-  claim before pace.Lanes.take_turn(_, _, terms, key, id, wanted, asked_at) {
-    identical(terms, plan)
-      and key.0 == own.school
-      and pace.lane_for(own.traffic, source) == key.1
-      and (id, wanted) == (link.own_id, waiting)
-      and any Clock.monotonic returned at { asked_at == at }
-  } except [slots.Slots]
-
-  claim before sleep(id, duration) {
-    id == link.own_id
-      and last pace.Lanes.take_turn returned :wait(time_left)
-      and duration <= time_left
-  }
-
-  // It goes no sooner than its turn, and gives that up only if its source has changed.
-  claim if succeeds and result is some(bytes) and is_held_back(own.traffic, source) {
-    last pace.Lanes.take_turn returned :go(given) and bytes == given
-  }
-
-  claim if succeeds and result is none {
-    last check_account returned latest and latest.source != source
-  }
-
-  // An end that doesn't get its turn doesn't stay in line.
-  claim if succeeds and result is not none { give_up never called } else { give_up called }
-
-  call = link.session.call
-  lane = pace.lane_for(call.traffic, source) else return waiting
-  key: LaneKey = (call.school, lane)
-  waiter = Waiter { id: link.own_id, session: link.session.id, since: Clock.monotonic() }
-  shared_state.change(Pacer, (lanes, _) => lanes.join(key, waiter))
-  ticket = Ticket { key, id: link.own_id }
-  loop {
-    standing = check_account(plan, call)
-    if standing.source != source { return none }
-
-    now = Clock.monotonic()
-    turn = shared_state.change(Pacer, (lanes, tx) => {
-      lanes.take_turn(edit tx, plan, key, link.own_id, waiting, now)
-    })
-
-    match turn {
-      :wait(time_left) => sleep(link.own_id, min(time_left, standing.good_for))
-      :go(bytes) => {
-        ticket.cancel_cleanup()
-        return bytes
-      }
-    }
-  }
-}
-
-// It wakes early if that end becomes the next in line.
-fn sleep(id: Int, duration: Duration) {
-  _ = pace.news_for(id).wait(duration)
-  if tasks.is_canceled() { fail EndReason.aborted }
 }
 
 data Delivery { sent: Size, is_broken: Bool }

@@ -2,19 +2,25 @@
 // only ever wait for each other.
 import shared_state { SharedState, Table, Tx, Visitor }
 import tasks
+import server/listener { EndReason }
+import server/slots
 import ./account { Source, Traffic }
 import ./amounts { ByteCount, Name, Speed }
+import ./funding { check_account }
 import ./line { Line, Waiter }
 import ./plan { Plan }
+import ./switchboard { Link }
 
 const line_moved = tasks.Notify.new()
 
 pub shared port Pacer = SharedState<Lanes>
 
-pub type Lane = bulk | slow
+// ## The lanes
+
+type Lane = bulk | slow
 
 // Returns none for traffic that goes as fast as it can.
-pub fn lane_for(traffic: Traffic, source: Source) -> Lane? {
+fn lane_for(traffic: Traffic, source: Source) -> Lane? {
   // Only an overdraft is slowed, and lessons and browsing are otherwise never held back.
   claim (result == :slow) == (source is :overdraft)
   claim (result is none) == (source is not :overdraft and traffic is not :bulk)
@@ -22,7 +28,7 @@ pub fn lane_for(traffic: Traffic, source: Source) -> Lane? {
   if source is :overdraft { :slow } else if traffic is :bulk { :bulk } else { none }
 }
 
-pub type LaneKey = (Name, Lane)
+type LaneKey = (Name, Lane)
 
 pub type Lanes { lines: Table<LaneKey, Line> = Table() }
 
@@ -31,7 +37,7 @@ fn Lanes.visit_tables(edit self, edit visitor: Visitor) { @lines.visit(edit visi
 pub fn new() -> SharedState<Lanes> { shared_state.new(Lanes {}, Lanes.visit_tables) }
 
 // Wakes an end's task when it becomes the next in line.
-pub fn news_for(id: Int) -> tasks.Notify { line_moved.derive(id) }
+fn news_for(id: Int) -> tasks.Notify { line_moved.derive(id) }
 
 // **Isolation.** Whether every other school's lanes, and this school's other one, are as they were.
 spec fn Lanes.changed_only(self, before: Lanes, key: LaneKey) -> Bool {
@@ -40,14 +46,14 @@ spec fn Lanes.changed_only(self, before: Lanes, key: LaneKey) -> Bool {
   }
 }
 
-pub fn Lanes.join(edit self, key: LaneKey, waiter: Waiter) {
+fn Lanes.join(edit self, key: LaneKey, waiter: Waiter) {
   claim @changed_only(old self, key)
 
   @lines.get_or_insert(key, Line(waiter.since)).join(waiter)
 }
 
 // It's safe to call this twice.
-pub fn Lanes.give_up(edit self, edit tx: Tx, key: LaneKey, id: Int) {
+fn Lanes.give_up(edit self, edit tx: Tx, key: LaneKey, id: Int) {
   claim @changed_only(old self, key)
 
   edit line = @lines.get_to_edit(key) else return
@@ -60,9 +66,9 @@ fn wake_next(edit tx: Tx, line: Line) {
 }
 
 // An end may send that many bytes now, or should ask again after that long or when it has news.
-pub type Turn = go(ByteCount) | wait(Duration)
+type Turn = go(ByteCount) | wait(Duration)
 
-pub fn Lanes.take_turn(
+fn Lanes.take_turn(
   edit self,
   edit tx: Tx,
   plan: Plan,
@@ -119,4 +125,89 @@ pub fn Lanes.take_turn(
   served.serve(next, bytes, (bytes * 1_000_000).ceil_div(speed) * 1us, slack: speed.ceil_div(10))
   wake_next(edit tx, served)
   :go(bytes)
+}
+
+// ## A session's wait
+
+pub spec fn is_held_back(traffic: Traffic, source: Source?) -> Bool {
+  traffic is :bulk or source is none | some(:overdraft)
+}
+
+// However the wait for a turn is cut short, its Ticket is dropped, and that takes it out of line.
+unique type Ticket { key: LaneKey, id: Int } cleanup give_up(key, id)
+
+fn give_up(key: LaneKey, id: Int) {
+  shared_state.change(Pacer, (lanes, tx) => lanes.give_up(edit tx, key, id))
+}
+
+// Returns how many of the bytes may go. A crowded lane's turns can be minutes away, so it gives up
+// its turn and returns none if another source would pay in the meantime, as when a lesson begins.
+pub fn wait_for_turn(plan: Plan, link: Link, source: Source, waiting: ByteCount) -> ByteCount? {
+  // Traffic that has no lane all goes at once.
+  spec own = link.session.call
+  claim if not is_held_back(own.traffic, source) {
+    succeeds and result == waiting and wait_for_news never called and Lanes.join never called
+  }
+
+  // **Isolation.** The rest takes its turn in its own school's lane, and waits for just that.
+  claim before Lanes.join(_, key, waiter) {
+    key.0 == own.school
+      and lane_for(own.traffic, source) == key.1
+      and (waiter.id, waiter.session) == (link.own_id, link.session.id)
+      and any Clock.monotonic returned at { waiter.since == at }
+  } except [slots.Slots]
+
+  claim before Lanes.take_turn(_, _, terms, key, id, wanted, asked_at) {
+    identical(terms, plan)
+      and key.0 == own.school
+      and lane_for(own.traffic, source) == key.1
+      and (id, wanted) == (link.own_id, waiting)
+      and any Clock.monotonic returned at { asked_at == at }
+  } except [slots.Slots]
+
+  claim before wait_for_news(id, duration) {
+    id == link.own_id and last Lanes.take_turn returned :wait(time_left) and duration <= time_left
+  }
+
+  // It goes no sooner than its turn, and gives that up only if its source has changed.
+  claim if succeeds and result is some(bytes) and is_held_back(own.traffic, source) {
+    last Lanes.take_turn returned :go(given) and bytes == given
+  }
+
+  claim if succeeds and result is none {
+    last check_account returned latest and latest.source != source
+  }
+
+  // An end that doesn't get its turn doesn't stay in line.
+  claim if succeeds and result is not none { give_up never called } else { give_up called }
+
+  call = link.session.call
+  lane = lane_for(call.traffic, source) else return waiting
+  key: LaneKey = (call.school, lane)
+  waiter = Waiter { id: link.own_id, session: link.session.id, since: Clock.monotonic() }
+  shared_state.change(Pacer, (lanes, _) => lanes.join(key, waiter))
+  ticket = Ticket { key, id: link.own_id }
+  loop {
+    funding = check_account(plan, call)
+    if funding.source != source { return none }
+
+    now = Clock.monotonic()
+    turn = shared_state.change(Pacer, (lanes, tx) => {
+      lanes.take_turn(edit tx, plan, key, link.own_id, waiting, now)
+    })
+
+    match turn {
+      :wait(time_left) => wait_for_news(link.own_id, min(time_left, funding.good_for))
+      :go(bytes) => {
+        ticket.cancel_cleanup()
+        return bytes
+      }
+    }
+  }
+}
+
+// Waits that long, or until that end becomes the next in line.
+pub fn wait_for_news(id: Int, duration: Duration) {
+  _ = news_for(id).wait(duration)
+  if tasks.is_canceled() { fail EndReason.aborted }
 }
