@@ -47,8 +47,8 @@ fn coming_runs(state: State, plan: Plan, school: Name, now: Moment) -> List<Run>
       account = state.account(plan, (month, school), now)
     }
 
-    if ByteCount.of((hour.ends - at).ms() * plan.bulk_speed / 1000) is some(room) {
-      if account.charge(:bulk, room, hour, at) is some(paid) {
+    if ByteCount.of((hour.ends - at).ms() * plan.bulk_speed / 1000) is some(capacity) {
+      if account.charge(:bulk, capacity, hour, at) is some(paid) {
         runs.push(Run { starts: at, bytes: paid.bytes })
       }
     }

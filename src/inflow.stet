@@ -5,7 +5,7 @@ import shared_state
 import tasks
 import server/listener { Connection, EndReason }
 import ./amounts { Name }
-import ./headroom { Memory }
+import ./memory_budget { ReadAheadMemory }
 import ./plan { Plan }
 import ./priority
 import ./progress { Progress }
@@ -14,23 +14,23 @@ import ./switchboard { Session }
 // The most that's read and passed on in one step, and so the most that a crash can overcharge.
 const max_piece_size = 64 << 10
 
-// How often a stream that has no room to be read asks again.
+// How often a stream that has no memory to be read into asks again.
 const retry_step = 5s
 
 // Once a stream is whole, it doesn't matter what becomes of its sender.
-type Standing = open | whole | broken
+type StreamStatus = open | whole | broken
 
 pub unique type Inflow {
   school: Name,
   id: Int,
   socket: net.ConnId,
   backlog: Backlog = Backlog {},
-  room: Size = 0,  // how much it may hold, beyond a piece that any connection may
-  standing: Standing = :open,
+  granted_bytes: Size = 0,  // how much it may hold, beyond a piece that any connection may
+  status: StreamStatus = :open,
 } cleanup keep_only(school, id, 0)
 
 fn keep_only(school: Name, id: Int, held: Size) {
-  shared_state.change(Memory, (memory, _) => memory.shrink(school, id, held))
+  shared_state.change(ReadAheadMemory, (memory, _) => memory.shrink(school, id, held))
 }
 
 pub fn Inflow.new(school: Name, id: Int, socket: net.ConnId) -> Inflow {
@@ -47,13 +47,13 @@ pub fn Inflow.next_piece(edit self, edit connection: Connection) -> List<u8>? {
 
   // The stream ends only once the sender has closed it, and nothing is left.
   claim if succeeds and result is none {
-    @backlog.bytes().is_empty() and (old @standing is :whole or Connection.read_some failed :closed)
+    @backlog.bytes().is_empty() and (old @status is :whole or Connection.read_some failed :closed)
   }
 
-  claim @standing == old @standing
+  claim @status == old @status
 
-  if @standing is :broken { fail EndReason.aborted }
-  if @backlog.is_empty() and @standing is :open {
+  if @status is :broken { fail EndReason.aborted }
+  if @backlog.is_empty() and @status is :open {
     connection.mark_idle()  // Otherwise the whole session would be timed as one request.
     piece = connection.read_some(max_piece_size) catch :closed { return none }
 
@@ -63,51 +63,52 @@ pub fn Inflow.next_piece(edit self, edit connection: Connection) -> List<u8>? {
   }
 
   piece = @backlog.remove_first()
-  if @backlog.is_empty() { @give_back_room() }
+  if @backlog.is_empty() { @give_back_memory() }
   piece
 }
 
-fn Inflow.give_back_room(edit self) {
-  if @room <= @backlog.size { return }
-  @room = @backlog.size
-  keep_only(@school, @id, @room)
+fn Inflow.give_back_memory(edit self) {
+  if @granted_bytes <= @backlog.size { return }
+  @granted_bytes = @backlog.size
+  keep_only(@school, @id, @granted_bytes)
 }
 
-// Reads as far as it has room for, until it's canceled or finds that the stream was cut short.
+// Reads as far as it has memory for, until it's canceled or finds that the stream was cut short.
 pub fn Inflow.read_ahead(edit self, plan: Plan, session: Session) {
   claim (old @backlog.bytes()).is_prefix_of(@backlog.bytes())
-  claim @standing is not :whole or old @standing is :whole or Net.read returned :closed
+  claim @status is not :whole or old @status is :whole or Net.read returned :closed
   claim never uses Net.read except [Inflow.read_more]
   claim never uses Backlog.add except [Inflow.read_more]
 
   // Other traffic is seldom held back, and reading ahead of it would only add to its delay.
   if session.call.traffic is not :bulk and tasks.sleep(1s) is not :woke { return }
 
-  while @standing is :open and not tasks.is_canceled() {
-    if @has_room(session) {
+  while @status is :open and not tasks.is_canceled() {
+    if @has_memory(session) {
       @read_more()
       priority.give_way(plan, session.call)
     } else if Net.peek(@socket) is :broken {
-      @standing = :broken
+      @status = :broken
     } else {
       _ = tasks.sleep(retry_step)
     }
   }
 
-  if @standing is :whole {
-    @give_back_room()
+  if @status is :whole {
+    @give_back_memory()
     _ = tasks.sleep(forever)
   }
 }
 
-fn Inflow.has_room(edit self, session: Session) -> Bool {
-  if @backlog.size >= max_piece_size + @room {
+fn Inflow.has_memory(edit self, session: Session) -> Bool {
+  if @backlog.size >= max_piece_size + @granted_bytes {
     left = shared_state.read(Progress, tallies => tallies.rest_of_size(session))
     (school, id, held) = (@school, @id, @backlog.size)
-    @room = shared_state.change(Memory, (memory, _) => memory.grow(school, id, held, left))
+    @granted_bytes =
+      shared_state.change(ReadAheadMemory, (memory, _) => memory.grow(school, id, held, left))
   }
 
-  @backlog.size < max_piece_size + @room
+  @backlog.size < max_piece_size + @granted_bytes
 }
 
 fn Inflow.read_more(edit self) {
@@ -120,8 +121,8 @@ fn Inflow.read_more(edit self) {
   var bytes = List<u8>()
   match Net.read(@socket, edit bytes, max_piece_size) {
     :ok(_) => @backlog.add(bytes)
-    :closed => @standing = :whole
-    :malformed => @standing = :broken
+    :closed => @status = :whole
+    :malformed => @status = :broken
     :timed_out | :canceled => {}
   }
 }

@@ -1,8 +1,8 @@
 // Divides the connections that answers may keep waiting. Each remote party has some places of its
 // own, and the rest go to whoever asks first. None of them is a school's place, and an answer gives
-// its own up once it's paired, since its caller's place in the Room covers both ends.
+// its own up once it's paired, since its caller's place in the ConnectionBudget covers both ends.
 import ./amounts { Name }
-import ./room { Room }
+import ./connection_budget { ConnectionBudget }
 
 // For each remote party.
 const max_waiting = 256
@@ -46,7 +46,7 @@ pub proof fn admitted_answer_fits(lobby: Lobby, waiting: Map<Name, Int>, remote:
 
 // **No lockout.** With the lobby full, and a session in every one of the schools' places, an eighth
 // of the connections are still left for signing in.
-pub proof fn room_is_left_to_sign_in(
+pub proof fn connections_are_left_to_sign_in(
   max_connections: Size,
   schools: Size,
   remotes: Size,
@@ -55,7 +55,7 @@ pub proof fn room_is_left_to_sign_in(
   require schools > 0, waiting.size() <= remotes
   require Lobby(max_connections, remotes).holds(waiting)
 
-  spec room = Room(max_connections, schools)
-  spec ends = 2 * (room.own * 4 * schools + room.common)
+  spec budget = ConnectionBudget(max_connections, schools)
+  spec ends = 2 * (budget.own * 4 * schools + budget.common)
   claim ends + waiting.entry_list().sum(entry => entry.value) <= max_connections * 7 / 8
 }

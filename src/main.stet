@@ -15,20 +15,20 @@ import server/saved_state
 import ./account { Account }
 import ./bookings
 import ./commands
-import ./headroom { Memory }
+import ./connection_budget { ConnectionBudget }
 import ./lobby { Lobby }
+import ./memory_budget { ReadAheadMemory }
 import ./meter
 import ./pace { Pacer }
 import ./plan { Plan }
 import ./progress { Progress }
-import ./room { Room }
 import ./state { Conflict, State, database }
 import ./switchboard { Switchboard }
 import ./talk
 
 // The claims on these functions are the whole story only if nothing goes around them.
 claim never uses State.edit_account except [
-  State.adopt_shares,
+  State.adopt_plan,
   State.book_meetings,
   State.cancel_course,
   State.charge,
@@ -39,8 +39,8 @@ claim never uses State.edit_account except [
 ]
 
 claim never uses State.new except [saved_state.Database.open_in]
-claim never uses Account.set_share except [State.adopt_shares]
-claim never uses State.adopt_shares except [adopt_shares]
+claim never uses Account.set_share except [State.adopt_plan]
+claim never uses State.adopt_plan except [adopt_plan]
 claim never uses State.book_meetings except [bookings.book_course]
 claim never uses State.cancel_course except [bookings.cancel]
 claim never uses State.charge except [meter.pay]
@@ -55,7 +55,7 @@ claim never uses meter.deliver except [meter.carry_some]
 claim before State.edit_account(_, _, _, at, _) inside commands.run,
   meter.pay,
   meter.refund,
-  adopt_shares {
+  adopt_plan {
     any Clock.now returned now { at == now }
   }
 
@@ -70,7 +70,7 @@ data Options is cli.Cli {
 fn main() {
   // **The cap.** Nobody is served until the saved accounts have this plan's shares.
   claim before run_listener(_, served, _, _) {
-    any adopt_shares(adopted) returned _ { identical(adopted, served) }
+    any adopt_plan(adopted) returned _ { identical(adopted, served) }
   }
 
   system.private_file_modes()  // so that this machine's other users can't read what it saves
@@ -78,14 +78,14 @@ fn main() {
   terms = plan.load(options.plan.path())
   tokens = load_tokens(terms)
   data: Path = options.data?.path() else "data"
-  (room, lobby) = divide_connections(terms)
+  (budget, lobby) = divide_connections(terms)
   with saved_state.Store = database.open_in(data, saved_state.Options {}),
       Switchboard = switchboard.new(lobby),
       Progress = progress.new(),
       Pacer = pace.new(),
-      Memory = headroom.new(divide_memory(terms)) {
-    adopt_shares(terms)
-    database.upkeep().run(() => run_listener(options.listen, terms, tokens, room))
+      ReadAheadMemory = memory_budget.new(divide_memory(terms)) {
+    adopt_plan(terms)
+    database.upkeep().run(() => run_listener(options.listen, terms, tokens, budget))
   }
 }
 
@@ -99,14 +99,14 @@ fn load_tokens(terms: Plan) -> config.Tokens {
 }
 
 // The plan may have been edited since the last run.
-fn adopt_shares(terms: Plan) {
+fn adopt_plan(terms: Plan) {
   claim if succeeds {
-    any State.adopt_shares(_, adopted, _) returned _ { identical(adopted, terms) }
+    any State.adopt_plan(_, adopted, _) returned _ { identical(adopted, terms) }
   }
 
   database.change(
     rules.no_caller(),
-    (state, _) => state.adopt_shares(terms, Clock.now()),
+    (state, _) => state.adopt_plan(terms, Clock.now()),
   ) catch Conflict(conflict) {
     fail settings.invalid("--plan", match conflict {
       :share_too_small((month, school)) =>
@@ -119,15 +119,17 @@ fn adopt_shares(terms: Plan) {
   }
 }
 
-fn divide_connections(terms: Plan) -> (Room, Lobby) {
+fn divide_connections(terms: Plan) -> (ConnectionBudget, Lobby) {
   max_connections = talk.options.effective_max_connections()
-  room = Room(max_connections, terms.shares.size)
+  budget = ConnectionBudget(max_connections, terms.shares.size)
   lobby = Lobby(max_connections, terms.remotes.size)
-  Log.line("each school has {room.own} connections of each kind, and all share {room.common} more")
+  Log.line(
+    "each school has {budget.own} connections of each kind, and all share {budget.common} more"
+  )
   Log.line(
     "each remote party is sure of {lobby.own} waiting answers, and all share {lobby.common} more"
   )
-  (room, lobby)
+  (budget, lobby)
 }
 
 // Connections may take half of the memory, and the store refuses to grow once three quarters are in
@@ -138,13 +140,18 @@ fn divide_memory(terms: Plan) -> Size {
   per_school
 }
 
-fn run_listener(address: net.Address, terms: Plan, tokens: config.Tokens, room: Room) {
+fn run_listener(
+  address: net.Address,
+  terms: Plan,
+  tokens: config.Tokens,
+  budget: ConnectionBudget,
+) {
   has_listened = listener.serve(
     address.host,
     address.port,
     talk.options,
     port => Console.line("listening on {address.line_with_port(port)}"),
-    connection => talk.handle_connection(edit connection, terms, tokens, room),
+    connection => talk.handle_connection(edit connection, terms, tokens, budget),
     talk.send_goodbye,
   )
   if not has_listened { tasks.quit(1) }

@@ -14,11 +14,11 @@ spec fn can_be_given(plan: Plan, booking: Booking, month: time.Date) -> Bool {
 }
 
 // Whether each lesson that hasn't ended can still be given.
-spec fn State.lessons_stay(self, plan: Plan, now: Moment) -> Bool {
-  every key: AccountKey { @lessons_stay_in(plan, key, now) }
+spec fn State.can_give_lessons(self, plan: Plan, now: Moment) -> Bool {
+  every key: AccountKey { @can_give_lessons_in(plan, key, now) }
 }
 
-spec fn State.lessons_stay_in(self, plan: Plan, key: AccountKey, now: Moment) -> Bool {
+spec fn State.can_give_lessons_in(self, plan: Plan, key: AccountKey, now: Moment) -> Bool {
   every booking: Booking {
     @reservation(key, booking, now) is none or can_be_given(plan, booking, key.0)
   }
@@ -42,13 +42,13 @@ spec fn State.has_conflict(self, plan: Plan, conflict: Conflict, now: Moment) ->
 
 // Fails if the plan lacks a lesson's party, or if its time zone takes a lesson out of the month
 // that holds its reservation. That may be a month that's over, by the new zone.
-fn State.check_lessons_stay(self, plan: Plan, now: Moment) {
-  claim if succeeds { @lessons_stay(plan, now) }
+fn State.check_lessons_can_be_given(self, plan: Plan, now: Moment) {
+  claim if succeeds { @can_give_lessons(plan, now) }
   claim if fails Conflict(conflict) { @has_conflict(plan, conflict, now) }
 
   keys = @accounts.keys_in(:all)
   for done, key in keys {
-    invariant every i in 0..done { @lessons_stay_in(plan, keys[i], now) }
+    invariant every i in 0..done { @can_give_lessons_in(plan, keys[i], now) }
 
     for booking, _ in @account(plan, key, now).reserved {
       if not plan.remotes.has(booking.teacher) { fail Conflict.party_missing(key, booking) }
@@ -62,7 +62,7 @@ fn State.check_lessons_stay(self, plan: Plan, now: Moment) {
 // Gives this month's accounts, and later ones, the plan's shares. If one school kept a larger share
 // than the plan's, the others could pass the cap, so it fails unless they all fit. It also fails
 // if the plan would part a lesson from its reservation or its teacher.
-pub fn State.adopt_shares(edit self, plan: Plan, now: Moment) {
+pub fn State.adopt_plan(edit self, plan: Plan, now: Moment) {
   claim if succeeds { @follows(plan, plan.calendar.hour_at(now).month) }
   claim if fails Conflict(conflict) { @has_conflict(plan, conflict, now) }
 
@@ -74,9 +74,9 @@ pub fn State.adopt_shares(edit self, plan: Plan, now: Moment) {
     }
   }
 
-  claim if succeeds { @lessons_stay(plan, now) }
+  claim if succeeds { @can_give_lessons(plan, now) }
 
-  @check_lessons_stay(plan, now)
+  @check_lessons_can_be_given(plan, now)
   month = plan.calendar.hour_at(now).month
   keys = @accounts.keys_in(:all).filter(key => key.0 >= month)
   for done, key in keys {

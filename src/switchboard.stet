@@ -168,12 +168,12 @@ pub fn Board.join(
   claim every id: Int { not (old @ends).has(id) or @ends.has(id) }
 
   found = @find_partner(role, saved, now)
-  has_room = match role {
+  has_place = match role {
     :caller(call) => @ends.count((_, end) => end.is_in_quota_of(call)) < max_calls
     :answerer(answer) => found is not none or @lobby.admits(@waiting_answers(), answer.remote)
   }
 
-  if not has_room { fail Rejection.busy }
+  if not has_place { fail Rejection.busy }
   @last_id += 1
   id = @last_id
   @ends.put(id, End { role, socket })

@@ -8,12 +8,12 @@ import server/listener
 import server/slots
 import ./amounts { Name }
 import ./commands
+import ./connection_budget { ConnectionBudget }
 import ./dialing
 import ./plan { Party, Plan }
 import ./protocol
 import ./rejection { FullMonth, Rejection }
 import ./reports
-import ./room { Room }
 import ./session
 import ./switchboard { Call }
 
@@ -34,16 +34,21 @@ pub fn handle_connection(
   edit connection: listener.Connection,
   plan: Plan,
   tokens: config.Tokens,
-  room: Room,
+  budget: ConnectionBudget,
 ) {
   // A rejection that gets this far closes the connection. What follows may be another protocol, or
   // a refused session's own bytes, and mustn't run as commands.
-  serve(edit connection, plan, tokens, room) catch Rejection(reason) {
+  serve(edit connection, plan, tokens, budget) catch Rejection(reason) {
     connection.send("ERR {reason.name}\n")
   }
 }
 
-fn serve(edit connection: listener.Connection, plan: Plan, tokens: config.Tokens, room: Room) {
+fn serve(
+  edit connection: listener.Connection,
+  plan: Plan,
+  tokens: config.Tokens,
+  budget: ConnectionBudget,
+) {
   // Each command, timetable, call and answer is made in the name of whoever signed in.
   claim before commands.run(_, school, _) {
     any sign_in returned :school(own) { own == school }
@@ -69,8 +74,8 @@ fn serve(edit connection: listener.Connection, plan: Plan, tokens: config.Tokens
 
   match sign_in(edit connection, plan, tokens) {
     :school(name) => {
-      call = room.occupy(name, "commands", () => answer_until_call(edit connection, plan, name))
-      room.occupy(
+      call = budget.occupy(name, "commands", () => answer_until_call(edit connection, plan, name))
+      budget.occupy(
         name,
         call.traffic.kind(),
         () => session.run(edit connection, plan, :caller(call)),
@@ -80,7 +85,7 @@ fn serve(edit connection: listener.Connection, plan: Plan, tokens: config.Tokens
       connection.send("OK remote {name}\n")
       line = next_line(edit connection)
       if protocol.asks_for_timetable(line) {
-        room.occupy_for_timetable(name, () => send_timetable(edit connection, plan, name))
+        budget.occupy_for_timetable(name, () => send_timetable(edit connection, plan, name))
       } else {
         class = protocol.parse_answer(line)
         session.run(edit connection, plan, :answerer(dialing.answer_to(plan, name, class)))

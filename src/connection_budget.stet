@@ -7,9 +7,9 @@ import ./rejection { Rejection }
 // Commands, and the three kinds of traffic.
 const uses_per_school = 4
 
-pub data Room { own: Size, common: Size, timetables: Size }
+pub data ConnectionBudget { own: Size, common: Size, timetables: Size }
 
-pub fn Room.new(max_connections: Size, schools: Size) -> Room {
+pub fn ConnectionBudget.new(max_connections: Size, schools: Size) -> ConnectionBudget {
   require schools > 0
 
   // With every place taken by a session, which has two ends, a quarter of the connections are still
@@ -20,7 +20,7 @@ pub fn Room.new(max_connections: Size, schools: Size) -> Room {
 
   total = max_connections * 3 / 8
   own = total / 2 / (uses_per_school * schools)
-  Room {
+  ConnectionBudget {
     own,
     common: total - own * uses_per_school * schools,
     timetables: max_connections.ceil_div(32),  // a quarter of the eighth that's for signing in
@@ -28,7 +28,7 @@ pub fn Room.new(max_connections: Size, schools: Size) -> Room {
 }
 
 // Runs `f` in one of the school's own places for that use, or else in a common one.
-pub fn Room.occupy<T, E>(self, school: Name, use: Str, f: fn() -> T fails E) -> T
+pub fn ConnectionBudget.occupy<T, E>(self, school: Name, use: Str, f: fn() -> T fails E) -> T
     fails E | Rejection {
   slots.try_run(slots.Limit { name: "own", max_per_key: @own }, "{school} {use}", f)
     else slots.try_run(slots.Limit { name: "common", max_per_key: @common }, "", f)
@@ -36,7 +36,7 @@ pub fn Room.occupy<T, E>(self, school: Name, use: Str, f: fn() -> T fails E) -> 
 }
 
 // Runs `f` in one of the places for timetables. A remote party can hold only one at a time.
-pub fn Room.occupy_for_timetable<T, E>(self, remote: Name, f: fn() -> T fails E) -> T
+pub fn ConnectionBudget.occupy_for_timetable<T, E>(self, remote: Name, f: fn() -> T fails E) -> T
     fails E | Rejection {
   slots.try_run(slots.Limit { name: "timetable", max_per_key: 1 }, remote, () => {
     slots.try_run(slots.Limit { name: "timetables", max_per_key: @timetables }, "", f)

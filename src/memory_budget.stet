@@ -4,32 +4,32 @@ import shared_state { SharedState, Table, Visitor }
 import ./amounts { Name }
 
 // A stream can't finish while more of it is left than the systems' buffers hold, and then it's safe
-// unread. Reading just a part of it could undo that. So a transfer gets room for all that it says
+// unread. Reading just a part of it could undo that. So a transfer gets memory for all that it says
 // is left, up to `max_known`, and any other stream gets only `guess`, which is far short of that.
 const max_known = 32 << 20
 const guess = 8 << 20
 
-pub shared port Memory = SharedState<Headroom>
+pub shared port ReadAheadMemory = SharedState<MemoryBudget>
 
 // `granted` has each school's ends, with the bytes that each may hold.
-pub type Headroom { per_school: Size, granted: Table<Name, Map<Int, Size>> = Table() }
+pub type MemoryBudget { per_school: Size, granted: Table<Name, Map<Int, Size>> = Table() }
   // No school's sessions are given more than its part.
   claim every school: Name { @total(school) <= @per_school }
   claim every method { @per_school == old @per_school }
 
-fn Headroom.visit_tables(edit self, edit visitor: Visitor) { @granted.visit(edit visitor) }
+fn MemoryBudget.visit_tables(edit self, edit visitor: Visitor) { @granted.visit(edit visitor) }
 
-pub fn new(per_school: Size) -> SharedState<Headroom> {
-  shared_state.new(Headroom { per_school }, Headroom.visit_tables)
+pub fn new(per_school: Size) -> SharedState<MemoryBudget> {
+  shared_state.new(MemoryBudget { per_school }, MemoryBudget.visit_tables)
 }
 
-spec fn Headroom.total(self, school: Name) -> Int {
+spec fn MemoryBudget.total(self, school: Name) -> Int {
   if @granted.get(school) is some(ends) { ends.values().sum() } else { 0 }
 }
 
 // Returns how much that end may hold, after giving it more if it can. It has `held` bytes now, and
 // `left` is what its session has yet to carry, if it gave a size.
-pub fn Headroom.grow(edit self, school: Name, id: Int, held: Size, left: Int?) -> Size {
+pub fn MemoryBudget.grow(edit self, school: Name, id: Int, held: Size, left: Int?) -> Size {
   // **Isolation.** It takes nothing from another school.
   claim every other: Name {
     other == school or identical(@granted.get(other), (old @granted).get(other))
@@ -51,7 +51,7 @@ pub fn Headroom.grow(edit self, school: Name, id: Int, held: Size, left: Int?) -
 }
 
 // Takes back all but `held` bytes. It's safe to call this twice.
-pub fn Headroom.shrink(edit self, school: Name, id: Int, held: Size) {
+pub fn MemoryBudget.shrink(edit self, school: Name, id: Int, held: Size) {
   claim every other: Name {
     other == school or identical(@granted.get(other), (old @granted).get(other))
   }
