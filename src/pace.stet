@@ -11,6 +11,13 @@ import ./line { Line, Waiter }
 import ./plan { Plan }
 import ./switchboard { Link }
 
+// Turns are short, so that a lane's bytes flow steadily. Each is a charge to save, so they're no
+// shorter than they have to be.
+const min_turns_per_second = 10
+
+// Each transfer gets this many, so that their shares are even over a short time.
+const turns_per_transfer_per_second = 2
+
 const line_moved = tasks.Notify.new()
 
 pub shared port Pacer = SharedState<Lanes>
@@ -114,15 +121,18 @@ fn Lanes.take_turn(
   if next.id != id { return :wait(forever) }
   if now < line.free_at { return :wait(line.free_at - now) }
 
-  // Transfers each get a turn twice a second, so that their shares are even over a short time.
   (speed, turns_per_second): (Speed, Int) = match key.1 {
-    :bulk => (plan.bulk_speed, max(10, 2 * line.count_sessions()))
-    :slow => (plan.slow_speed, 10)
+    :bulk => {
+      needed = turns_per_transfer_per_second * line.count_sessions()
+      (plan.bulk_speed, max(min_turns_per_second, needed))
+    }
+    :slow => (plan.slow_speed, min_turns_per_second)
   }
 
   bytes = min(wanted, speed.ceil_div(turns_per_second))
+  longest_turn = speed.ceil_div(min_turns_per_second)
   edit served = @lines.at_to_edit(key)
-  served.serve(next, bytes, (bytes * 1_000_000).ceil_div(speed) * 1us, slack: speed.ceil_div(10))
+  served.serve(next, bytes, (bytes * 1_000_000).ceil_div(speed) * 1us, slack: longest_turn)
   wake_next(edit tx, served)
   :go(bytes)
 }

@@ -7,6 +7,15 @@ import ./plan { Plan }
 import ./state { AccountKey, database }
 import ./switchboard { Call }
 
+// A lesson's save waits for the others that are under way, so each queue's are held to about this
+// many bookings in all. A booking is some 160 bytes on disk, which makes that 160 KB.
+const bookings_saved_at_once = 1_024
+
+// A save takes time even with no bookings, so it's counted as this many more. Neither number is
+// exact. They let 33 saves go at once with no bookings, and 2 with 500, which keeps a lesson within
+// its limits in NOTES.md. Run slow/lesson_speed.py if you change them.
+const bookings_per_empty_save = 32
+
 // Call this before reading the call's account. If many sessions wake together, they then do that
 // one at a time, and lessons go in between.
 pub fn give_way(plan: Plan, call: Call) {
@@ -27,7 +36,8 @@ pub fn give_way(plan: Plan, call: Call) {
 pub fn save_in_turn<T, E>(plan: Plan, call: Call, save: fn() -> T fails E) -> T fails E {
   if is_urgent(plan, call) { return save() }
   bookings = database.state().count_bookings(account_of(plan, call))
-  in_queue("saving", call, 1 + 1_024 / (bookings + 32), save)
+  width = 1 + bookings_saved_at_once / (bookings + bookings_per_empty_save)
+  in_queue("saving", call, width, save)
 }
 
 // A lesson's session counts as browsing unless the lesson is on, and has bytes.
