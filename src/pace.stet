@@ -63,6 +63,17 @@ fn Lanes.join(edit self, key: LaneKey, waiter: Waiter) {
 fn Lanes.give_up(edit self, edit tx: Tx, key: LaneKey, id: Int) {
   claim @changed_only(old self, key)
 
+  // It takes out just that end. The others keep their order and their places, and a turn that's
+  // under way keeps the lane.
+  claim if (old @lines).get(key) is some(was) {
+    @lines.get(key) is some(after)
+      and after.waiting == was.waiting.filter(waiter => waiter.id != id)
+      and after.free_at == was.free_at
+      and every session: Int { after.place(session) == was.place(session) }
+  } else {
+    not @lines.has(key)
+  }
+
   edit line = @lines.get_to_edit(key) else return
   line.leave(id)
   wake_next(edit tx, line)
@@ -147,6 +158,9 @@ pub spec fn is_held_back(traffic: Traffic, source: Source?) -> Bool {
 unique type Ticket { key: LaneKey, id: Int } cleanup give_up(key, id)
 
 fn give_up(key: LaneKey, id: Int) {
+  claim every Lanes.give_up(_, _, lane, end) returned _ { lane == key and end == id }
+  claim Lanes.give_up called
+
   shared_state.change(Pacer, (lanes, tx) => lanes.give_up(edit tx, key, id))
 }
 
@@ -190,6 +204,13 @@ pub fn wait_for_turn(plan: Plan, link: Link, source: Source, waiting: ByteCount)
 
   // An end that doesn't get its turn doesn't stay in line.
   claim if succeeds and result is not none { give_up never called } else { give_up called }
+
+  // It takes out no other end. The `if` leaves out a panic, after which a proof can't follow it.
+  claim if succeeds or fails {
+    every give_up(key, id) returned _ {
+      key.0 == own.school and lane_for(own.traffic, source) == key.1 and id == link.own_id
+    }
+  }
 
   call = link.session.call
   lane = lane_for(call.traffic, source) else return waiting
