@@ -205,7 +205,7 @@ pub fn wait_for_turn(plan: Plan, link: Link, source: Source, waiting: ByteCount)
   // An end that doesn't get its turn doesn't stay in line.
   claim if succeeds and result is not none { give_up never called } else { give_up called }
 
-  // It takes out no other end. The `if` leaves out a panic, after which a proof can't follow it.
+  // It takes out no other end. The `if` leaves out panics, since a proof can't cover that cleanup.
   claim if succeeds or fails {
     every give_up(key, id) returned _ {
       key.0 == own.school and lane_for(own.traffic, source) == key.1 and id == link.own_id
