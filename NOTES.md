@@ -50,8 +50,7 @@ These are the ones that neither SPEC.md nor README.md gives.
 
 ### Lessons and courses
 - A name is 1 to 32 lower-case letters, digits and hyphens.
-- A lesson lasts up to 24 hours, lies within one month, and starts on a whole second at most 366
-  days ahead. It may have begun already. A school can hold 500 in a month.
+- A lesson starts on a whole second, and may have begun already when it's booked.
 - A reservation is made at the daytime price, so a lesson at night gets more bytes from it.
 - A lesson's name is taken, and can be called and answered, until it ends or is canceled. A course's
   is until that has happened to all its meetings.
@@ -93,7 +92,8 @@ These are the ones that neither SPEC.md nor README.md gives.
   them. All the parties' timetables together go at that pace too, and one gets `ERR busy` if their
   connections are all in use.
 - Outside a session, a connection is closed after a minute of silence, a line that isn't a command,
-  a refused `HELLO`, `CALL` or `ANSWER`, or any reply to a remote party's `LESSONS`.
+  a refused `HELLO`, `CALL` or `ANSWER`, or any reply to a remote party's `LESSONS`. Silence and a
+  line that's too long get no reply.
 - A session may be silent for as long as it likes. It's reset if an end reads nothing for a minute
   while bytes wait for it, if the disk stays full for a minute or two, or if the relay stops.
 
